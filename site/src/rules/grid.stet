@@ -44,6 +44,13 @@ pub fn neighbors(cell: Cell) -> List<Cell> {
   offsets.filter_map(offset => Cell.of(cell + offset)).filter(other => are_neighbors(cell, other))
 }
 
+// The side that two cells share.
+pub data Border { first: Cell, second: Cell } where first < second and are_neighbors(first, second)
+
+pub fn border_between(a: Cell, b: Cell) -> Border? {
+  if are_neighbors(a, b) { Border { first: min(a, b), second: max(a, b) } } else { none }
+}
+
 // The cells of a straight walk from one cell to another, without the first.
 pub fn walk(from: Cell, to: Cell) -> List<Cell> {
   var steps = List<Cell>(), at = from

@@ -1,7 +1,7 @@
 // The leg's anatomy: its outline, the cells inside that, and where it joins the body.
 import shading { Vec2, vec2 }
 import ../shapes { blend, circle, limb, right_of }
-import ./grid { Cell }
+import ./grid { Border, Cell }
 
 pub const ankle = vec2(0.3, 16.5)
 pub const toe_tips: [Vec2; 3] = [vec2(16.6, 17), vec2(15, 22.8), vec2(6, 25)]
@@ -29,6 +29,10 @@ pub fn has(cell: Cell) -> Bool { flesh[cell] }
 pub const cells: List<Cell> = grid.cells.filter(has)
 
 pub fn neighbors(cell: Cell) -> List<Cell> { grid.neighbors(cell).filter(has) }
+
+pub const borders: List<Border> = cells.flat_map(cell => {
+  neighbors(cell).filter(next => cell < next).filter_map(next => grid.border_between(cell, next))
+})
 
 // The cell of the leg that's nearest to a place.
 pub fn nearest(at: Vec2) -> Cell {

@@ -1,0 +1,126 @@
+// All of the bird's heat, in whole numbers. Other modules can only move it by these methods, so the
+// rules here hold whatever they do.
+import ./grid { Border, Cell }
+
+// This much heat warms one cell by a degree Celsius. A cell at 0 °C holds none, so a cell's heat is
+// also its temperature.
+pub const degree = 100_000
+pub const normal_temperature = 41 * degree
+
+// The body is well mixed, and holds as much heat as this many cells.
+pub const body_size = 1200
+
+// A Rate is the share of a difference in temperature that's passed on at once, out of `whole`. Two
+// cells would overshoot each other if that could be more than half.
+pub const whole = 65_536
+pub type Rate = Int where 0 <= it <= whole / 2
+
+// Heat that comes in from something hotter than the bird counts as a negative loss.
+pub data Losses { leg: Int = 0, feathers: Int = 0, breath: Int = 0 }
+
+pub fn Losses.total(self) -> Int { @leg + @feathers + @breath }
+
+pub type Heat {
+  pub readonly body: Int,
+  pub readonly cells: List<Int>,
+  pub readonly made: Int = 0,
+  pub readonly lost: Losses = Losses {},
+  at_start: Int,
+} where cells.size == grid.cell_count
+  // The heat that's been made always equals the heat that's been stored plus the heat that's lost.
+  claim @made == (@body + @cells.sum() - @at_start) + (@lost.leg + @lost.feathers + @lost.breath)
+  // No method can balance the books by moving their starting point.
+  claim every method { @at_start == old @at_start }
+
+// The body starts at its normal temperature, and the leg at the one that's given.
+pub fn Heat.new(leg_temperature: Int) -> Heat {
+  claim result.made == 0 and result.lost == Losses {}
+
+  (body, cells) = (normal_temperature * body_size, List.filled(grid.cell_count, leg_temperature))
+  Heat { body, cells, at_start: body + cells.sum() }
+}
+
+pub fn Heat.body_temperature(self) -> Int { @body.floor_div(body_size) }
+
+// How much more heat the bird holds than it did at the start. This counts what's in every cell.
+pub fn Heat.stored(self) -> Int {
+  claim @made == result + @lost.leg + @lost.feathers + @lost.breath
+
+  @body + @cells.sum() - @at_start
+}
+
+spec fn is_between(value: Int, a: Int, b: Int) -> Bool { min(a, b) <= value <= max(a, b) }
+
+// The heat that passes from something at one temperature to something at another.
+pub fn passed(from: Int, to: Int, rate: Rate) -> Int {
+  claim is_between(2 * result, 0, from - to)
+  claim if rate > 0 and (from - to).abs() >= degree { result != 0 }
+
+  (from - to) * rate / whole
+}
+
+// ## Inside the bird
+
+pub fn Heat.make(edit self, amount: Size) {
+  claim identical(self, Heat { ..old self, body: old @body + amount, made: old @made + amount })
+
+  @body += amount
+  @made += amount
+}
+
+// Two neighbors trade heat.
+pub fn Heat.conduct(edit self, border: Border, rate: Rate) {
+  spec a = old @cells[border.first]
+  spec b = old @cells[border.second]
+
+  // The warmer one can only cool, by what the other gains, and never to below the other.
+  claim if a >= b { a >= @cells[border.first] >= @cells[border.second] >= b }
+  claim if a <= b { a <= @cells[border.first] <= @cells[border.second] <= b }
+  claim @cells[border.first] + @cells[border.second] == a + b
+  claim if rate > 0 and (a - b).abs() >= degree { @cells[border.first] != a }
+  claim every cell in 0..grid.cell_count {
+    cell == border.first or cell == border.second or @cells[cell] == (old @cells)[cell]
+  }
+
+  claim identical(self, Heat { ..old self, cells: @cells })
+
+  amount = passed(@cells[border.first], @cells[border.second], rate)
+  @cells[border.first] -= amount
+  @cells[border.second] += amount
+}
+
+// A cell at the top of the leg trades heat with the body.
+pub fn Heat.conduct_from_body(edit self, cell: Cell, rate: Rate) {
+  claim is_between(@cells[cell], old @cells[cell], old @body_temperature())
+  claim @body + @cells[cell] == old (@body + @cells[cell])
+
+  amount = passed(@body_temperature(), @cells[cell], rate)
+  @body -= amount
+  @cells[cell] += amount
+}
+
+// ## To the outside
+
+// A cell trades heat with the air, water or ground that it touches, which is too big to change.
+pub fn Heat.lose_from_cell(edit self, cell: Cell, outside: Int, rate: Rate) {
+  claim is_between(@cells[cell], old @cells[cell], outside)
+  claim @lost.leg + @cells[cell] == old (@lost.leg + @cells[cell])
+
+  amount = passed(@cells[cell], outside, rate)
+  @cells[cell] -= amount
+  @lost.leg += amount
+}
+
+pub fn Heat.lose_through_feathers(edit self, air: Int, rate: Rate) {
+  claim is_between(@body_temperature(), old @body_temperature(), air)
+
+  amount = passed(@body_temperature(), air, rate)
+  @body -= amount
+  @lost.feathers += amount
+}
+
+// Panting evaporates water, which takes heat away however warm the air is.
+pub fn Heat.pant(edit self, amount: Size) {
+  @body -= amount
+  @lost.breath += amount
+}

@@ -73,3 +73,15 @@ fn off_line(cell: Cell, from: Cell, to: Cell) -> Int {
   (right, down) = (across_of(to) - across_of(from), depth(to) - depth(from))
   ((across_of(cell) - across_of(from)) * down - (depth(cell) - depth(from)) * right).abs()
 }
+
+// The cells of a line that goes straight from each corner to the next. A corner is a column,
+// counted from the leg's middle, and a row.
+pub fn line_through(corners: [(Int, Int)]) -> List<Cell> {
+  var line = List<Cell>()
+  for (across, row) in corners {
+    corner = cell_at(across, row) else panic("a corner is off the grid")
+    if line.last() is some(last) { line.append(walk(last, corner)) } else { line.push(corner) }
+  }
+
+  line
+}

@@ -1,0 +1,108 @@
+// Where blood flows. It only ever moves along Circuits, and each is a complete path from the heart
+// back to the heart.
+import ./grid { Cell }
+import ./heat { whole }
+import ./leg
+import ./pressure { Flows }
+import ./vessels { Opening, Vessels }
+
+// The share of a cell's blood that moves on to the next in one tick, out of `whole`.
+pub type Flow = Int where 0 < it <= whole
+
+pub data Circuit { path: List<Cell>, flow: Flow }
+
+// The path starts at an artery, goes from neighbor to neighbor by vessels that are open, and never
+// comes to the same cell twice.
+pub spec fn leads_from_heart(path: [Cell], drawn: Vessels, opening: Opening) -> Bool {
+  path.size > 0
+    and leg.is_artery(path[0])
+    and (every k in 1..path.size { drawn.is_open(path[k - 1], path[k], opening) })
+    and every later in 0..path.size {
+      every earlier in 0..later { path[earlier] != path[later] }
+    }
+}
+
+pub spec fn is_complete(path: [Cell], drawn: Vessels, opening: Opening) -> Bool {
+  leads_from_heart(path, drawn, opening) and leg.is_vein(path[path.size - 1])
+}
+
+// Circuits can share vessels, and their flows add up there.
+pub type Circulation {
+  pub readonly vessels: Vessels,
+  pub readonly opening: Opening,
+  pub readonly circuits: List<Circuit>,
+}
+  claim every circuit in @circuits { is_complete(circuit.path, @vessels, @opening) }
+
+// Splits the flows that the pressures call for into circuits. Rounding leaves a few drops that lead
+// nowhere, and those don't flow.
+pub fn Circulation.new(drawn: Vessels, opening: Opening) -> Circulation {
+  claim identical(result.vessels, drawn) and result.opening == opening
+
+  var left = pressure.flows(drawn, opening), circuits = List<Circuit>()
+  for artery in leg.arteries {
+    if not leg.is_artery(artery) { continue }
+    loop {
+      path = follow_most_flow(drawn, opening, left, artery)
+      flow = take_flow(edit left, path) else break
+      if leg.is_vein(path[path.size - 1]) { circuits.push(Circuit { path, flow }) }
+    }
+  }
+
+  Circulation { vessels: drawn, opening, circuits }
+}
+
+// Goes downstream from an artery until it comes to a vein or can go no farther.
+fn follow_most_flow(drawn: Vessels, opening: Opening, left: Flows, artery: Cell) -> List<Cell> {
+  require leg.is_artery(artery)
+  claim leads_from_heart(result, drawn, opening)
+
+  var path: List<Cell> = [artery]
+  loop {
+    invariant leads_from_heart(path, drawn, opening)
+
+    at = path[path.size - 1]
+    ways = grid.neighbors(at).filter(next => {
+      left.has((at, next)) and drawn.is_open(at, next, opening) and not path.has(next)
+    })
+
+    if leg.is_vein(at) { return path }
+    path.push(ways.max_by(next => left.get((at, next)) else 0) else return path)
+  }
+}
+
+// Takes out of `left` as much as can flow along the whole path.
+fn take_flow(edit left: Flows, path: [Cell]) -> Flow? {
+  steps = List.filled_by(path.size - 1, k => (path[k], path[k + 1]))
+  flow = try Flow.of(min(try steps.map(step => left[step]).min(), whole))
+  for step in steps {
+    left[step] -= flow
+    if left[step] == 0 { _ = left.swap_remove(step) }
+  }
+
+  flow
+}
+
+// The flow from each cell to the next, over all the circuits.
+pub fn Circulation.flows(self) -> Flows {
+  var sums = Flows()
+  for circuit in @circuits {
+    for k in 1..circuit.path.size {
+      sums.get_or_insert((circuit.path[k - 1], circuit.path[k]), 0) += circuit.flow
+    }
+  }
+
+  sums
+}
+
+// The flow through each cell of the grid.
+pub fn Circulation.flow_by_cell(self) -> List<Int> {
+  var sums = List.filled(grid.cell_count, 0)
+  for circuit in @circuits {
+    for cell in circuit.path { sums[cell] += circuit.flow }
+  }
+
+  sums
+}
+
+pub fn Circulation.total_flow(self) -> Int { @circuits.sum(circuit => Int(circuit.flow)) }

@@ -1,0 +1,50 @@
+// The vessels that have been drawn. Each piece joins two neighboring cells, and has no direction of
+// its own: the heart's pressure decides which way the blood goes.
+import ./grid { Border, Cell }
+import ./leg
+
+pub type Kind = vessel | bypass
+
+// How far the bypasses are open. At 0 they're shut.
+pub const fully_open = 8
+pub type Opening = Int where 0 <= it <= fully_open
+
+pub data Vessels { pieces: Map<Border, Kind> = Map() }
+
+pub fn Vessels.kind_between(self, a: Cell, b: Cell) -> Kind? {
+  @pieces.get(try grid.border_between(a, b))
+}
+
+// Whether blood can get straight from one cell to the other.
+pub fn Vessels.is_open(self, a: Cell, b: Cell, opening: Opening) -> Bool {
+  claim if result { grid.are_neighbors(a, b) }
+  claim result
+    == (@kind_between(a, b) == :vessel or (@kind_between(a, b) == :bypass and opening > 0))
+
+  match @kind_between(a, b) else return false {
+    :vessel => true
+    :bypass => opening > 0
+  }
+}
+
+pub fn Vessels.joined_to(self, cell: Cell) -> List<Cell> {
+  grid.neighbors(cell).filter(next => @kind_between(cell, next) is not none)
+}
+
+pub fn Vessels.touches(self, cell: Cell) -> Bool { not @joined_to(cell).is_empty() }
+
+pub fn Vessels.has_bypass(self) -> Bool { @pieces.any((_, kind) => kind == :bypass) }
+
+// Joins each cell to the next. A piece that's there already keeps its kind.
+pub fn Vessels.draw(edit self, path: [Cell], kind: Kind) {
+  for k in 1..path.size {
+    border = grid.border_between(path[k - 1], path[k]) else continue
+    if leg.has(border.first) and leg.has(border.second) and not @pieces.has(border) {
+      @pieces[border] = kind
+    }
+  }
+}
+
+pub fn Vessels.erase(edit self, cell: Cell) {
+  @pieces.retain((border, _) => border.first != cell and border.second != cell)
+}

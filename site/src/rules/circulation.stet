@@ -11,18 +11,21 @@ pub type Flow = Int where 0 < it <= whole
 
 pub data Circuit { path: List<Cell>, flow: Flow }
 
-// The path starts at an artery, goes from neighbor to neighbor by vessels that are open, and never
-// comes to the same cell twice.
-pub spec fn leads_from_heart(path: [Cell], drawn: Vessels, opening: Opening) -> Bool {
-  path.size > 0
-    and leg.is_artery(path[0])
-    and (every k in 1..path.size { drawn.is_open(path[k - 1], path[k], opening) })
-    and every later in 0..path.size {
-      every earlier in 0..later { path[earlier] != path[later] }
-    }
+pub spec fn never_repeats(path: [Cell]) -> Bool {
+  every later in 0..path.size {
+    every earlier in 0..later { path[earlier] != path[later] }
+  }
 }
 
-pub spec fn is_complete(path: [Cell], drawn: Vessels, opening: Opening) -> Bool {
+// The path starts at an artery, and goes from neighbor to neighbor by vessels that are open.
+spec fn leads_from_heart(path: [Cell], drawn: Vessels, opening: Opening) -> Bool {
+  path.size > 0
+    and leg.is_artery(path[0])
+    and never_repeats(path)
+    and every k in 1..path.size { drawn.is_open(path[k - 1], path[k], opening) }
+}
+
+spec fn is_complete(path: [Cell], drawn: Vessels, opening: Opening) -> Bool {
   leads_from_heart(path, drawn, opening) and leg.is_vein(path[path.size - 1])
 }
 

@@ -1,5 +1,6 @@
 // All of the bird's heat, in whole numbers. Other modules can only move it by these methods, so the
 // rules here hold whatever they do.
+import ./circulation { Circulation, Flow }
 import ./grid { Border, Cell }
 
 // This much heat warms one cell by a degree Celsius. A cell at 0 °C holds none, so a cell's heat is
@@ -97,6 +98,64 @@ pub fn Heat.conduct_from_body(edit self, cell: Cell, rate: Rate) {
   amount = passed(@body_temperature(), @cells[cell], rate)
   @body -= amount
   @cells[cell] += amount
+}
+
+// ## In the blood
+
+// The heart pushes the blood along each circuit. This is the only way that blood moves any heat.
+pub fn Heat.pump(edit self, blood: Circulation) {
+  claim every cell in 0..grid.cell_count {
+    blood.circuits.any(circuit => circuit.path.has(cell)) or @cells[cell] == (old @cells)[cell]
+  }
+
+  claim if blood.circuits.is_empty() { identical(self, old self) }
+  claim @made == old @made and @lost == old @lost
+
+  for circuit in blood.circuits { @carry(circuit.path, circuit.flow) }
+}
+
+// Each cell passes a share of its blood to the next, and the last one passes it to the body.
+fn Heat.carry(edit self, path: [Cell], flow: Flow) {
+  proved require circulation.never_repeats(path)
+  spec before = old @cells
+  spec body = old @body_temperature()
+
+  claim every k in 0..path.size {
+    @cells[path[k]] == mixed(before[path[k]], upstream(body, before, path, k), flow)
+  }
+
+  claim every cell in 0..grid.cell_count { path.has(cell) or @cells[cell] == before[cell] }
+  claim @made == old @made and @lost == old @lost
+
+  var arriving = (@body_temperature() * flow).floor_div(whole)
+  @body -= arriving
+  for at, cell in path {
+    invariant arriving == share(upstream(body, before, path, at), flow)
+    invariant every k in at..path.size { @cells[path[k]] == before[path[k]] }
+    invariant every k in 0..at {
+      @cells[path[k]] == mixed(before[path[k]], upstream(body, before, path, k), flow)
+    }
+
+    leaving = (@cells[cell] * flow).floor_div(whole)
+    @cells[cell] += arriving - leaving
+    arriving = leaving
+  }
+
+  @body += arriving
+}
+
+// The temperature of the blood that comes to the path's cell number k.
+spec fn upstream(body: Int, cells: [Int], path: [Cell], k: Int) -> Int {
+  if 0 < k <= path.size and path[k - 1] < cells.size { cells[path[k - 1]] } else { body }
+}
+
+spec fn share(heat: Int, flow: Flow) -> Int { (heat * flow).floor_div(whole) }
+
+// Blood can't make a cell warmer or cooler than both the cell and the blood were.
+spec fn mixed(here: Int, arriving: Int, flow: Flow) -> Int {
+  claim is_between(result, here, arriving)
+
+  here - share(here, flow) + share(arriving, flow)
 }
 
 // ## To the outside

@@ -1,3 +1,5 @@
+import ./vessels { Vessels }
+
 const border = Border { first: 0, second: 1 }
 
 test "a warm cell passes the given share of the difference to a cool one" {
@@ -31,4 +33,20 @@ test "the body warms the top of the leg, and hardly notices" {
   heat.conduct_from_body(6, whole / 2)
   expect heat.cells[6] == 29 * degree
   expect heat.body_temperature() == normal_temperature - degree / 100
+}
+
+test "blood carries heat downstream, one cell in each tick, and cools the body as it returns" {
+  path = grid.line_through([(2, 0), (2, 2), (0, 2), (0, 0)])
+  var drawn = Vessels {}, heat = Heat(0)
+  drawn.draw(path, :vessel)
+  blood = Circulation(drawn, 0)
+
+  // With six pieces, 38,000 parts in 65,536 move on in each tick.
+  heat.pump(blood)
+  expect path.map(cell => heat.cells[cell]) == [2_377_319, 0, 0, 0, 0, 0, 0]
+  expect heat.body == normal_temperature * body_size - 2_377_319
+
+  heat.pump(blood)
+  expect heat.cells[path[1]] == 1_378_450 and heat.cells[path[2]] == 0
+  expect heat.stored() == 0
 }

@@ -21,6 +21,14 @@ pub data Losses { leg: Int = 0, feathers: Int = 0, breath: Int = 0 }
 
 pub fn Losses.total(self) -> Int { @leg + @feathers + @breath }
 
+pub fn Losses.since(self, earlier: Losses) -> Losses {
+  Losses {
+    leg: @leg - earlier.leg,
+    feathers: @feathers - earlier.feathers,
+    breath: @breath - earlier.breath,
+  }
+}
+
 pub type Heat {
   pub readonly body: Int,
   pub readonly cells: List<Int>,

@@ -3,15 +3,15 @@ import shading { Vec2, mix, saturate }
 
 pub fn circle(at: Vec2, center: Vec2, radius: F32) -> F32 { (at - center).length() - radius }
 
+// This is only exact on the outline, but that's where it matters.
+pub fn ellipse(at: Vec2, center: Vec2, radii: Vec2) -> F32 {
+  (((at - center) / radii).length() - 1) * min(radii.x, radii.y)
+}
+
 // A line with round ends, whose radius changes evenly along it.
 pub fn limb(at: Vec2, from: Vec2, to: Vec2, from_radius: F32, to_radius: F32) -> F32 {
   along = saturate((at - from).dot(to - from) / max((to - from).length_squared(), 1e-6))
   circle(at, from.mix(to, along), mix(from_radius, to_radius, along))
-}
-
-// Everything on the right hand of someone who walks from `from` to `to`, as seen on the screen.
-pub fn right_of(at: Vec2, from: Vec2, to: Vec2) -> F32 {
-  (at - from).cross((to - from).normalize_or_zero())
 }
 
 // The union of two shapes, with the crease between them filled in to about `width`.

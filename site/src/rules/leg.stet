@@ -1,6 +1,6 @@
 // The leg's anatomy: its outline, the cells inside that, and where it joins the body.
 import shading { Vec2, vec2 }
-import ../shapes { blend, circle, limb, right_of }
+import ../shapes { blend, circle, limb }
 import ./grid { Border, Cell }
 
 pub const ankle = vec2(0.3, 16.5)
@@ -15,11 +15,11 @@ pub fn outline(at: Vec2) -> F32 {
   blend(blend(shank, thigh, 2), foot, 2)
 }
 
-// The web between two toes is a triangle with a scallop out of its free edge.
+// The web between two toes is a fan with a scallop out of its free edge.
 fn web(at: Vec2, first: Vec2, second: Vec2) -> F32 {
-  sides = max(right_of(at, ankle, first), right_of(at, second, ankle))
-  scallop = circle(at, first.mix(second, 0.5) - (second - first).perpendicular(), 0)
-  max(max(sides, right_of(at, first, second)), (second - first).length() * 1.1 - scallop)
+  (middle, gap) = (first.mix(second, 0.5), second - first)
+  fan = limb(at, ankle, middle, 1, gap.length() / 2)
+  max(fan, -circle(at, middle - gap.perpendicular(), gap.length() * 1.1))
 }
 
 const flesh: List<Bool> = grid.cells.map(cell => outline(grid.center(cell)) < 0)

@@ -1,0 +1,57 @@
+import shading { vec2 }
+import test_tabs { open_tab, wait }
+import ./browsing {
+  brightness, color_in_landscape, color_in_lens, is_blue, is_red, look, open_page,
+}
+
+with test_tabs
+
+test "the leg is red at the top and blue at the foot, inside orange skin" {
+  tab = open_page()
+  look(tab)
+  expect is_red(color_in_lens(tab, vec2(-2.6, 0.5)))
+  expect is_blue(color_in_lens(tab, vec2(8.66, 19)))
+
+  skin = color_in_lens(tab, vec2(4.5, 9.5))
+  expect skin.r > 200 and 90 < skin.g < 170 and skin.b < 70
+}
+
+test "a vessel is brighter than the flesh, and its blood cools on the way down" {
+  tab = open_page()
+  look(tab)
+  (high, low) = (color_in_lens(tab, vec2(-0.87, 2)), color_in_lens(tab, vec2(-0.87, 17)))
+  expect is_red(high) and is_blue(low)
+  expect brightness(low) > brightness(color_in_lens(tab, vec2(-2.6, 16.5))) + 30
+}
+
+test "the heart is above the leg, with red arteries and blue veins to draw from" {
+  tab = open_page()
+  look(tab)
+  expect color_in_lens(tab, vec2(0.8, -5)).g < 60 and is_red(color_in_lens(tab, vec2(0.8, -5)))
+  expect is_red(color_in_lens(tab, vec2(1.73, -0.25)))
+  expect is_blue(color_in_lens(tab, vec2(3.46, 0.25)))
+}
+
+test "the duck has a green head, a pale belly and an orange leg" {
+  tab = open_page()
+  look(tab)
+  head = color_in_landscape(tab, vec2(23, -57))
+  expect head.g > head.r + 50 and head.g > head.b + 20
+  expect color_in_landscape(tab, vec2(-5, -14)).g > 170
+  expect is_red(color_in_landscape(tab, vec2(0, 9)))
+}
+
+test "a browser with no GPU is told so" {
+  tab = open_tab("/")
+  wait(1s)
+  expect tab.is_visible("This page needs WebGPU.")
+}
+
+test "the picture comes back after the GPU is lost" {
+  tab = open_page()
+  tab.lose_gpu(1s)
+  wait(5s)
+  look(tab)
+  expect is_red(color_in_lens(tab, vec2(-2.6, 0.5)))
+  expect not tab.is_visible("This page needs WebGPU.")
+}

@@ -1,0 +1,55 @@
+// Helpers for the tests that open the page.
+import page
+import shading { Vec2 }
+import test_tabs { BrowserTab, TestColor, css, open_blank_tab, wait }
+import ./picture/landscape
+import ./picture/lens
+
+pub const close_up = css(".lens canvas")
+
+// Drawing is slow without a real GPU, so it's off until a test looks.
+pub fn open_page(width: Int = 1000, height: Int = 640) -> BrowserTab {
+  tab = open_blank_tab()
+  tab.add_gpu()
+  tab.resize(width, height)
+  tab.set_frame_rate(10)
+  tab.visit("/")
+  tab.set_gpu_drawing(false)
+  wait(200ms)
+  tab
+}
+
+// Draws a fresh picture.
+pub fn look(tab: BrowserTab) {
+  tab.set_gpu_drawing(true)
+  wait(200ms)
+  tab.set_gpu_drawing(false)
+}
+
+// The pixel of the close-up that shows a place in the world.
+pub fn pixel_of(tab: BrowserTab, at: Vec2) -> (F64, F64) {
+  (box, uv) = (tab.bounding_box(close_up), lens.to_uv(at))
+  (F64(uv.x) * box.width, F64(uv.y) * box.height)
+}
+
+pub fn color_in_lens(tab: BrowserTab, at: Vec2) -> TestColor {
+  (x, y) = pixel_of(tab, at)
+  tab.color_at(close_up, x, y)
+}
+
+fn rect_of(tab: BrowserTab, selector: Str) -> page.Rect {
+  box = tab.bounding_box(css(selector))
+  page.Rect { x: box.x, y: box.y, width: box.width, height: box.height }
+}
+
+pub fn color_in_landscape(tab: BrowserTab, at: Vec2) -> TestColor {
+  layout = landscape.Layout { canvas: rect_of(tab, ".landscape"), perch: rect_of(tab, ".perch") }
+  uv = (at - layout.camera().top_left) / layout.camera().size
+  tab.color_at(css(".landscape"), F64(uv.x) * layout.canvas.width, F64(uv.y) * layout.canvas.height)
+}
+
+pub fn is_red(color: TestColor) -> Bool { color.r > color.b + 50 and color.r > color.g + 50 }
+
+pub fn is_blue(color: TestColor) -> Bool { color.b > color.r + 50 and color.b > color.g }
+
+pub fn brightness(color: TestColor) -> Int { max(color.r, max(color.g, color.b)) }

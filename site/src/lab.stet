@@ -1,0 +1,19 @@
+// The page's state, and all that a person can do to it.
+import ./world { World, steps_per_second }
+
+pub var world = World()
+
+// A hidden tab gets no frames, and the world doesn't try to catch up on what it missed.
+const most_steps_at_once = 6.25
+
+// This starts part of the way to a step, so that frames which come a little early or late don't
+// get none and two.
+var steps_due = 0.25
+
+pub fn advance(seconds: F64) {
+  @steps_due = min(@steps_due + seconds * F64(steps_per_second), most_steps_at_once)
+  while @steps_due >= 1.0 {
+    @world.step()
+    @steps_due -= 1.0
+  }
+}

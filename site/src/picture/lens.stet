@@ -1,0 +1,38 @@
+// The close-up, in which the leg is cut away.
+import browser
+import graphics { RenderPass }
+import shading { Camera2d, Vec2, srgb, vec2 }
+import ../world { World }
+import ./duck
+import ./flesh
+import ./heart
+import ./paint
+import ./tubes
+
+// The part of the world that it shows. style.css gives its canvas the same shape.
+pub const camera = Camera2d { top_left: vec2(-10.5, -9.2), size: vec2(32, 38) }
+
+// A place in the world, as shares of the close-up's width and height.
+pub fn to_uv(at: Vec2) -> Vec2 { (at - camera.top_left) / camera.size }
+
+pub fn draw(canvas: HTMLCanvasElement, world: World) {
+  graphics.resize_to_display(canvas)
+  frame = graphics.Frame.new(canvas)
+  pixel_size = camera.size.y / F32(frame.height)
+  frame.render_to_screen(srgb(0x16233f), (edit pass) => {
+    pass.camera = camera
+    flesh.draw_skin(edit pass, shading.white, pixel_size)
+    duck.draw(edit pass, world.pose(), shading.white, pixel_size)
+    draw_cutaway(edit pass, world, pixel_size)
+  })
+}
+
+fn draw_cutaway(edit pass: RenderPass, world: World, pixel_size: F32) {
+  (bird, time) = (world.bird, world.time)
+  heart.draw_body(edit pass, paint.degrees(bird.heat.body_temperature()), pixel_size)
+  flesh.draw_cells(edit pass, bird.heat, pixel_size)
+  flesh.draw_cut_edge(edit pass, pixel_size)
+  tubes.draw(edit pass, heart.trunks(bird, time) + tubes.in_leg(bird, time), pixel_size)
+  heart.draw(edit pass, F32(time), pixel_size)
+  heart.draw_ends(edit pass, pixel_size)
+}

@@ -2,6 +2,7 @@
 import browser
 import gpu
 import ./lab
+import ./panels
 import ./picture/landscape
 import ./picture/lens
 
@@ -38,7 +39,13 @@ task play {
 view Page() {
   <main>
     <canvas class="landscape" aria-hidden="true" on.mount={@wide_view = element}></canvas>
-    <div class="perch" role="img" aria-label="A duck that stands on one leg"></div>
+    <div class="story">
+      <header>
+        <h1>"Warm Bird, Cold Feet"</h1>
+        <panels.Places/>
+      </header>
+      <div class="perch" role="img" aria-label="A duck that stands on one leg"></div>
+    </div>
     <div class="lens">
       <canvas
         role="img"

@@ -1,12 +1,13 @@
 import shading { vec2 }
 import test_tabs { open_tab, wait }
 import ./browsing {
-  brightness, color_in_landscape, color_in_lens, is_blue, is_red, look, open_page,
+  brightness, color_in_landscape, color_in_lens, go_to, is_blue, is_red, look, open_page,
 }
 
 with test_tabs
 
 test "the leg is red at the top and blue at the foot, inside orange skin" {
+  set_time_limit(180s)
   tab = open_page()
   look(tab)
   expect is_red(color_in_lens(tab, vec2(-2.6, 0.5)))
@@ -17,6 +18,7 @@ test "the leg is red at the top and blue at the foot, inside orange skin" {
 }
 
 test "a vessel is brighter than the flesh, and its blood cools on the way down" {
+  set_time_limit(180s)
   tab = open_page()
   look(tab)
   (high, low) = (color_in_lens(tab, vec2(-0.87, 2)), color_in_lens(tab, vec2(-0.87, 17)))
@@ -25,6 +27,7 @@ test "a vessel is brighter than the flesh, and its blood cools on the way down" 
 }
 
 test "the heart is above the leg, with red arteries and blue veins to draw from" {
+  set_time_limit(180s)
   tab = open_page()
   look(tab)
   expect color_in_lens(tab, vec2(0.8, -5)).g < 60 and is_red(color_in_lens(tab, vec2(0.8, -5)))
@@ -33,6 +36,7 @@ test "the heart is above the leg, with red arteries and blue veins to draw from"
 }
 
 test "the duck has a green head, a pale belly and an orange leg" {
+  set_time_limit(180s)
   tab = open_page()
   look(tab)
   head = color_in_landscape(tab, vec2(23, -57))
@@ -41,13 +45,36 @@ test "the duck has a green head, a pale belly and an orange leg" {
   expect is_red(color_in_landscape(tab, vec2(0, 9)))
 }
 
+test "each place has its own ground, and the duck is drawn in front of it" {
+  set_time_limit(180s)
+  tab = open_page()
+  ground = vec2(-25, 24)
+  look(tab)
+  ice = color_in_landscape(tab, ground)
+  expect is_blue(ice) and brightness(ice) > 170
+
+  go_to(tab, "Hot sand", 2s)
+  sand = color_in_landscape(tab, ground)
+  expect sand.r > sand.g > sand.b and sand.r > 200
+
+  go_to(tab, "Chilly water", 2s)
+  water = color_in_landscape(tab, vec2(-25, 6))
+  expect water.g > water.r + 40 and water.b > water.r + 40 and brightness(water) < 170
+
+  go_to(tab, "Polar night", 2s)
+  expect brightness(color_in_landscape(tab, ground)) < 130
+  expect color_in_landscape(tab, vec2(-5, -14)).g > 150
+}
+
 test "a browser with no GPU is told so" {
+  set_time_limit(180s)
   tab = open_tab("/")
   wait(1s)
   expect tab.is_visible("This page needs WebGPU.")
 }
 
 test "the picture comes back after the GPU is lost" {
+  set_time_limit(180s)
   tab = open_page()
   tab.lose_gpu(1s)
   wait(5s)

@@ -26,6 +26,13 @@ pub fn look(tab: BrowserTab) {
   tab.set_gpu_drawing(false)
 }
 
+// Takes the duck somewhere, and looks after a while.
+pub fn go_to(tab: BrowserTab, place: Str, time: Duration) {
+  tab.click(place)
+  wait(time)
+  look(tab)
+}
+
 // The pixel of the close-up that shows a place in the world.
 pub fn pixel_of(tab: BrowserTab, at: Vec2) -> (F64, F64) {
   (box, uv) = (tab.bounding_box(close_up), lens.to_uv(at))

@@ -2,10 +2,9 @@
 import browser
 import graphics
 import page { Rect }
-import shading { Camera2d, Vec2, srgb, vec2 }
+import shading { Camera2d, Vec2, vec2 }
 import ../world { World }
-import ./duck
-import ./flesh
+import ./outdoors
 
 // The part of the world that the duck takes up.
 const duck_area = Camera2d { top_left: vec2(-56, -72), size: vec2(114, 102) }
@@ -33,13 +32,12 @@ fn corner_of(box: Rect) -> Vec2 { vec2(F32(box.x), F32(box.y)) }
 fn size_of(box: Rect) -> Vec2 { vec2(F32(box.width), F32(box.height)) }
 
 pub fn draw(canvas: HTMLCanvasElement, world: World, layout: Layout) {
-  graphics.resize_to_display(canvas)
+  graphics.resize_to_display(canvas, most_pixels: 2_500_000)
   frame = graphics.Frame.new(canvas)
   camera = layout.camera()
   pixel_size = camera.size.y / F32(frame.height)
-  frame.render_to_screen(srgb(0x46537f), (edit pass) => {
+  frame.render_to_screen(shading.black, (edit pass) => {
     pass.camera = camera
-    flesh.draw_skin(edit pass, shading.white, pixel_size)
-    duck.draw(edit pass, world.pose(), shading.white, pixel_size)
+    outdoors.draw(edit pass, world, shading.white, pixel_size)
   })
 }

@@ -1,11 +1,11 @@
 // The close-up, in which the leg is cut away.
 import browser
 import graphics { RenderPass }
-import shading { Camera2d, Vec2, srgb, vec2 }
+import shading { Camera2d, Vec2, vec2 }
 import ../world { World }
-import ./duck
 import ./flesh
 import ./heart
+import ./outdoors
 import ./paint
 import ./tubes
 
@@ -19,10 +19,9 @@ pub fn draw(canvas: HTMLCanvasElement, world: World) {
   graphics.resize_to_display(canvas)
   frame = graphics.Frame.new(canvas)
   pixel_size = camera.size.y / F32(frame.height)
-  frame.render_to_screen(srgb(0x16233f), (edit pass) => {
+  frame.render_to_screen(shading.black, (edit pass) => {
     pass.camera = camera
-    flesh.draw_skin(edit pass, shading.white, pixel_size)
-    duck.draw(edit pass, world.pose(), shading.white, pixel_size)
+    outdoors.draw(edit pass, world, world.look.shade, pixel_size)
     draw_cutaway(edit pass, world, pixel_size)
   })
 }

@@ -69,7 +69,7 @@ pub fn steps_between(a: Cell, b: Cell) -> Int {
 }
 
 // This grows with a cell's distance from the line through two others.
-fn off_line(cell: Cell, from: Cell, to: Cell) -> Int {
+pub fn off_line(cell: Cell, from: Cell, to: Cell) -> Int {
   (right, down) = (across_of(to) - across_of(from), depth(to) - depth(from))
   ((across_of(cell) - across_of(from)) * down - (depth(cell) - depth(from)) * right).abs()
 }

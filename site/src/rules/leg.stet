@@ -35,9 +35,11 @@ pub const borders: List<Border> = cells.flat_map(cell => {
 })
 
 // The cell of the leg that's nearest to a place.
-pub fn nearest(at: Vec2) -> Cell {
-  var best = cells[0]
-  for cell in cells {
+pub fn nearest(at: Vec2) -> Cell { nearest_of(cells, at) }
+
+pub fn nearest_of(choices: [Cell], at: Vec2) -> Cell {
+  var best = choices[0]
+  for cell in choices {
     if (grid.center(cell) - at).length() < (grid.center(best) - at).length() { best = cell }
   }
 

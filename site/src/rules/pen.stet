@@ -1,0 +1,115 @@
+// Turns an unsteady hand into vessels. A vein has to run right beside an artery without joining it,
+// so the pen keeps to its column, steers round other vessels, and joins them where it starts and
+// ends.
+import shading { Vec2 }
+import ./grid { Cell }
+import ./leg
+import ./vessels { Kind, Vessels }
+
+pub type Tool = draw(Kind) | erase
+
+// The pen stays in its column until the pointer is this far to one side.
+const column_grip: F32 = 0.62
+
+// It crosses a vessel if going round would take more than this many extra steps.
+const longest_detour = 4
+
+// Going back over this many of the latest cells takes them out again.
+const retraceable = 4
+
+// The cell that the pointer is on, if it's on the leg or just beside it.
+pub fn cell_under(at: Vec2) -> Cell? {
+  if leg.outline(at) < 1 { aim(at) } else { none }
+}
+
+// Near the top of the leg, the arteries and veins draw the pen to them.
+fn aim(at: Vec2) -> Cell {
+  end = leg.nearest_of(leg.arteries + leg.veins, at)
+  if at.y < 0.6 and (grid.center(end).x - at.x).abs() < 1 { end } else { leg.nearest(at) }
+}
+
+// One press of the pointer. `loose_end` leads on from `cells` to a vessel that the pointer is on,
+// and is forgotten if the pointer moves off again.
+pub type Stroke {
+  tool: Tool,
+  pub readonly before: Vessels,
+  cells: List<Cell>,
+  loose_end: List<Cell> = [],
+}
+
+pub fn Stroke.new(tool: Tool, take before: Vessels, start: Cell) -> Stroke {
+  Stroke { tool, before, cells: [start] }
+}
+
+pub fn Stroke.tip(self) -> Cell { @loose_end.last() else @last_cell() }
+
+fn Stroke.last_cell(self) -> Cell { @cells[@cells.size - 1] }
+
+// The vessels as they'd be if the stroke ended now.
+pub fn Stroke.vessels(self) -> Vessels {
+  var drawn = copy @before
+  match @tool {
+    :draw(kind) => drawn.draw(@cells + @loose_end, kind)
+    :erase => for cell in @cells { drawn.erase(cell) }
+  }
+
+  drawn
+}
+
+pub fn Stroke.follow(edit self, pointer: Vec2) {
+  column = grid.center(@last_cell()).x
+  is_gripped = (pointer.x - column).abs() < column_grip and pointer.y > 0.6
+  @reach(aim(if is_gripped { Vec2 { x: column, y: pointer.y } } else { pointer }))
+}
+
+pub fn Stroke.reach(edit self, target: Cell) {
+  @loose_end.clear()
+  if @tool == :erase {
+    @cells.append(grid.walk(@last_cell(), target))
+  } else if @cells.find(target) is some(k) and @cells.size - k <= retraceable {
+    @cells.truncate(k + 1)
+  } else if @is_taken(target) {
+    @loose_end = @way_to(target)
+  } else {
+    @cells.append(@way_to(target))
+  }
+}
+
+fn Stroke.is_taken(self, cell: Cell) -> Bool {
+  leg.is_artery(cell) or leg.is_vein(cell) or @cells.has(cell) or @before.touches(cell)
+}
+
+fn Stroke.way_to(self, target: Cell) -> List<Cell> {
+  direct = way(@last_cell(), target, _ => true) else panic("the leg is all of one piece")
+  round = way(@last_cell(), target, cell => not @is_taken(cell)) else return direct
+  if round.size <= direct.size + longest_detour { round } else { direct }
+}
+
+// The straightest of the shortest ways through the leg, without its first cell.
+fn way(from: Cell, to: Cell, is_free: fn(Cell) -> Bool) -> List<Cell>? {
+  steps = steps_to(to, cell => cell == from or is_free(cell))
+  var cells = List<Cell>(), at = from
+  for left in reverse 0..(try steps.get(from)) {
+    closer = leg.neighbors(at).filter(next => steps.get(next) == left)
+    at = try closer.min_by(next => grid.off_line(next, from, to))
+    cells.push(at)
+  }
+
+  cells
+}
+
+// How many steps from the goal each cell is, if there's a way there through free cells.
+fn steps_to(goal: Cell, is_free: fn(Cell) -> Bool) -> Map<Cell, Int> {
+  var steps = Map<Cell, Int>(), waiting = Deque<Cell>()
+  steps[goal] = 0
+  waiting.push_back(goal)
+  while waiting.pop_front() is some(cell) {
+    for next in leg.neighbors(cell) {
+      if steps.has(next) or not is_free(next) { continue }
+      steps[next] = steps[cell] + 1
+      waiting.push_back(next)
+    }
+  }
+
+  steps
+}

@@ -1,0 +1,61 @@
+import random
+import shading { vec2 }
+import ./designs { Design }
+
+fn cell(across: Int, row: Int) -> Cell { grid.cell_at(across, row) else panic("off the grid") }
+
+fn line(corners: [(Int, Int)]) -> Vessels {
+  var drawn = Vessels {}
+  drawn.draw(grid.line_through(corners), :vessel)
+  drawn
+}
+
+test "a shaky hand can draw a vein right beside an artery, without joining it" (seed: u16) {
+  var rng = random.new(seed)
+  var stroke = Stroke(:draw(:vessel), line([(-2, 0), (-1, 0), (-1, 14)]), cell(-1, 14))
+  stroke.reach(cell(0, 14))
+
+  // The hand strays as far as the artery's far side, and most of the way to the next column.
+  for k in 0..45 {
+    stroke.follow(vec2(F32(rng.float() * 1.7 - 1.1), 14 - F32(k) * 0.3))
+  }
+
+  stroke.follow(vec2(0, -1))
+  expect stroke.vessels() == line([(-2, 0), (-1, 0), (-1, 14), (0, 14), (0, 0)])
+}
+
+test "a stroke that ends on a vessel joins it" {
+  var stroke = Stroke(:draw(:bypass), Design.side_by_side.vessels(), cell(-4, 0))
+  stroke.reach(cell(-4, 15))
+  stroke.reach(cell(-1, 16))
+  expect stroke.vessels() == Design.bypassed.vessels()
+}
+
+test "a stroke right across a vessel joins it too" {
+  var stroke = Stroke(:draw(:vessel), line([(0, 0), (0, 20)]), cell(-2, 7))
+  stroke.reach(cell(2, 7))
+  expect stroke.vessels().pieces.size == 20 + 4
+  expect stroke.vessels().joined_to(cell(0, 7)).size == 4
+}
+
+test "going back over a stroke takes it out" {
+  var stroke = Stroke(:draw(:vessel), Vessels {}, cell(2, 0))
+  for row in [8, 6, 5] { stroke.reach(cell(2, row)) }
+  expect stroke.vessels() == line([(2, 0), (2, 5)])
+}
+
+test "the eraser takes out all that it passes over, and nothing beside it" {
+  var stroke = Stroke(:erase, line([(-1, 2), (-1, 14), (0, 14), (0, 2)]), cell(0, 2))
+  stroke.reach(cell(0, 14))
+  expect stroke.vessels() == line([(-1, 2), (-1, 14)])
+}
+
+test "wherever the pointer goes, the vessel is unbroken and inside the leg" (moves: [(i8, i8); 6]) {
+  var stroke = Stroke(:draw(:vessel), Vessels {}, cell(2, 0))
+  for (x, y) in moves { stroke.follow(vec2(F32(x), F32(y)) / 4) }
+  path = stroke.cells + stroke.loose_end
+  expect path.all(leg.has)
+  for k in 1..path.size { expect stroke.vessels().is_open(path[k - 1], path[k], 0) }
+}
+
+expect cell_under(vec2(12, 6)) is none and cell_under(vec2(1.2, -2)) == cell(2, 0)

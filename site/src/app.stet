@@ -1,10 +1,14 @@
 // The page. It finds a GPU, and then moves the world on and draws it at each frame.
 import browser
 import gpu
+import widgets/shortcuts
+import widgets/tooltips
+import ./bench
 import ./lab
 import ./panels
 import ./picture/landscape
 import ./picture/lens
+import ./sketch
 
 var wide_view: HTMLCanvasElement? = none
 var close_up: HTMLCanvasElement? = none
@@ -31,13 +35,17 @@ task play {
     now = await Window.next_frame()
     lab.advance((now - last_frame) / 1000.0)
     last_frame = now
-    lens.draw(near, lab.world)
+    lens.draw(near, lab.world, sketch.cursor)
     if landscape.Layout.measure() is some(layout) { landscape.draw(far, lab.world, layout) }
   }
 }
 
 view Page() {
-  <main>
+  var listener = shortcuts.Listener()
+
+  <main
+    on.keydown={if @listener.press(event, bench.commands) is some(chosen) { bench.run(chosen) }}
+  >
     <canvas class="landscape" aria-hidden="true" on.mount={@wide_view = element}></canvas>
     <div class="story">
       <header>
@@ -47,12 +55,11 @@ view Page() {
       <div class="perch" role="img" aria-label="A duck that stands on one leg"></div>
     </div>
     <div class="lens">
-      <canvas
-        role="img"
-        aria-label="A cutaway of a duck's leg, in which colors show the temperature of each cell."
-        on.mount={@close_up = element}
-      ></canvas>
+      <bench.Cutaway on.ready={@close_up = value}/>
+      <bench.Tools/>
+      <bench.Designs/>
       if @has_gpu == false { <p class="alert" role="alert">"This page needs WebGPU."</p> }
     </div>
+    <tooltips.Tooltips/>
   </main>
 }

@@ -1,7 +1,8 @@
 import shading { vec2 }
 import test_tabs { open_tab, wait }
 import ./browsing {
-  brightness, color_in_landscape, color_in_lens, go_to, is_blue, is_red, look, open_page,
+  brightness, color_in_landscape, color_in_lens, drag_through, go_to, is_gray, is_blue, is_red,
+  look, open_page,
 }
 
 with test_tabs
@@ -64,6 +65,48 @@ test "each place has its own ground, and the duck is drawn in front of it" {
   go_to(tab, "Polar night", 2s)
   expect brightness(color_in_landscape(tab, ground)) < 130
   expect color_in_landscape(tab, vec2(-5, -14)).g > 150
+}
+
+test "a vessel that's drawn stays gray until it gets back to the heart" {
+  set_time_limit(180s)
+  tab = open_page()
+  tab.click("No vessels")
+  drag_through(tab, [vec2(1.73, 0), vec2(1.73, 9), vec2(3.46, 9)])
+  look(tab)
+  expect is_gray(color_in_lens(tab, vec2(1.73, 4)))
+
+  drag_through(tab, [vec2(3.46, 9), vec2(3.46, -1)])
+  wait(2s)
+  look(tab)
+  blood = color_in_lens(tab, vec2(1.73, 2))
+  expect is_red(blood) and blood.r > 230
+}
+
+test "erasing a piece stops the blood, and Undo starts it again" {
+  set_time_limit(180s)
+  tab = open_page()
+  expect tab.is_disabled("Undo")
+  tab.press("e")
+  drag_through(tab, [vec2(0, 8), vec2(0, 9)])
+  look(tab)
+  expect is_gray(color_in_lens(tab, vec2(-0.87, 3)))
+
+  tab.click("Undo")
+  look(tab)
+  expect not is_gray(color_in_lens(tab, vec2(-0.87, 3)))
+  expect tab.is_disabled("Undo") and tab.is_enabled("Redo")
+}
+
+test "the keyboard can draw, and a ring shows where its pen is" {
+  set_time_limit(180s)
+  tab = open_page()
+  for key in "down left left space down down down down space".split(' ') {
+    tab.press_in(browsing.close_up, key)
+  }
+
+  look(tab)
+  expect is_gray(color_in_lens(tab, vec2(-3.46, 2)))
+  expect color_in_lens(tab, vec2(-3.46, 4.72)).g > 150
 }
 
 test "a browser with no GPU is told so" {

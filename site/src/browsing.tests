@@ -8,7 +8,7 @@ import ./picture/lens
 pub const close_up = css(".lens canvas")
 
 // Drawing is slow without a real GPU, so it's off until a test looks.
-pub fn open_page(width: Int = 1000, height: Int = 640) -> BrowserTab {
+pub fn open_page(width: Int = 860, height: Int = 520) -> BrowserTab {
   tab = open_blank_tab()
   tab.add_gpu()
   tab.resize(width, height)
@@ -39,6 +39,19 @@ pub fn pixel_of(tab: BrowserTab, at: Vec2) -> (F64, F64) {
   (F64(uv.x) * box.width, F64(uv.y) * box.height)
 }
 
+pub fn point_at(tab: BrowserTab, at: Vec2) {
+  (x, y) = pixel_of(tab, at)
+  tab.point_at(close_up, x, y)
+}
+
+// Drags the pointer through places in the world.
+pub fn drag_through(tab: BrowserTab, places: [Vec2]) {
+  point_at(tab, places[0])
+  tab.pointer_down()
+  for at in places[1..] { point_at(tab, at) }
+  tab.pointer_up()
+}
+
 pub fn color_in_lens(tab: BrowserTab, at: Vec2) -> TestColor {
   (x, y) = pixel_of(tab, at)
   tab.color_at(close_up, x, y)
@@ -58,5 +71,10 @@ pub fn color_in_landscape(tab: BrowserTab, at: Vec2) -> TestColor {
 pub fn is_red(color: TestColor) -> Bool { color.r > color.b + 50 and color.r > color.g + 50 }
 
 pub fn is_blue(color: TestColor) -> Bool { color.b > color.r + 50 and color.b > color.g }
+
+// A vessel with no blood flowing in it is gray.
+pub fn is_gray(color: TestColor) -> Bool {
+  brightness(color) > 110 and brightness(color) - min(color.r, min(color.g, color.b)) < 25
+}
 
 pub fn brightness(color: TestColor) -> Int { max(color.r, max(color.g, color.b)) }

@@ -1,11 +1,18 @@
 // The page's state, and all that a person can do to it.
 import ./rules/place { Place }
+import ./rules/vessels { Vessels }
 import ./world { World, steps_per_second }
 
 pub var world = World()
 pub live place = @world.bird.place
 
 pub fn move_to(destination: Place) { @world.bird.move_to(destination) }
+
+pub fn vessels() -> Vessels { @world.bird.blood.vessels }
+
+pub fn set_vessels(drawn: Vessels) {
+  if drawn != @world.bird.blood.vessels { @world.bird.set_vessels(drawn) }
+}
 
 // A hidden tab gets no frames, and the world doesn't try to catch up on what it missed.
 const most_steps_at_once = 6.25

@@ -2,6 +2,7 @@
 import browser
 import graphics { RenderPass }
 import shading { Camera2d, Vec2, vec2 }
+import ../rules/grid { Cell }
 import ../world { World }
 import ./flesh
 import ./heart
@@ -15,7 +16,9 @@ pub const camera = Camera2d { top_left: vec2(-10.5, -9.2), size: vec2(32, 38) }
 // A place in the world, as shares of the close-up's width and height.
 pub fn to_uv(at: Vec2) -> Vec2 { (at - camera.top_left) / camera.size }
 
-pub fn draw(canvas: HTMLCanvasElement, world: World) {
+pub fn from_uv(uv: Vec2) -> Vec2 { camera.top_left + uv * camera.size }
+
+pub fn draw(canvas: HTMLCanvasElement, world: World, cursor: Cell?) {
   graphics.resize_to_display(canvas)
   frame = graphics.Frame.new(canvas)
   pixel_size = camera.size.y / F32(frame.height)
@@ -23,6 +26,7 @@ pub fn draw(canvas: HTMLCanvasElement, world: World) {
     pass.camera = camera
     outdoors.draw(edit pass, world, world.look.shade, pixel_size)
     draw_cutaway(edit pass, world, pixel_size)
+    if cursor is some(cell) { draw_cursor(edit pass, grid.center(cell), pixel_size) }
   })
 }
 
@@ -34,4 +38,11 @@ fn draw_cutaway(edit pass: RenderPass, world: World, pixel_size: F32) {
   tubes.draw(edit pass, heart.trunks(bird, time) + tubes.in_leg(bird, time), pixel_size)
   heart.draw(edit pass, F32(time), pixel_size)
   heart.draw_ends(edit pass, pixel_size)
+}
+
+fn draw_cursor(edit pass: RenderPass, center: Vec2, pixel_size: F32) {
+  paint.area(edit pass, center - vec2(1, 1), center + vec2(1, 1), at => {
+    ring = ((at - center).length() - 0.72).abs() - 0.07
+    paint.coat(shading.transparent, shading.white, paint.cover(ring, pixel_size))
+  })
 }

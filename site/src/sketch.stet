@@ -1,0 +1,94 @@
+// The pen in the person's hand: which tool it is, where it is, and what it has done.
+import shading { Vec2 }
+import extra/undo
+import ./lab
+import ./rules/designs { Design }
+import ./rules/grid { Cell }
+import ./rules/leg
+import ./rules/pen { Stroke, Tool }
+import ./rules/vessels { Vessels }
+
+pub var tool = Tool.draw(:vessel)
+pub var cursor: Cell? = none
+var stroke: Stroke? = none
+var history = undo.History<Vessels>.new(200)
+
+pub live can_undo = @history.can_undo()
+pub live can_redo = @history.can_redo()
+
+pub fn choose(chosen: Tool) {
+  lift()
+  @tool = chosen
+}
+
+pub fn press(at: Vec2) {
+  lift()
+  @cursor = pen.cell_under(at)
+  begin_stroke()
+}
+
+fn begin_stroke() {
+  @stroke = Stroke(@tool, lab.vessels(), @cursor else return)
+  show_stroke()
+}
+
+pub fn move(at: Vec2) {
+  if edit @stroke is some(held) {
+    held.follow(at)
+    show_stroke()
+  } else {
+    @cursor = pen.cell_under(at)
+  }
+}
+
+fn show_stroke() {
+  held = @stroke else return
+  @cursor = held.tip()
+  lab.set_vessels(held.vessels())
+}
+
+// Each stroke that changed anything is one step to undo.
+pub fn lift() {
+  held = @stroke.take() else return
+  if held.before != lab.vessels() { @history.record(held.before) }
+}
+
+pub fn leave() {
+  if @stroke is none { @cursor = none }
+}
+
+// ## The keyboard
+
+pub fn nudge(right: Int, down: Int) {
+  from = @cursor else {
+    @cursor = leg.arteries[0]
+    return
+  }
+
+  to = grid.cell_at(grid.across_of(from) + right, grid.row_of(from) + down) else return
+  if not leg.has(to) { return }
+  @cursor = to
+  if edit @stroke is some(held) { held.reach(to) }
+  show_stroke()
+}
+
+pub fn press_or_lift() {
+  if @stroke is none { begin_stroke() } else { lift() }
+}
+
+// ## Whole layouts
+
+pub fn load(design: Design) {
+  change((edit past, edit drawn) => past.change(edit drawn, it => it = design.vessels()))
+}
+
+pub fn go_back() { change((edit past, edit drawn) => past.undo(edit drawn)) }
+
+pub fn go_forward() { change((edit past, edit drawn) => past.redo(edit drawn)) }
+
+fn change(step: fn(edit undo.History<Vessels>, edit Vessels)) {
+  lift()
+  var drawn = lab.vessels()
+  step(edit @history, edit drawn)
+  lab.set_vessels(drawn)
+}

@@ -1,8 +1,8 @@
 import shading { vec2 }
 import test_tabs { open_tab, wait }
 import ./browsing {
-  brightness, color_in_landscape, color_in_lens, drag_through, go_to, is_gray, is_blue, is_red,
-  look, open_page,
+  brightness, color_in_landscape, color_in_lens, colors_in_vessel, drag_through, go_to, is_gold,
+  is_gray, is_blue, is_red, look, open_page,
 }
 
 with test_tabs
@@ -78,8 +78,7 @@ test "a vessel that's drawn stays gray until it gets back to the heart" {
   drag_through(tab, [vec2(3.46, 9), vec2(3.46, -1)])
   wait(2s)
   look(tab)
-  blood = color_in_lens(tab, vec2(1.73, 2))
-  expect is_red(blood) and blood.r > 230
+  expect colors_in_vessel(tab, vec2(1.73, 2)).any(blood => is_red(blood) and blood.r > 230)
 }
 
 test "erasing a piece stops the blood, and Undo starts it again" {
@@ -89,11 +88,11 @@ test "erasing a piece stops the blood, and Undo starts it again" {
   tab.press("e")
   drag_through(tab, [vec2(0, 8), vec2(0, 9)])
   look(tab)
-  expect is_gray(color_in_lens(tab, vec2(-0.87, 3)))
+  expect colors_in_vessel(tab, vec2(-0.87, 3)).any(is_gray)
 
   tab.click("Undo")
   look(tab)
-  expect not is_gray(color_in_lens(tab, vec2(-0.87, 3)))
+  expect not colors_in_vessel(tab, vec2(-0.87, 3)).any(is_gray)
   expect tab.is_disabled("Undo") and tab.is_enabled("Redo")
 }
 
@@ -107,6 +106,28 @@ test "the keyboard can draw, and a ring shows where its pen is" {
   look(tab)
   expect is_gray(color_in_lens(tab, vec2(-3.46, 2)))
   expect color_in_lens(tab, vec2(-3.46, 4.72)).g > 150
+}
+
+test "golden arrows cross from artery to vein, only while the two are side by side" {
+  set_time_limit(180s)
+  tab = open_page()
+  between = vec2(-0.43, 4.5)
+  look(tab)
+  expect is_gold(color_in_lens(tab, between))
+
+  tab.click("Far apart")
+  look(tab)
+  expect not is_gold(color_in_lens(tab, between))
+}
+
+test "white sparks ride down the artery" {
+  set_time_limit(180s)
+  tab = open_page()
+  tab.click("Far apart")
+  wait(4s)
+  look(tab)
+  places = List.filled_by(20, k => vec2(-2.6, 3 + F32(k) * 0.2))
+  expect places.any(at => color_in_lens(tab, at).g > 220)
 }
 
 test "a browser with no GPU is told so" {

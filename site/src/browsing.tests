@@ -57,6 +57,11 @@ pub fn color_in_lens(tab: BrowserTab, at: Vec2) -> TestColor {
   tab.color_at(close_up, x, y)
 }
 
+// A spark may cover any one place in a vessel, so this looks at three, going down from `at`.
+pub fn colors_in_vessel(tab: BrowserTab, at: Vec2) -> List<TestColor> {
+  List.filled_by(3, k => color_in_lens(tab, at + shading.vec2(0, F32(k) * 0.6)))
+}
+
 fn rect_of(tab: BrowserTab, selector: Str) -> page.Rect {
   box = tab.bounding_box(css(selector))
   page.Rect { x: box.x, y: box.y, width: box.width, height: box.height }
@@ -71,6 +76,8 @@ pub fn color_in_landscape(tab: BrowserTab, at: Vec2) -> TestColor {
 pub fn is_red(color: TestColor) -> Bool { color.r > color.b + 50 and color.r > color.g + 50 }
 
 pub fn is_blue(color: TestColor) -> Bool { color.b > color.r + 50 and color.b > color.g }
+
+pub fn is_gold(color: TestColor) -> Bool { color.r > 200 and color.g > 160 and color.b < 110 }
 
 // A vessel with no blood flowing in it is gray.
 pub fn is_gray(color: TestColor) -> Bool {

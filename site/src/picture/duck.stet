@@ -150,7 +150,7 @@ fn Pose.add_bill(self, below: Rgba, at: Vec2, pixel_size: F32) -> Rgba {
 }
 
 fn Pose.add_eye(self, below: Rgba, at: Vec2, pixel_size: F32) -> Rgba {
-  lid = mix(-2.8, 1.9, @eyelid) - at.y
+  lid = mix(-3.2, 1.9, @eyelid) - at.y - at.x * 0.55 * (1 - @eyelid)
   open = cover(max(at.length() - 2.5, lid), pixel_size)
   pupil = cover(circle(at, vec2(0.4, 0.1), 1.85), pixel_size)
   glint = cover(circle(at, vec2(1, -0.6), 0.6), pixel_size)

@@ -66,7 +66,7 @@ pub fn draw_cells(edit pass: RenderPass, heat: Heat, pixel_size: F32) {
 
 fn Tile.color_at(self, at: Vec2, pixel_size: F32) -> Rgba {
   offset = (at - @center).abs()
-  edge = max(offset.y, offset.dot(vec2(0.8660254, 0.5))) - 0.5
+  edge = max(offset.y, offset.dot(vec2(grid.column_spacing, 0.5))) - 0.5
   color = frosted(warmth_of_flesh(@celsius) * (0.95 - edge * 0.4), at, @celsius)
   coverage = cover(max(edge - 0.03, leg.outline(at) - 0.4), pixel_size)
   color.mix(color * 0.55, cover(-0.03 - edge, pixel_size)).with_alpha(coverage)

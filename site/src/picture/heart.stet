@@ -72,7 +72,7 @@ pub fn draw_ends(edit pass: RenderPass, pixel_size: F32) {
   })
 }
 
-const end_spacing: F32 = grid.center(leg.arteries[1]).x
+const end_spacing = grid.column_spacing * 2
 
 fn end_at(at: Vec2, is_artery: Bool, pixel_size: F32) -> Rgba {
   forward = vec2(at.x.abs(), if is_artery { at.y } else { -at.y })

@@ -4,6 +4,7 @@ import graphics { RenderPass }
 import shading { Camera2d, Vec2, vec2 }
 import ../rules/grid { Cell }
 import ../world { World }
+import ./crossings
 import ./flesh
 import ./heart
 import ./outdoors
@@ -36,6 +37,8 @@ fn draw_cutaway(edit pass: RenderPass, world: World, pixel_size: F32) {
   flesh.draw_cells(edit pass, bird.heat, pixel_size)
   flesh.draw_cut_edge(edit pass, pixel_size)
   tubes.draw(edit pass, heart.trunks(bird, time) + tubes.in_leg(bird, time), pixel_size)
+  crossings.draw(edit pass, bird, F32(time), pixel_size)
+  world.sparks.draw(edit pass)
   heart.draw(edit pass, F32(time), pixel_size)
   heart.draw_ends(edit pass, pixel_size)
 }

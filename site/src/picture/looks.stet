@@ -35,7 +35,7 @@ const winter_dawn = Look {
   ground: srgb(0x7cc4ee),
   light: srgb(0xfffcff),
   sun: srgb(0xffd9a0),
-  shade: srgb(0x5c8cc4),
+  shade: srgb(0x48699c),
   mountains: 1,
   forest: 1,
   ice: 1,

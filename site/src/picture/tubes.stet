@@ -66,7 +66,7 @@ fn piece(bird: Bird, flows: Flows, border: Border, kind: Kind, time: F64) -> Tub
 
 // All the walls are drawn before any blood, so that tubes run into each other where they meet.
 pub fn draw(edit pass: RenderPass, tubes: [Tube], pixel_size: F32) {
-  all = gpu.Buffer.of(tubes)
+  all = gpu.Buffer.of(tubes.sorted_by(tube => tube.is_flowing))
   pass.draw_quads(
     all,
     :alpha,
@@ -101,5 +101,5 @@ fn Tube.blood_at(self, at: Vec2, pixel_size: F32) -> Rgba {
   aside = (at - @from).cross(span.normalize_or_zero()).abs() / @radius
   arrow = smoothstep(0.16, 0.06, (fract(along + aside * 0.25 - @phase) - 0.5).abs())
   color = warmth(mix(@from_celsius, @to_celsius, saturate(along))) * (1.1 - aside * aside * 0.4)
-  color.mix(color + shading.gray(0.3), arrow).with_alpha(cover(distance, pixel_size))
+  color.mix(color + shading.gray(0.18), arrow).with_alpha(cover(distance, pixel_size))
 }

@@ -18,7 +18,8 @@ const through_flushed_skin = 0.09
 // Skin isn't fully flushed by a trickle, but it is by this much.
 const flushing_flow = 6000
 
-pub data Wall { border: Border, rate: Rate }
+// `parts_streams` is true if blood flows on both sides of the wall, and not through it.
+pub data Wall { border: Border, rate: Rate, parts_streams: Bool }
 
 // `outside` is the temperature of what the cell touches.
 pub data Exposure { cell: Cell, outside: Int, rate: Rate }
@@ -34,11 +35,13 @@ pub fn Contacts.new(blood: Circulation, place: Place) -> Contacts {
 }
 
 fn wall(border: Border, blood: Circulation, flows: [Int]) -> Wall {
-  are_streams = flows[border.first] > 0 and flows[border.second] > 0
-  are_apart = not blood.vessels.is_open(border.first, border.second, blood.opening)
+  has_blood = flows[border.first] > 0 and flows[border.second] > 0
+  parts_streams =
+    has_blood and not blood.vessels.is_open(border.first, border.second, blood.opening)
   Wall {
     border,
-    rate: rate(if are_streams and are_apart { between_streams } else { through_flesh }),
+    rate: rate(if parts_streams { between_streams } else { through_flesh }),
+    parts_streams,
   }
 }
 

@@ -7,7 +7,7 @@ pub const rows = 27
 pub const cell_count = columns * rows
 
 const middle_column = 6
-const column_spacing: F32 = 0.8660254
+pub const column_spacing: F32 = 0.8660254
 
 // Cells are numbered along each row, from the top left.
 pub type Cell = Int where 0 <= it < cell_count

@@ -73,3 +73,68 @@ button[aria-pressed="true"] { color: #141a30; background: var(--ink); }
 .designs { top: 2%; right: 2.2%; display: grid; grid-template-columns: 1fr 1fr; gap: 0.35em; width: 39%; }
 .designs span { align-self: center; font-weight: 600; text-align: center; color: #141a30; }
 .designs button { height: auto; padding: 0.45em 0; border-radius: 2em; }
+
+/* ## Thermometers */
+
+.label, .legend { pointer-events: none; font-variant-numeric: tabular-nums; white-space: nowrap; }
+.label { display: flex; align-items: center; translate: -50% -50%; font-weight: 600; }
+.label span, .label.body { padding: 0.2em 0.6em; border-radius: 1em; background: var(--glass); }
+.label .bad { color: #141a30; background: #cfe9ff; }
+
+.gauge { translate: 0 -50%; gap: 0.25em; }
+.gauge::before { content: ""; width: 2.4em; border-top: 2px dotted rgb(255 255 255 / 0.8); }
+.gauge span { min-width: 4.1em; text-align: center; }
+.gauge .down { color: #ffb4a6; }
+.gauge .up { color: #a9d3ff; }
+
+.legend { bottom: 2%; left: 2.2%; width: 27%; padding: 0.5em 0.7em 0.3em; border-radius: 0.8em; background: var(--glass); }
+.legend p { margin: 0 0 0.3em; }
+
+/* These are the stops of `warmth` in picture/paint.stet, from -10 to 50 degrees. */
+.scale {
+  height: 0.7em;
+  border-radius: 1em;
+  background: linear-gradient(
+    to right in srgb-linear,
+    #1c3fa8 3.3%, #2a9df0 20%, #7560e8 40%, #c23fb4 58.3%, #f23a52 73.3%, #ff7326 85%, #ffd84a 95%
+  );
+}
+
+.ticks { display: grid; grid-template-columns: repeat(3, 1fr); color: var(--faint); text-align: center; }
+
+/* ## The heat budget */
+
+.ledger {
+  display: grid;
+  grid-template-columns: 1fr 1fr;
+  gap: 0.4rem 1.1rem;
+  padding: 0.7rem 1rem 0.6rem;
+  border-radius: 1rem;
+  background: var(--glass);
+  font-variant-numeric: tabular-nums;
+}
+
+.ledger h2 { display: flex; justify-content: space-between; margin: 0 0 0.3rem; font-size: 1em; font-weight: 400; }
+.bar { display: flex; height: 0.6rem; overflow: hidden; border-radius: 1rem; background: rgb(255 255 255 / 0.12); }
+.bar div { background: var(--part); transition: width 0.2s linear; }
+.ledger ul { display: flex; flex-wrap: wrap; gap: 0 0.7em; margin: 0.25rem 0 0; padding: 0; font-size: 0.82em; list-style: none; }
+.ledger li { color: var(--part); }
+.ledger li.idle { color: #8a94b3; }
+
+.resting { --part: #ffb066; }
+.shivering { --part: #8fd0ff; }
+.flapping { --part: #ffe066; }
+.leg { --part: #ff7d6b; }
+.feathers { --part: #cdc6e8; }
+.panting { --part: #ff9be0; }
+
+.books {
+  grid-column: 1 / -1;
+  margin: 0;
+  padding-top: 0.4rem;
+  border-top: 1px solid rgb(255 255 255 / 0.14);
+  color: var(--faint);
+  text-align: center;
+}
+
+.books b { color: var(--ink); }

@@ -4,7 +4,9 @@ import gpu
 import widgets/shortcuts
 import widgets/tooltips
 import ./bench
+import ./gauges
 import ./lab
+import ./ledger
 import ./panels
 import ./picture/landscape
 import ./picture/lens
@@ -53,9 +55,12 @@ view Page() {
         <panels.Places/>
       </header>
       <div class="perch" role="img" aria-label="A duck that stands on one leg"></div>
+      <ledger.Ledger/>
     </div>
     <div class="lens">
       <bench.Cutaway on.ready={@close_up = value}/>
+      <gauges.Thermometers/>
+      <gauges.Legend/>
       <bench.Tools/>
       <bench.Designs/>
       if @has_gpu == false { <p class="alert" role="alert">"This page needs WebGPU."</p> }

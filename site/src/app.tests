@@ -1,5 +1,5 @@
 import shading { vec2 }
-import test_tabs { open_tab, wait }
+import test_tabs { css, open_tab, wait }
 import ./browsing {
   brightness, color_in_landscape, color_in_lens, colors_in_vessel, drag_through, go_to, is_gold,
   is_gray, is_blue, is_red, look, open_page,
@@ -128,6 +128,27 @@ test "white sparks ride down the artery" {
   look(tab)
   places = List.filled_by(20, k => vec2(-2.6, 3 + F32(k) * 0.2))
   expect places.any(at => color_in_lens(tab, at).g > 220)
+}
+
+test "the thermometers and the budget show a warm bird with cold feet" {
+  set_time_limit(180s)
+  tab = open_page()
+  expect tab.texts(css(".label.body")) == ["Body 40.9°"]
+  expect tab.texts(css(".gauge .down")) == ["↓ 32°", "↓ 24°", "↓ 16°"]
+  expect tab.texts(css(".gauge .up")) == ["↑ 28°", "↑ 20°", "↑ 12°"]
+  expect tab.texts(css(".toe")) == ["Toe 1.8°", "Toe 1.9°", "Toe 5.3°"]
+  expect tab.texts(css(".legend p")) == ["Air −10°, ice −1°"]
+  expect tab.texts(css(".budget h2")) == ["Making 4.7 W", "Losing 4.7 W"]
+  expect tab.texts(css(".budget li"))
+    == ["resting 4.7", "shivering 0.0", "flapping 0.0", "leg 1.8", "feathers 2.9", "panting 0.0"]
+
+  // It has made 4.7 watts for 20.2 seconds, twenty of them before the page opened.
+  expect tab.texts(css(".books")) == ["Heat made 95 J = stored 0 J + lost 95 J"]
+
+  tab.click("No vessels")
+  wait(400ms)
+  expect tab.texts(css(".gauge .down")) == ["↓ none", "↓ none", "↓ none"]
+  expect tab.texts(css(".toe")) == ["No blood", "No blood", "No blood"]
 }
 
 test "a browser with no GPU is told so" {

@@ -1,10 +1,21 @@
 // The page's state, and all that a person can do to it.
 import ./rules/place { Place }
+import ./rules/readings { Readings }
 import ./rules/vessels { Vessels }
 import ./world { World, steps_per_second }
 
 pub var world = World()
 pub live place = @world.bird.place
+
+// Figures that changed at every frame would be a blur.
+pub var readings = Readings.of(@world.bird)
+
+task take_readings {
+  loop {
+    await sleep(200ms)
+    @readings = Readings.of(@world.bird)
+  }
+}
 
 pub fn move_to(destination: Place) { @world.bird.move_to(destination) }
 

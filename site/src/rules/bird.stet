@@ -20,6 +20,10 @@ const through_sleek_feathers = 5.6
 const body_contact = rate(contacts.through_flesh)
 const top_row = leg.cells.filter(leg.touches_body)
 
+pub data Making { resting: Int = resting_heat, shivering: Int = 0, flapping: Int = 0 }
+
+pub fn Making.total(self) -> Int { @resting + @shivering + @flapping }
+
 // `making` and `losing` are the heat that was made and lost in the last tick.
 pub type Bird {
   pub readonly heat: Heat,
@@ -27,7 +31,7 @@ pub type Bird {
   pub readonly place: Place,
   pub readonly contacts: Contacts,
   pub readonly reflexes: Reflexes = Reflexes {},
-  pub readonly making: Int = 0,
+  pub readonly making: Making = Making {},
   pub readonly losing: Losses = Losses {},
 }
   // The blood is never left flowing through a bypass that has shut.
@@ -57,9 +61,12 @@ pub fn Bird.tick(edit self) {
 
   @react()
   before = copy @heat.lost
-  @making = resting_heat + most_shivering * @reflexes.shivering / 100
-  if @place.is_flapping() { @making += flapping_heat }
-  @heat.make(Size(@making))
+  @making = Making {
+    shivering: most_shivering * @reflexes.shivering / 100,
+    flapping: if @place.is_flapping() { flapping_heat } else { 0 },
+  }
+
+  @heat.make(Size(@making.total()))
   @heat.pump(@blood)
   conduct(edit @heat, @contacts)
   cool_body(edit @heat, @reflexes, @place)

@@ -54,7 +54,7 @@ test "a bird that has settled loses what it makes" {
 
   // The last few degrees of a cold foot on hot sand come slowly.
   bird.run_for(30)
-  expect watts(bird.making - bird.losing.total()).abs() < 0.15
+  expect watts(bird.making.total() - bird.losing.total()).abs() < 0.15
 }
 
 test "no cell gets colder or hotter than all around it" (changes: [(Design, Place); 4]) {

@@ -1,0 +1,90 @@
+// The figures that the page shows.
+import ./bird { Bird, Making }
+import ./grid
+import ./heat { Heat, Losses }
+import ./leg
+import ./pressure { Flows }
+import ./units { celsius, joule }
+
+// The heat's totals, in whole joules.
+pub data Books { made: Int, stored: Int, lost: Int }
+
+// Rounding all three would sometimes leave the sum out by one, so `stored` takes up the rounding.
+pub fn Books.of(all: Heat) -> Books {
+  claim result.made == result.stored + result.lost
+  claim (result.made * joule - all.made).abs() < joule
+  claim (result.lost * joule - all.lost.total()).abs() < joule
+  claim (result.stored * joule - all.stored()).abs() < joule
+
+  (made, lost) = (all.made.floor_div(joule), all.lost.total().floor_div(joule))
+  Books { made, stored: made - lost, lost }
+}
+
+// The mean temperatures of the blood that's going down and up past one height, if any is.
+pub data Gauge { key y: Int, down: F64?, up: F64? }
+
+const gauge_heights = [4, 8, 12]
+
+fn Gauge.at(bird: Bird, y: Int) -> Gauge {
+  flows = bird.blood.flows()
+  Gauge {
+    y,
+    down: mean_passing(bird.heat, flows, y - 1, y),
+    up: mean_passing(bird.heat, flows, y, y - 1),
+  }
+}
+
+// The mean temperature of the blood that goes from one row to another.
+fn mean_passing(all: Heat, flows: Flows, from_row: Int, to_row: Int) -> F64? {
+  var carried = 0, total = 0
+  for (from, to), flow in flows {
+    if grid.row_of(from) == from_row and grid.row_of(to) == to_row {
+      carried += all.cells[from] * flow
+      total += flow
+    }
+  }
+
+  if total > 0 { celsius(carried / total) } else { none }
+}
+
+pub data Toe { celsius: F64, has_blood: Bool }
+
+// Blood that flows within this many cells of a toe's tip is near enough to feed it.
+const feeding_reach = 3
+
+pub fn toes(bird: Bird) -> List<Toe> {
+  flows = bird.blood.flow_by_cell()
+  leg.toes.map(tip => Toe {
+    celsius: celsius(bird.heat.cells[tip]),
+    has_blood: leg.cells.any(
+      cell => flows[cell] > 0 and grid.steps_between(cell, tip) <= feeding_reach
+    ),
+  })
+}
+
+// `making` and `losing` are heat in each tick.
+pub data Readings {
+  body: F64,
+  toes: List<Toe>,
+  gauges: List<Gauge>,
+  books: Books,
+  making: Making,
+  losing: Losses,
+}
+
+pub fn Readings.of(bird: Bird) -> Readings {
+  Readings {
+    body: celsius(bird.heat.body_temperature()),
+    toes: toes(bird),
+    gauges: gauge_heights.map(y => Gauge.at(bird, y)),
+    books: Books.of(bird.heat),
+    making: bird.making,
+    losing: bird.losing,
+  }
+}
+
+// A number as people write it, with a true minus sign, and none on zero.
+pub fn figure(number: F64, decimals: Size) -> Text {
+  digits = number.abs().to_fixed(decimals)
+  if number < 0.0 and digits.to_float() != 0.0 { "−{digits}" } else { digits }
+}

@@ -1,0 +1,43 @@
+import ./designs { Design }
+
+fn settled(design: Design) -> Readings {
+  var bird = Bird(design.vessels(), :ice)
+  bird.run_for(30)
+  Readings.of(bird)
+}
+
+test "a gauge reads the cells that the blood is leaving, and the blood going up is the cooler" {
+  var bird = Bird(Design.side_by_side.vessels(), :ice)
+  bird.run_for(30)
+  for gauge in Readings.of(bird).gauges {
+    artery = bird.heat.cells[grid.cell_at(-1, gauge.y - 1) else panic("off the grid")]
+    vein = bird.heat.cells[grid.cell_at(0, gauge.y) else panic("off the grid")]
+    expect gauge.down == celsius(artery) and gauge.up == celsius(vein)
+    expect artery > vein
+  }
+}
+
+test "far apart, the blood comes back cold" {
+  top = settled(:far_apart).gauges[0]
+  expect (top.down else 0.0) > 36.0 and (top.up else 99.0) < 18.0
+}
+
+test "with no vessels, there's no blood to measure, and none in the toes" {
+  empty = settled(:empty)
+  expect empty.gauges.all(gauge => gauge.down is none and gauge.up is none)
+  expect not empty.toes.any(toe => toe.has_blood)
+}
+
+test "every other design feeds all three toes" {
+  design = each(Design.far_apart, Design.side_by_side, Design.bypassed, Design.two_pairs)
+  expect toes(Bird(design.vessels(), :ice)).map(toe => toe.has_blood) == [true, true, true]
+}
+
+test "the books are in joules" {
+  var all = Heat(0)
+  all.make(10 * joule)
+  all.pant(13 * joule)
+  expect Books.of(all) == Books { made: 10, stored: -3, lost: 13 }
+}
+
+expect figure(-1.26, 1) == "−1.3" and figure(-0.04, 1) == "0.0" and figure(40.6, 0) == "41"

@@ -29,8 +29,12 @@ main {
 .story { position: relative; display: flex; flex-direction: column; gap: 0.6rem; }
 .perch { flex: 1; min-height: 9rem; }
 
+header { display: flex; align-items: center; gap: 0.35rem; }
+header button { gap: 0.35rem; padding-inline: 0.7rem; border-radius: 2rem; }
+
 h1 {
-  margin: 0 0 0.6rem;
+  flex: 1;
+  margin: 0;
   font: 600 2.1rem/1.1 Georgia, "Times New Roman", serif;
   text-shadow: 0 2px 12px rgb(5 12 40 / 0.5);
 }
@@ -42,7 +46,30 @@ button:hover { background: rgb(44 58 100 / 0.9); }
 button[aria-pressed="true"] { color: #141a30; background: var(--ink); }
 
 .places { display: flex; flex-wrap: wrap; gap: 0.35rem; }
-.places button { flex: auto; gap: 0.35rem; padding-inline: 0.55rem; border-radius: 2rem; }
+.places button { position: relative; flex: auto; gap: 0.35rem; padding-inline: 0.55rem; border-radius: 2rem; }
+
+.passed {
+  position: absolute;
+  top: -0.45rem;
+  right: -0.15rem;
+  display: grid;
+  padding: 0.15rem;
+  border-radius: 50%;
+  color: #06301f;
+  background: var(--good);
+  animation: pop 0.5s ease-out;
+}
+
+.passed svg { width: 0.85rem; height: 0.85rem; stroke-width: 4; }
+
+@keyframes pop {
+  from { scale: 0; }
+  60% { scale: 1.7; }
+}
+
+/* The advice keeps one height, or the duck below it would jump whenever the words changed. */
+.advice { min-height: calc(3lh + 1.2rem); margin: 0; padding: 0.6rem 1rem; align-content: center; border-radius: 1rem; line-height: 1.35; background: var(--glass); }
+.advice strong { color: var(--warm); }
 
 /* ## The close-up, which has the same shape as the camera in picture/lens.stet */
 

@@ -50,10 +50,9 @@ view Page() {
   >
     <canvas class="landscape" aria-hidden="true" on.mount={@wide_view = element}></canvas>
     <div class="story">
-      <header>
-        <h1>"Warm Bird, Cold Feet"</h1>
-        <panels.Places/>
-      </header>
+      <panels.Heading/>
+      <panels.Places/>
+      <panels.Advice/>
       <div class="perch" role="img" aria-label="A duck that stands on one leg"></div>
       <ledger.Ledger/>
     </div>

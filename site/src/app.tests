@@ -151,6 +151,40 @@ test "the thermometers and the budget show a warm bird with cold feet" {
   expect tab.texts(css(".toe")) == ["No blood", "No blood", "No blood"]
 }
 
+test "on hot sand the duck pants, until a bypass opens and earns a check mark" {
+  set_time_limit(180s)
+  tab = open_page()
+  tab.click("Faster")
+  go_to(tab, "Hot sand", 8s)
+  expect tab.texts(css(".advice strong")) == ["The duck is panting."]
+
+  // This is the lower half of the bill, which only shows here while it hangs open.
+  expect is_red(color_in_landscape(tab, vec2(43.5, -51.2)))
+
+  tab.click("Bypass")
+  drag_through(tab, [vec2(-0.87, 16.5), vec2(-3.46, 15), vec2(-3.46, -1)])
+  wait(12s)
+  look(tab)
+  expect tab.texts(css(".advice strong")) == ["This leg works here."]
+  expect tab.texts(css("button:has(.passed)")) == ["Hot sand"]
+  expect colors_in_vessel(tab, vec2(-3.46, 10)).any(blood => is_red(blood) and blood.r > 230)
+}
+
+test "a shut bypass is green, and toes that freeze are white with frost" {
+  set_time_limit(180s)
+  tab = open_page()
+  tab.click("Faster")
+  tab.click("With a bypass")
+  look(tab)
+  wall = color_in_lens(tab, vec2(-3.46 - 0.14, 8))
+  expect wall.g > 170 and wall.g > wall.r + 20
+  expect color_in_lens(tab, vec2(17, 17)).r < 90
+
+  go_to(tab, "Polar night", 8s)
+  expect color_in_lens(tab, vec2(17, 17)).r > 150
+  expect tab.texts(css(".advice strong")) == ["Its toes are freezing!"]
+}
+
 test "a browser with no GPU is told so" {
   set_time_limit(180s)
   tab = open_tab("/")

@@ -1,29 +1,44 @@
 // The page's state, and all that a person can do to it.
+import ./advice { Note }
 import ./rules/place { Place }
 import ./rules/readings { Readings }
+import ./rules/trials
 import ./rules/vessels { Vessels }
 import ./world { World, steps_per_second }
 
 pub var world = World()
 pub live place = @world.bird.place
 
+pub var is_hurrying = false
+
+const hurried_speed = 4
+
 // Figures that changed at every frame would be a blur.
 pub var readings = Readings.of(@world.bird)
+pub var passed = List<Place>()
+pub var note = current_note()
 
 task take_readings {
   loop {
     await sleep(200ms)
     @readings = Readings.of(@world.bird)
+    @passed = @world.trials.passed
+    @note = current_note()
   }
 }
 
-pub fn move_to(destination: Place) { @world.bird.move_to(destination) }
+fn current_note() -> Note {
+  bird = @world.bird
+  advice.note(trials.health(bird), bird.place, bird.blood.vessels.has_bypass(), @world.trials.passed)
+}
+
+pub fn move_to(destination: Place) { @world.move_to(destination) }
 
 pub fn vessels() -> Vessels { @world.bird.blood.vessels }
 
-pub fn set_vessels(drawn: Vessels) {
-  if drawn != @world.bird.blood.vessels { @world.bird.set_vessels(drawn) }
-}
+pub fn set_vessels(drawn: Vessels) { @world.set_vessels(drawn) }
+
+pub fn toggle_hurry() { @is_hurrying = not @is_hurrying }
 
 // A hidden tab gets no frames, and the world doesn't try to catch up on what it missed.
 const most_steps_at_once = 6.25
@@ -35,7 +50,7 @@ var steps_due = 0.25
 pub fn advance(seconds: F64) {
   @steps_due = min(@steps_due + seconds * F64(steps_per_second), most_steps_at_once)
   while @steps_due >= 1.0 {
-    @world.step()
+    @world.step(if @is_hurrying { hurried_speed } else { 1 })
     @steps_due -= 1.0
   }
 }

@@ -4,7 +4,10 @@ import ./picture/looks { Look }
 import ./picture/sparks { Sparks }
 import ./rules/bird { Bird }
 import ./rules/designs { Design }
-import ./rules/units
+import ./rules/place { Place }
+import ./rules/trials { Trials }
+import ./rules/units { ticks_per_second }
+import ./rules/vessels { Vessels }
 
 // The page steps the world this many times a second.
 pub const steps_per_second = 60
@@ -13,15 +16,18 @@ const step_seconds = 1.0 / F64(steps_per_second)
 // The duck and the scenery go this share of the way to how they should look in each step.
 const easing = F32(4.0 * step_seconds)
 
+// `time` is the seconds that have been watched, and `ticks` is the bird's own clock.
 pub type World {
-  pub bird: Bird,
-  pub readonly time: F64 = 0.0,
-  pub readonly look: Look,
+  pub readonly bird: Bird,
+  pub readonly trials: Trials = Trials(),
   pub readonly sparks: Sparks = Sparks(),
+  pub readonly look: Look,
+  pub readonly time: F64 = 0.0,
   mood: Mood,
+  ticks: Int = 0,
 }
 
-// The bird has already been standing on the ice for a while.
+// The bird has already been on the ice for twenty seconds, and sparks are well on their way.
 pub fn World.new() -> World {
   var bird = Bird(Design.side_by_side.vessels(), :ice)
   bird.run_for(14)
@@ -31,9 +37,28 @@ pub fn World.new() -> World {
   world
 }
 
-pub fn World.step(edit self) {
+pub fn World.move_to(edit self, place: Place) {
+  if place == @bird.place { return }
+  @bird.move_to(place)
+  @trials.change_place()
+}
+
+// A different leg has to earn its check marks again.
+pub fn World.set_vessels(edit self, drawn: Vessels) {
+  if drawn == @bird.blood.vessels { return }
+  @bird.set_vessels(drawn)
+  @trials = Trials()
+}
+
+// `speed` hurries the bird's heat along, and nothing else.
+pub fn World.step(edit self, speed: Int = 1) {
+  for _ in 0..speed * ticks_per_second / steps_per_second {
+    @bird.tick()
+    @ticks += 1
+    if @ticks % ticks_per_second == 0 { @trials.observe(@bird) }
+  }
+
   @time += step_seconds
-  for _ in 0..units.ticks_per_second / steps_per_second { @bird.tick() }
   @sparks.step(@bird, step_seconds)
   @mood += (Mood.of(@bird) - @mood) * easing
   @look += (Look.of(@bird.place) - @look) * easing

@@ -1,0 +1,49 @@
+import ./designs { Design }
+import ./grid
+import ./vessels { Vessels }
+
+// Takes the bird to each place in turn for a minute, and returns those that ever got a pass.
+fn passes(drawn: Vessels, route: [Place]) -> List<Place> {
+  var bird = Bird(drawn, :ice), trials = Trials(), ever = Set<Place>()
+  for place in route {
+    bird.move_to(place)
+    trials.change_place()
+    for _ in 0..60 {
+      bird.run_for(1)
+      trials.observe(bird)
+      for passed in trials.passed { _ = ever.add(passed) }
+    }
+  }
+
+  expect ever.size == trials.passed.size
+  Place.all.filter(place => ever.has(place))
+}
+
+table suited_to(design: Design) -> List<Place> {
+  :empty        => []
+  :far_apart    => [:bath]
+  :side_by_side => [:ice, :water]
+  :bypassed     => [:ice, :sand, :water, :bath]
+  :two_pairs    => [:ice, :water, :polar]
+}
+
+test "each design passes in just the places that suit it, whichever way round they're tried" {
+  set_time_limit(120s)
+  design =
+    each(Design.empty, Design.far_apart, Design.side_by_side, Design.bypassed, Design.two_pairs)
+  expect passes(design.vessels(), Place.all) == suited_to(design)
+  expect passes(design.vessels(), Place.all.reversed()) == suited_to(design)
+}
+
+test "the challenge can be won" {
+  var drawn = Design.two_pairs.vessels()
+  drawn.draw(grid.line_through([(-1, 16), (-4, 15), (-4, 0)]), :bypass)
+  expect passes(drawn, Place.all).size == 5
+}
+
+test "a loop that leaves out the foot doesn't pass" {
+  var drawn = Vessels {}
+  drawn.draw(grid.line_through([(2, 0), (1, 0), (1, 15), (0, 15), (0, 0)]), :vessel)
+  expect health(Bird(drawn, :water)) == :starved_toe
+  expect passes(drawn, [:water]).is_empty()
+}

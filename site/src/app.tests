@@ -4,6 +4,9 @@ import ./browsing {
   brightness, color_in_landscape, color_in_lens, colors_in_vessel, drag_through, go_to, is_gold,
   is_gray, is_blue, is_red, look, open_page,
 }
+import ./picture/lens
+import ./picture/looks { Look }
+import ./picture/weather
 
 with test_tabs
 
@@ -143,7 +146,7 @@ test "the thermometers and the budget show a warm bird with cold feet" {
     == ["resting 4.7", "shivering 0.0", "flapping 0.0", "leg 1.8", "feathers 2.9", "panting 0.0"]
 
   // It has made 4.7 watts for 20.2 seconds, twenty of them before the page opened.
-  expect tab.texts(css(".books")) == ["Heat made 95 J = stored 0 J + lost 95 J"]
+  expect tab.texts(css(".books")) == ["Heat made 94 J = stored 0 J + lost 94 J"]
 
   tab.click("No vessels")
   wait(400ms)
@@ -183,6 +186,64 @@ test "a shut bypass is green, and toes that freeze are white with frost" {
   go_to(tab, "Polar night", 8s)
   expect color_in_lens(tab, vec2(17, 17)).r > 150
   expect tab.texts(css(".advice strong")) == ["Its toes are freezing!"]
+}
+
+test "at bath time the wing beats above the duck's back" {
+  set_time_limit(180s)
+  tab = open_page()
+  above_back = vec2(-10, -44)
+  look(tab)
+  expect brightness(color_in_landscape(tab, above_back)) > 190
+
+  tab.click("Bath time")
+  wait(2s)
+  expect tab.texts(css(".budget h2"))[0] == "Making 9.7 W"
+
+  // The wing is only up for part of each beat.
+  var darkest = 255
+  for _ in 0..3 {
+    look(tab)
+    darkest = min(darkest, brightness(color_in_landscape(tab, above_back)))
+  }
+
+  expect darkest < 170
+}
+
+test "snow falls past the close-up" {
+  set_time_limit(180s)
+  tab = open_page()
+  wait(100ms)
+  look(tab)
+
+  // The page has now been open for half a second.
+  flakes = weather.behind(Look.of(:ice), lens.camera, 0.5).filter(flake => {
+    flake.opacity > 0.5 and flake.radius > 0.2 and flake.at.x > 19
+  })
+
+  expect flakes.size > 0 and flakes.all(flake => color_in_lens(tab, flake.at).r > 170)
+  expect color_in_lens(tab, vec2(20, 8)).r < 90
+}
+
+test "the tour plays until a person takes over, and Undo gets their drawing back from it" {
+  set_time_limit(180s)
+  tab = open_page()
+  expect tab.texts(css(".advice strong")) == ["Warmth takes a shortcut."]
+  wait(24s)
+  expect tab.texts(css(".advice strong")) == ["Now pull the two apart."]
+  look(tab)
+  expect colors_in_vessel(tab, vec2(-2.6, 5)).any(blood => is_red(blood) and blood.r > 230)
+
+  tab.click("No vessels")
+  wait(20s)
+  expect tab.texts(css(".advice strong")) == ["No blood is flowing."]
+  expect tab.attribute("Ice", "aria-pressed") == "true"
+
+  tab.click("Tour")
+  wait(1s)
+  expect tab.texts(css(".advice strong")) == ["Warmth takes a shortcut."]
+  tab.click("Undo")
+  wait(1s)
+  expect tab.texts(css(".advice strong")) == ["No blood is flowing."]
 }
 
 test "a browser with no GPU is told so" {

@@ -68,7 +68,12 @@ fn rect_of(tab: BrowserTab, selector: Str) -> page.Rect {
 }
 
 pub fn color_in_landscape(tab: BrowserTab, at: Vec2) -> TestColor {
-  layout = landscape.Layout { canvas: rect_of(tab, ".landscape"), perch: rect_of(tab, ".perch") }
+  layout = landscape.Layout {
+    canvas: rect_of(tab, ".landscape"),
+    perch: rect_of(tab, ".perch"),
+    close_up: rect_of(tab, ".lens"),
+  }
+
   uv = (at - layout.camera().top_left) / layout.camera().size
   tab.color_at(css(".landscape"), F64(uv.x) * layout.canvas.width, F64(uv.y) * layout.canvas.height)
 }

@@ -29,7 +29,12 @@ task take_readings {
 
 fn current_note() -> Note {
   bird = @world.bird
-  advice.note(trials.health(bird), bird.place, bird.blood.vessels.has_bypass(), @world.trials.passed)
+  advice.note(
+    trials.health(bird),
+    bird.place,
+    bird.blood.vessels.has_bypass(),
+    @world.trials.passed,
+  )
 }
 
 pub fn move_to(destination: Place) { @world.move_to(destination) }

@@ -2,6 +2,7 @@
 import icons { Icon }
 import ./lab
 import ./rules/place { Place }
+import ./tour
 
 table icon_of(place: Place) -> icons.Drawing {
   :ice   => icons.snowflake
@@ -14,7 +15,19 @@ table icon_of(place: Place) -> icons.Drawing {
 pub view Heading() {
   <header>
     <h1>"Warm Bird, Cold Feet"</h1>
-    <button aria-pressed={lab.is_hurrying} data-tip="Run the heat four times as fast" on.click={lab.toggle_hurry()}>
+    <button
+      aria-pressed={tour.is_playing}
+      data-tip="Watch the duck try each layout and place"
+      on.click={if tour.is_playing { tour.stop() } else { tour.start() }}
+    >
+      <Icon name={icons.play}/>
+      "Tour"
+    </button>
+    <button
+      aria-pressed={lab.is_hurrying}
+      data-tip="Run the heat four times as fast"
+      on.click={lab.toggle_hurry()}
+    >
       <Icon name={icons.fast_forward}/>
       "Faster"
     </button>
@@ -22,7 +35,14 @@ pub view Heading() {
 }
 
 pub view Advice() {
-  <p class="advice" role="status"><strong>{lab.note.title}</strong>" {lab.note.body}"</p>
+  live note = if tour.is_playing { tour.chapter.note } else { lab.note }
+
+  <p class="advice" role="status"><strong>{@note.title}</strong>" {@note.body}"</p>
+}
+
+fn visit(place: Place) {
+  tour.stop()
+  lab.move_to(place)
 }
 
 pub view Places() {
@@ -31,7 +51,7 @@ pub view Places() {
       <button
         aria-pressed={place == lab.place}
         aria-description={if lab.passed.has(place) { "passed" } else { "not passed yet" }}
-        on.click={lab.move_to(place)}
+        on.click={visit(place)}
       >
         <Icon name={icon_of(place)}/>
         {place.title}

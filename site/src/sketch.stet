@@ -7,6 +7,7 @@ import ./rules/grid { Cell }
 import ./rules/leg
 import ./rules/pen { Stroke, Tool }
 import ./rules/vessels { Vessels }
+import ./tour
 
 pub var tool = Tool.draw(:vessel)
 pub var cursor: Cell? = none
@@ -16,18 +17,25 @@ var history = undo.History<Vessels>.new(200)
 pub live can_undo = @history.can_undo()
 pub live can_redo = @history.can_redo()
 
-pub fn choose(chosen: Tool) {
+// Whatever a person does next starts from a still pen.
+fn take_over() {
+  tour.stop()
   lift()
+}
+
+pub fn choose(chosen: Tool) {
+  take_over()
   @tool = chosen
 }
 
 pub fn press(at: Vec2) {
-  lift()
+  take_over()
   @cursor = pen.cell_under(at)
   begin_stroke()
 }
 
 fn begin_stroke() {
+  tour.stop()
   @stroke = Stroke(@tool, lab.vessels(), @cursor else return)
   show_stroke()
 }
@@ -56,6 +64,8 @@ pub fn lift() {
 pub fn leave() {
   if @stroke is none { @cursor = none }
 }
+
+pub fn show_cursor(cell: Cell?) { @cursor = cell }
 
 // ## The keyboard
 
@@ -87,7 +97,7 @@ pub fn go_back() { change((edit past, edit drawn) => past.undo(edit drawn)) }
 pub fn go_forward() { change((edit past, edit drawn) => past.redo(edit drawn)) }
 
 fn change(step: fn(edit undo.History<Vessels>, edit Vessels)) {
-  lift()
+  take_over()
   var drawn = lab.vessels()
   step(edit @history, edit drawn)
   lab.set_vessels(drawn)

@@ -23,7 +23,7 @@ pub type World {
   pub readonly sparks: Sparks = Sparks(),
   pub readonly look: Look,
   pub readonly time: F64 = 0.0,
-  mood: Mood,
+  pub readonly mood: Mood,
   ticks: Int = 0,
 }
 

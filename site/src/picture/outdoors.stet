@@ -5,12 +5,16 @@ import ../world { World }
 import ./duck
 import ./flesh
 import ./scenery { Scenery }
+import ./weather
 
 // The scenery's colors are multiplied by `shade`.
 pub fn draw(edit pass: RenderPass, world: World, shade: Rgb, pixel_size: F32) {
-  backdrop = Scenery { look: world.look, time: F32(world.time), pixel_size }
+  (look, pose, time) = (world.look, world.pose(), F32(world.time))
+  backdrop = Scenery { look, time, pixel_size }
   pass.fill(pixel => backdrop.color_at(pixel.position_2d()) * shade)
-  flesh.draw_skin(edit pass, world.look.light, pixel_size)
-  duck.draw(edit pass, world.pose(), world.look.light, pixel_size)
+  weather.draw(edit pass, weather.behind(look, pass.camera, time))
+  flesh.draw_skin(edit pass, look.light, pixel_size)
+  duck.draw(edit pass, pose, look.light, pixel_size)
+  weather.draw(edit pass, weather.in_front(look, pose, world.mood.flapping, time))
   backdrop.draw_water(edit pass)
 }

@@ -14,7 +14,7 @@ const most_shivering = 2 * watt
 const most_panting = 12 * watt
 
 // These are per second, as in contacts.stet.
-const through_fluffed_feathers = 1.7
+const through_fluffed_feathers = 1.3
 const through_sleek_feathers = 5.6
 
 const body_contact = rate(contacts.through_flesh)

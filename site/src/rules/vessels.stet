@@ -33,6 +33,10 @@ pub fn Vessels.joined_to(self, cell: Cell) -> List<Cell> {
 
 pub fn Vessels.touches(self, cell: Cell) -> Bool { not @joined_to(cell).is_empty() }
 
+pub fn Vessels.has_all(self, path: [Cell]) -> Bool {
+  every k in 1..path.size { @kind_between(path[k - 1], path[k]) is not none }
+}
+
 pub fn Vessels.has_bypass(self) -> Bool { @pieces.any((_, kind) => kind == :bypass) }
 
 // Joins each cell to the next. A piece that's there already keeps its kind.

@@ -1,0 +1,64 @@
+// A tour that plays by itself, from when the page opens until a person takes over.
+import ./chapters
+import ./lab
+import ./rules/designs { Design }
+import ./rules/vessels { Vessels }
+import ./sketch
+
+pub var is_playing = true
+pub var chapter = chapters.all[0]
+
+pub fn start() {
+  sketch.load(chapters.all[0].design)
+  @is_playing = true
+}
+
+// A layout that was half drawn is finished at once.
+pub fn stop() {
+  if not @is_playing { return }
+  @is_playing = false
+  lab.set_vessels(@chapter.design.vessels())
+}
+
+task play {
+  run while @is_playing
+
+  loop {
+    for next in chapters.all {
+      @chapter = next
+      lab.move_to(next.place)
+      await trace(next.design)
+      await let_pass(F64(next.seconds))
+    }
+  }
+}
+
+// This goes by the world's clock, which stops while the page is hidden.
+fn let_pass(seconds: F64) {
+  end = lab.world.time + seconds
+  while lab.world.time < end { await sleep(30ms) }
+}
+
+// Draws a layout as a person would, keeping any of its lines that are there already.
+fn trace(design: Design) {
+  before = lab.vessels()
+  var drawn = Vessels {}
+  for line in design.lines() {
+    if before.has_all(line.cells) {
+      drawn.draw(line.cells, line.kind)
+      continue
+    }
+
+    for end in 2..line.cells.size + 2 by 2 {
+      part = line.cells[..min(end, line.cells.size)]
+      drawn.draw(part, line.kind)
+      lab.set_vessels(drawn)
+      sketch.show_cursor(part.last())
+      await sleep(40ms)
+    }
+
+    sketch.show_cursor(none)
+  }
+
+  lab.set_vessels(drawn)
+}

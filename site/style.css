@@ -3,12 +3,15 @@
 
 :root {
   color-scheme: dark;
-  --font-size: 15px;
+  --font-size: 0.94rem;
   --glass: rgb(11 18 38 / 0.8);
   --ink: #f4f6ff;
   --faint: #b4bfdc;
   --warm: #ffb066;
   --good: #7df5c4;
+
+  /* The words shrink and grow with the window, as the pictures do. */
+  font-size: clamp(0.7rem, min(2vh, 1.25vw), 1.6rem);
 }
 
 body { margin: 0; color: var(--ink); background: #0d1426; }
@@ -73,7 +76,7 @@ button[aria-pressed="true"] { color: #141a30; background: var(--ink); }
 
 /* ## The close-up, which has the same shape as the camera in picture/lens.stet */
 
-.lens { position: relative; aspect-ratio: 32 / 38; height: calc(100dvh - 2rem); container-type: inline-size; }
+.lens { position: relative; aspect-ratio: 32 / 38; align-self: center; height: min(100dvh - 2rem, 61vw); container-type: inline-size; }
 
 .lens canvas {
   position: absolute;
@@ -143,7 +146,7 @@ button[aria-pressed="true"] { color: #141a30; background: var(--ink); }
 
 .ledger h2 { display: flex; justify-content: space-between; margin: 0 0 0.3rem; font-size: 1em; font-weight: 400; }
 .bar { display: flex; height: 0.6rem; overflow: hidden; border-radius: 1rem; background: rgb(255 255 255 / 0.12); }
-.bar div { background: var(--part); transition: width 0.2s linear; }
+.bar div { background: var(--part); }
 .ledger ul { display: flex; flex-wrap: wrap; gap: 0 0.7em; margin: 0.25rem 0 0; padding: 0; font-size: 0.82em; list-style: none; }
 .ledger li { color: var(--part); }
 .ledger li.idle { color: #8a94b3; }
@@ -165,3 +168,23 @@ button[aria-pressed="true"] { color: #141a30; background: var(--ink); }
 }
 
 .books b { color: var(--ink); }
+
+/* ## A tall window has one column, with the close-up as wide as it can be */
+
+@media (max-aspect-ratio: 1) {
+  :root { font-size: clamp(0.8rem, 2.2vw, 1.2rem); }
+  main { display: flex; flex-direction: column; justify-content: start; gap: 0.6rem; padding: 0.7rem; }
+  h1 { font-size: 1.3rem; }
+
+  .places button { padding-inline: 0.4rem; font-size: 0.9em; }
+  .places button > svg { display: none; }
+
+  /* The close-up is below this, and mustn't move under a finger when the words change. */
+  .advice { height: calc(4lh + 0.6rem); padding-block: 0.3rem; overflow: auto; }
+
+  .story { display: contents; }
+  .story > * { position: relative; }
+  .perch { flex: none; height: 17vh; }
+  .lens { width: min(100%, 62vh); height: auto; }
+  .ledger { order: 1; }
+}

@@ -246,6 +246,21 @@ test "the tour plays until a person takes over, and Undo gets their drawing back
   expect tab.texts(css(".advice strong")) == ["No blood is flowing."]
 }
 
+test "everything fits a small window, and a phone's width" {
+  set_time_limit(180s)
+  tab = open_page()
+  budget = tab.bounding_box(css(".ledger"))
+  expect budget.y + budget.height <= 520.0
+  expect not budget.overlaps(tab.bounding_box(browsing.close_up))
+
+  tab.resize(390, 800)
+  look(tab)
+  expect not tab.overflows_horizontally(css("html"))
+  expect tab.bounding_box(browsing.close_up).width > 360.0
+  expect is_red(color_in_lens(tab, vec2(-2.6, 0.5)))
+  expect is_red(color_in_landscape(tab, vec2(0, 9)))
+}
+
 test "a browser with no GPU is told so" {
   set_time_limit(180s)
   tab = open_tab("/")

@@ -106,7 +106,7 @@ button[aria-pressed="true"] { color: #141a30; background: var(--ink); }
 
 /* ## Thermometers */
 
-.label, .legend { pointer-events: none; font-variant-numeric: tabular-nums; white-space: nowrap; }
+.label, .legend, .key { pointer-events: none; font-variant-numeric: tabular-nums; white-space: nowrap; }
 .label { display: flex; align-items: center; translate: -50% -50%; font-weight: 600; }
 .label span, .label.body { padding: 0.2em 0.6em; border-radius: 1em; background: var(--glass); }
 .label .bad { color: #141a30; background: #cfe9ff; }
@@ -114,11 +114,24 @@ button[aria-pressed="true"] { color: #141a30; background: var(--ink); }
 .gauge { translate: 0 -50%; gap: 0.25em; }
 .gauge::before { content: ""; width: 2.4em; border-top: 2px dotted rgb(255 255 255 / 0.8); }
 .gauge span { min-width: 4.1em; text-align: center; }
-.gauge .down { color: #ffb4a6; }
-.gauge .up { color: #a9d3ff; }
+.down { color: #ffb4a6; }
+.up { color: #a9d3ff; }
 
 .legend { bottom: 2%; left: 2.2%; width: 27%; padding: 0.5em 0.7em 0.3em; border-radius: 0.8em; background: var(--glass); }
 .legend p { margin: 0 0 0.3em; }
+
+.key { top: 32%; right: 2.2%; padding: 0.5em 0.7em; border-radius: 0.8em; background: var(--glass); }
+.key p { margin: 0; font-size: 0.92em; }
+
+@container (max-width: 470px) {
+  .gauge::before { width: 0.4em; }
+  .gauge span { min-width: 3.4em; padding-inline: 0.3em; }
+}
+
+/* These are the colors of the sparks in picture/sparks.stet. */
+.fresh { color: #fff6e0; }
+.saved { color: #ffd21f; }
+.lost { color: #ff8a52; }
 
 /* These are the stops of `warmth` in picture/paint.stet, from -10 to 50 degrees. */
 .scale {

@@ -141,6 +141,7 @@ test "the thermometers and the budget show a warm bird with cold feet" {
   expect tab.texts(css(".gauge .up")) == ["↑ 28°", "↑ 20°", "↑ 12°"]
   expect tab.texts(css(".toe")) == ["Toe 1.8°", "Toe 1.9°", "Toe 5.3°"]
   expect tab.texts(css(".legend p")) == ["Air −10°, ice −1°"]
+  expect tab.texts(css(".key p"))[2..] == ["● warmth", "● after a shortcut", "● being lost"]
   expect tab.texts(css(".budget h2")) == ["Making 4.7 W", "Losing 4.7 W"]
   expect tab.texts(css(".budget li"))
     == ["resting 4.7", "shivering 0.0", "flapping 0.0", "leg 1.8", "feathers 2.9", "panting 0.0"]
@@ -221,7 +222,7 @@ test "snow falls past the close-up" {
   })
 
   expect flakes.size > 0 and flakes.all(flake => color_in_lens(tab, flake.at).r > 170)
-  expect color_in_lens(tab, vec2(20, 8)).r < 90
+  expect color_in_lens(tab, vec2(12.5, 12.5)).r < 90
 }
 
 test "the tour plays until a person takes over, and Undo gets their drawing back from it" {
@@ -257,6 +258,8 @@ test "everything fits a small window, and a phone's width" {
   look(tab)
   expect not tab.overflows_horizontally(css("html"))
   expect tab.bounding_box(browsing.close_up).width > 360.0
+  expect not tab.bounding_boxes(css(".gauge"))
+    .any(box => box.overlaps(tab.bounding_box(css(".key"))))
   expect is_red(color_in_lens(tab, vec2(-2.6, 0.5)))
   expect is_red(color_in_landscape(tab, vec2(0, 9)))
 }

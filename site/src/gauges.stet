@@ -50,4 +50,11 @@ pub view Legend() {
     <div class="scale"></div>
     <div class="ticks"><span>"0°"</span><span>"20°"</span><span>"40 °C"</span></div>
   </div>
+  <div class="key">
+    <p class="down">"↓ blood going down"</p>
+    <p class="up">"↑ blood coming up"</p>
+    <p class="fresh">"● warmth"</p>
+    <p class="saved">"● after a shortcut"</p>
+    <p class="lost">"● being lost"</p>
+  </div>
 }

@@ -1,7 +1,8 @@
 // The leg: its skin, and the cells that the cutaway shows.
 import gpu
 import graphics { RenderPass }
-import shading { Quad, Rgb, Rgba, Vec2, noise, sin, smoothstep, srgb, vec2 }
+import math { tau }
+import shading { Quad, Rgb, Rgba, Vec2, direction, mix, sin, smoothstep, srgb, vec2 }
 import ../rules/grid { Cell }
 import ../rules/heat { Heat }
 import ../rules/leg
@@ -67,16 +68,19 @@ pub fn draw_cells(edit pass: RenderPass, heat: Heat, pixel_size: F32) {
 fn Tile.color_at(self, at: Vec2, pixel_size: F32) -> Rgba {
   offset = (at - @center).abs()
   edge = max(offset.y, offset.dot(vec2(grid.column_spacing, 0.5))) - 0.5
-  color = frosted(warmth_of_flesh(@celsius) * (0.95 - edge * 0.4), at, @celsius)
+  color = @frosted(warmth_of_flesh(@celsius) * (0.95 - edge * 0.4), at - @center, pixel_size)
   coverage = cover(max(edge - 0.03, leg.outline(at) - 0.4), pixel_size)
   color.mix(color * 0.55, cover(-0.03 - edge, pixel_size)).with_alpha(coverage)
 }
 
-// Frost grows over whatever is below freezing.
-pub fn frosted(color: Rgb, at: Vec2, celsius: F32) -> Rgb {
-  crystals = 1 - (noise(at * 3.1) - noise(at.rotate(vec2(3, 2.4)))).abs() * 2
-  color.mix(
-    srgb(0xe4f4ff),
-    smoothstep(0, -0.6, celsius) * (0.4 + smoothstep(0.5, 1, crystals) * 0.5),
-  )
+// Below freezing, a cell turns pale and a six-armed crystal grows in it.
+fn Tile.frosted(self, color: Rgb, offset: Vec2, pixel_size: F32) -> Rgb {
+  frozen = smoothstep(0, -0.6, @celsius)
+  arm = offset.rotate(direction(-(offset.y.atan2(offset.x) / sixth_turn).round() * sixth_turn))
+  at = vec2(arm.x, arm.y.abs()) / mix(0.6, 1, smoothstep(0, -3, @celsius))
+  spine = shapes.limb(at, Vec2.zero(), vec2(0.44, 0), 0.04, 0.02)
+  crystal = min(spine, shapes.limb(at, vec2(0.22, 0), vec2(0.31, 0.12), 0.025, 0.02))
+  color.mix(srgb(0x9fd2f5).mix(shading.white, cover(crystal, pixel_size)), frozen)
 }
+
+const sixth_turn: F32 = tau / 6

@@ -2,11 +2,13 @@ import shading { vec2 }
 import test_tabs { css, open_tab, wait }
 import ./browsing {
   brightness, color_in_landscape, color_in_lens, colors_in_vessel, drag_through, go_to, is_gold,
-  is_gray, is_blue, is_red, look, open_page,
+  is_gray, is_green, is_blue, is_red, look, open_page,
 }
 import ./picture/lens
 import ./picture/looks { Look }
 import ./picture/weather
+import ./rules/designs { Design }
+import ./world { World }
 
 with test_tabs
 
@@ -43,8 +45,7 @@ test "the duck has a green head, a pale belly and an orange leg" {
   set_time_limit(180s)
   tab = open_page()
   look(tab)
-  head = color_in_landscape(tab, vec2(23, -57))
-  expect head.g > head.r + 50 and head.g > head.b + 20
+  expect is_green(color_in_landscape(tab, vec2(23, -57)))
   expect color_in_landscape(tab, vec2(-5, -14)).g > 170
   expect is_red(color_in_landscape(tab, vec2(0, 9)))
 }
@@ -102,10 +103,11 @@ test "erasing a piece stops the blood, and Undo starts it again" {
 test "the keyboard can draw, and a ring shows where its pen is" {
   set_time_limit(180s)
   tab = open_page()
-  for key in "down left left space down down down down space".split(' ') {
-    tab.press_in(browsing.close_up, key)
-  }
+  for key in "down left left space down down".split(' ') { tab.press_in(browsing.close_up, key) }
 
+  // A mouse that's nudged meanwhile doesn't drag the pen with it.
+  browsing.point_at(tab, vec2(8, 20))
+  for key in ["down", "down", "space"] { tab.press_in(browsing.close_up, key) }
   look(tab)
   expect is_gray(color_in_lens(tab, vec2(-3.46, 2)))
   expect color_in_lens(tab, vec2(-3.46, 4.72)).g > 150
@@ -262,6 +264,39 @@ test "everything fits a small window, and a phone's width" {
     .any(box => box.overlaps(tab.bounding_box(css(".key"))))
   expect is_red(color_in_lens(tab, vec2(-2.6, 0.5)))
   expect is_red(color_in_landscape(tab, vec2(0, 9)))
+}
+
+test "a cold duck hunches down, and its lost warmth sinks into the ice" {
+  set_time_limit(180s)
+  tab = open_page()
+  crown = vec2(26, -62)
+  look(tab)
+  expect is_green(color_in_landscape(tab, crown))
+
+  tab.click("Far apart")
+  wait(12s)
+  look(tab)
+  expect tab.texts(css(".advice strong")) == ["The duck is shivering."]
+  expect not is_green(color_in_landscape(tab, crown))
+
+  // The world is the same on every run, so a copy of it says where to look.
+  var twin = World()
+  for step in 0..756 {
+    if step == 24 { twin.set_vessels(Design.far_apart.vessels()) }
+    twin.step()
+  }
+
+  lost = twin.sparks.all.filter(spark => spark.fate == :lost and spark.progress < 0.6)
+  expect lost.size > 0 and lost.all(spark => is_red(color_in_lens(tab, spark.trail[0])))
+}
+
+test "a white frame and a line tie the duck's leg to the close-up" {
+  set_time_limit(180s)
+  tab = open_page()
+  go_to(tab, "Polar night", 2s)
+  for at in [vec2(-10.5, 15), vec2(40, 9.8)] {
+    expect color_in_landscape(tab, at).r > color_in_landscape(tab, at + vec2(-3, 3)).r + 60
+  }
 }
 
 test "a browser with no GPU is told so" {

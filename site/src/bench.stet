@@ -40,9 +40,14 @@ pub view Cutaway(on.ready: HTMLCanvasElement) {
   var holder: Int? = none
 
   fn press(event: PointerEvent) {
-    if event.button != 0 or @holder is not none { return }
+    if event.button != 0 or (@holder is not none and @holder != event.id) { return }
     @holder = event.id
     sketch.press(place_of(event))
+  }
+
+  fn move(event: PointerEvent) {
+    at = place_of(event)
+    if @holder == event.id { sketch.drag(at) } else { sketch.hover(pen.cell_under(at)) }
   }
 
   fn release(event: PointerEvent) {
@@ -57,10 +62,10 @@ pub view Cutaway(on.ready: HTMLCanvasElement) {
     aria-label="A cutaway of a duck's leg, colored by temperature. Drag to draw a vessel, or move with the arrow keys and press Space to put the pen down or lift it."
     on.mount={on.ready(element)}
     on.pointerdown={press(event)}
-    on.pointermove={if @holder is none or @holder == event.id { sketch.move(place_of(event)) }}
+    on.pointermove={move(event)}
     on.pointerup={release(event)}
     on.pointercancel={release(event)}
-    on.pointerleave={sketch.leave()}
+    on.pointerleave={sketch.hover(none)}
     on.keydown.left.prevent={sketch.nudge(-1, 0)}
     on.keydown.right.prevent={sketch.nudge(1, 0)}
     on.keydown.up.prevent={sketch.nudge(0, -1)}

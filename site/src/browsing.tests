@@ -82,6 +82,8 @@ pub fn is_red(color: TestColor) -> Bool { color.r > color.b + 50 and color.r > c
 
 pub fn is_blue(color: TestColor) -> Bool { color.b > color.r + 50 and color.b > color.g }
 
+pub fn is_green(color: TestColor) -> Bool { color.g > color.r + 50 and color.g > color.b + 20 }
+
 pub fn is_gold(color: TestColor) -> Bool { color.r > 200 and color.g > 160 and color.b < 110 }
 
 // A vessel with no blood flowing in it is gray.

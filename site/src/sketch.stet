@@ -35,18 +35,20 @@ pub fn press(at: Vec2) {
 }
 
 fn begin_stroke() {
+  start = @cursor else return
   tour.stop()
-  @stroke = Stroke(@tool, lab.vessels(), @cursor else return)
+  @stroke = Stroke(@tool, lab.vessels(), start)
   show_stroke()
 }
 
-pub fn move(at: Vec2) {
-  if edit @stroke is some(held) {
-    held.follow(at)
-    show_stroke()
-  } else {
-    @cursor = pen.cell_under(at)
-  }
+pub fn drag(at: Vec2) {
+  if edit @stroke is some(held) { held.follow(at) }
+  show_stroke()
+}
+
+// A pointer that's only passing over doesn't disturb a stroke that the keyboard is making.
+pub fn hover(cell: Cell?) {
+  if @stroke is none { @cursor = cell }
 }
 
 fn show_stroke() {
@@ -61,15 +63,10 @@ pub fn lift() {
   if held.before != lab.vessels() { @history.record(held.before) }
 }
 
-pub fn leave() {
-  if @stroke is none { @cursor = none }
-}
-
-pub fn show_cursor(cell: Cell?) { @cursor = cell }
-
 // ## The keyboard
 
 pub fn nudge(right: Int, down: Int) {
+  tour.stop()
   from = @cursor else {
     @cursor = leg.arteries[0]
     return

@@ -17,6 +17,7 @@ pub fn start() {
 pub fn stop() {
   if not @is_playing { return }
   @is_playing = false
+  sketch.hover(none)
   lab.set_vessels(@chapter.design.vessels())
 }
 
@@ -53,11 +54,11 @@ fn trace(design: Design) {
       part = line.cells[..min(end, line.cells.size)]
       drawn.draw(part, line.kind)
       lab.set_vessels(drawn)
-      sketch.show_cursor(part.last())
+      sketch.hover(part.last())
       await sleep(40ms)
     }
 
-    sketch.show_cursor(none)
+    sketch.hover(none)
   }
 
   lab.set_vessels(drawn)

@@ -44,7 +44,6 @@ pub fn Circulation.new(drawn: Vessels, opening: Opening) -> Circulation {
 
   var left = pressure.flows(drawn, opening), circuits = List<Circuit>()
   for artery in leg.arteries {
-    if not leg.is_artery(artery) { continue }
     loop {
       path = follow_most_flow(drawn, opening, left, artery)
       flow = take_flow(edit left, path) else break

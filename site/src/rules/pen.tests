@@ -1,5 +1,7 @@
 import random
 import shading { vec2 }
+import ./bird { Bird }
+import ./trials
 import ./designs { Design }
 
 fn cell(across: Int, row: Int) -> Cell { grid.cell_at(across, row) else panic("off the grid") }
@@ -59,3 +61,25 @@ test "wherever the pointer goes, the vessel is unbroken and inside the leg" (mov
 }
 
 expect cell_under(vec2(12, 6)) is none and cell_under(vec2(1.2, -2)) == cell(2, 0)
+
+test "one freehand stroke, as the advice describes it, keeps a duck well on the ice" {
+  set_time_limit(120s)
+  var rng = random.new(each(0..8))
+  corners = [
+    (-1.7, 0.0), (-1.7, 17.5), (6.0, 24.0), (8.0, 21.5), (14.5, 22.0), (12.0, 19.5), (15.5, 17.5),
+    (13.0, 16.2), (-0.9, 15.5), (-0.9, 1.5), (0.0, -1.0),
+  ]
+  var stroke = Stroke(:draw(:vessel), Vessels {}, cell(-2, 0))
+  for k in 1..corners.size {
+    (from, to) = (corners[k - 1], corners[k])
+    for step in 1..=30 {
+      at = vec2(F32(from.0), F32(from.1)).mix(vec2(F32(to.0), F32(to.1)), F32(step) / 30)
+      stroke.follow(at + vec2(F32(rng.float() - 0.5), F32(rng.float() - 0.5)) * 0.6)
+    }
+  }
+
+  var bird = Bird(stroke.vessels(), :ice)
+  bird.run_for(60)
+  expect bird.blood.circuits.size == 1
+  expect trials.health(bird) == :well
+}

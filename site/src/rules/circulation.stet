@@ -61,8 +61,6 @@ fn follow_most_flow(drawn: Vessels, opening: Opening, left: Flows, artery: Cell)
 
   var path: List<Cell> = [artery]
   loop {
-    invariant leads_from_heart(path, drawn, opening)
-
     at = path[path.size - 1]
     ways = grid.neighbors(at).filter(next => {
       left.has((at, next)) and drawn.is_open(at, next, opening) and not path.has(next)

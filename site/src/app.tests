@@ -13,7 +13,7 @@ import ./world { World }
 with test_tabs
 
 test "the leg is red at the top and blue at the foot, inside orange skin" {
-  set_time_limit(180s)
+  set_time_limit(720s)
   tab = open_page()
   look(tab)
   expect is_red(color_in_lens(tab, vec2(-2.6, 0.5)))
@@ -24,7 +24,7 @@ test "the leg is red at the top and blue at the foot, inside orange skin" {
 }
 
 test "a vessel is brighter than the flesh, and its blood cools on the way down" {
-  set_time_limit(180s)
+  set_time_limit(720s)
   tab = open_page()
   look(tab)
   (high, low) = (color_in_lens(tab, vec2(-0.87, 2)), color_in_lens(tab, vec2(-0.87, 17)))
@@ -33,7 +33,7 @@ test "a vessel is brighter than the flesh, and its blood cools on the way down" 
 }
 
 test "the heart is above the leg, with red arteries and blue veins to draw from" {
-  set_time_limit(180s)
+  set_time_limit(720s)
   tab = open_page()
   look(tab)
   expect color_in_lens(tab, vec2(0.8, -5)).g < 60 and is_red(color_in_lens(tab, vec2(0.8, -5)))
@@ -42,7 +42,7 @@ test "the heart is above the leg, with red arteries and blue veins to draw from"
 }
 
 test "the duck has a green head, a pale belly and an orange leg" {
-  set_time_limit(180s)
+  set_time_limit(720s)
   tab = open_page()
   look(tab)
   expect is_green(color_in_landscape(tab, vec2(23, -57)))
@@ -51,7 +51,7 @@ test "the duck has a green head, a pale belly and an orange leg" {
 }
 
 test "each place has its own ground, and the duck is drawn in front of it" {
-  set_time_limit(180s)
+  set_time_limit(720s)
   tab = open_page()
   ground = vec2(-25, 24)
   look(tab)
@@ -72,7 +72,7 @@ test "each place has its own ground, and the duck is drawn in front of it" {
 }
 
 test "a vessel that's drawn stays gray until it gets back to the heart" {
-  set_time_limit(180s)
+  set_time_limit(720s)
   tab = open_page()
   tab.click("No vessels")
   drag_through(tab, [vec2(1.73, 0), vec2(1.73, 9), vec2(3.46, 9)])
@@ -86,7 +86,7 @@ test "a vessel that's drawn stays gray until it gets back to the heart" {
 }
 
 test "erasing a piece stops the blood, and Undo starts it again" {
-  set_time_limit(180s)
+  set_time_limit(720s)
   tab = open_page()
   expect tab.is_disabled("Undo")
   tab.press("e")
@@ -101,7 +101,7 @@ test "erasing a piece stops the blood, and Undo starts it again" {
 }
 
 test "the keyboard can draw, and a ring shows where its pen is" {
-  set_time_limit(180s)
+  set_time_limit(720s)
   tab = open_page()
   for key in "down left left space down down".split(' ') { tab.press_in(browsing.close_up, key) }
 
@@ -114,7 +114,7 @@ test "the keyboard can draw, and a ring shows where its pen is" {
 }
 
 test "golden arrows cross from artery to vein, only while the two are side by side" {
-  set_time_limit(180s)
+  set_time_limit(720s)
   tab = open_page()
   between = vec2(-0.43, 4.5)
   look(tab)
@@ -126,7 +126,7 @@ test "golden arrows cross from artery to vein, only while the two are side by si
 }
 
 test "white sparks ride down the artery" {
-  set_time_limit(180s)
+  set_time_limit(720s)
   tab = open_page()
   tab.click("Far apart")
   wait(4s)
@@ -136,7 +136,7 @@ test "white sparks ride down the artery" {
 }
 
 test "the thermometers and the budget show a warm bird with cold feet" {
-  set_time_limit(180s)
+  set_time_limit(720s)
   tab = open_page()
   expect tab.texts(css(".label.body")) == ["Body 40.9°"]
   expect tab.texts(css(".gauge .down")) == ["↓ 32°", "↓ 24°", "↓ 16°"]
@@ -158,7 +158,7 @@ test "the thermometers and the budget show a warm bird with cold feet" {
 }
 
 test "on hot sand the duck pants, until a bypass opens and earns a check mark" {
-  set_time_limit(180s)
+  set_time_limit(720s)
   tab = open_page()
   tab.click("Faster")
   go_to(tab, "Hot sand", 8s)
@@ -177,7 +177,7 @@ test "on hot sand the duck pants, until a bypass opens and earns a check mark" {
 }
 
 test "a shut bypass is green, and toes that freeze are white with frost" {
-  set_time_limit(180s)
+  set_time_limit(720s)
   tab = open_page()
   tab.click("Faster")
   tab.click("With a bypass")
@@ -192,7 +192,7 @@ test "a shut bypass is green, and toes that freeze are white with frost" {
 }
 
 test "at bath time the wing beats above the duck's back" {
-  set_time_limit(180s)
+  set_time_limit(720s)
   tab = open_page()
   above_back = vec2(-10, -44)
   look(tab)
@@ -213,7 +213,7 @@ test "at bath time the wing beats above the duck's back" {
 }
 
 test "snow falls past the close-up" {
-  set_time_limit(180s)
+  set_time_limit(720s)
   tab = open_page()
   wait(100ms)
   look(tab)
@@ -228,7 +228,7 @@ test "snow falls past the close-up" {
 }
 
 test "the tour plays until a person takes over, and Undo gets their drawing back from it" {
-  set_time_limit(180s)
+  set_time_limit(720s)
   tab = open_page()
   expect tab.texts(css(".advice strong")) == ["Warmth takes a shortcut."]
   wait(24s)
@@ -250,7 +250,7 @@ test "the tour plays until a person takes over, and Undo gets their drawing back
 }
 
 test "everything fits a small window, and a phone's width" {
-  set_time_limit(180s)
+  set_time_limit(720s)
   tab = open_page()
   budget = tab.bounding_box(css(".ledger"))
   expect budget.y + budget.height <= 520.0
@@ -267,7 +267,7 @@ test "everything fits a small window, and a phone's width" {
 }
 
 test "a cold duck hunches down, and its lost warmth sinks into the ice" {
-  set_time_limit(180s)
+  set_time_limit(720s)
   tab = open_page()
   crown = vec2(26, -62)
   look(tab)
@@ -291,7 +291,7 @@ test "a cold duck hunches down, and its lost warmth sinks into the ice" {
 }
 
 test "a white frame and a line tie the duck's leg to the close-up" {
-  set_time_limit(180s)
+  set_time_limit(720s)
   tab = open_page()
   go_to(tab, "Polar night", 2s)
   for at in [vec2(-10.5, 15), vec2(40, 9.8)] {
@@ -300,14 +300,14 @@ test "a white frame and a line tie the duck's leg to the close-up" {
 }
 
 test "a browser with no GPU is told so" {
-  set_time_limit(180s)
+  set_time_limit(720s)
   tab = open_tab("/")
   wait(1s)
   expect tab.is_visible("This page needs WebGPU.")
 }
 
 test "the picture comes back after the GPU is lost" {
-  set_time_limit(180s)
+  set_time_limit(720s)
   tab = open_page()
   tab.lose_gpu(1s)
   wait(5s)

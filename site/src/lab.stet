@@ -1,4 +1,4 @@
-// The page's state, and all that a person can do to it.
+// The page's one world, and the readings that are taken from it.
 import ./advice { Note }
 import ./rules/place { Place }
 import ./rules/readings { Readings }

@@ -1,3 +1,8 @@
+import ./rules/grid
+import ./rules/readings
+import ./rules/units { celsius }
+import ./rules/vessels { Kind }
+
 fn run_for(edit world: World, seconds: Int, speed: Int = 1) {
   for _ in 0..seconds * steps_per_second { world.step(speed) }
 }
@@ -19,4 +24,100 @@ test "hurrying changes when things happen to the bird, and not what" {
   run_for(edit slow, 4)
   run_for(edit fast, 1, speed: 4)
   expect slow.bird.heat == fast.bird.heat
+}
+
+// ## Check marks
+
+fn with_line(design: Design, kind: Kind, corners: [(Int, Int)]) -> Vessels {
+  var drawn = design.vessels()
+  drawn.draw(grid.line_through(corners), kind)
+  drawn
+}
+
+// The vein comes up the front of the leg, and crosses to the artery's side at this row. The higher
+// that is, the warmer the toes are, and the colder the body.
+fn crossing_at(row: Int) -> Vessels {
+  with_line(:empty, :vessel, [
+    (-2, 0), (-1, 0), (-1, 18), (0, 19), (7, 24), (7, 20), (13, 22), (15, 21), (11, 18), (14, 18),
+    (17, 17), (17, 16), (6, 16), (3, 15), (3, row), (0, row - 1), (0, 0),
+  ])
+}
+
+// This doesn't use `health`, which the marks go by.
+fn is_well(bird: Bird) -> Bool {
+  bird.reflexes.shivering == 0
+    and bird.reflexes.panting == 0
+    and readings.toes(bird).all(toe => toe.has_blood and toe.celsius >= 0.0)
+}
+
+fn coldest_toe(bird: Bird) -> F64 {
+  readings.toes(bird).map(toe => toe.celsius).min() else panic("a duck has toes")
+}
+
+// What was seen in one place, in seconds of the bird's time since it arrived.
+data Stay { first_marked: F64? = none, last_unmarked: F64 = 0.0, last_unwell: F64 = 0.0 }
+
+fn stay(edit world: World, place: Place, seconds: Int, speed: Int = 1) -> Stay {
+  world.move_to(place)
+  var seen = Stay {}
+  for step in 1..=seconds * steps_per_second / speed {
+    world.step(speed)
+    now = F64(step * speed) / F64(steps_per_second)
+    if not is_well(world.bird) { seen.last_unwell = now }
+    if not world.trials.passed.has(place) {
+      seen.last_unmarked = now
+    } else if seen.first_marked is none {
+      seen.first_marked = now
+    }
+  }
+
+  seen
+}
+
+// The mark showed within 90 seconds. From then on it stayed, and the duck was well.
+fn Stay.earned_mark(self) -> Bool {
+  @first_marked is some(first) and first <= 90.0 and max(@last_unmarked, @last_unwell) < first
+}
+
+fn after_a_minute(drawn: Vessels, place: Place) -> World {
+  var world = World()
+  world.set_vessels(drawn)
+  _ = stay(edit world, place, 60)
+  world
+}
+
+test "a leg that's good in four places gets no fifth mark before it pants on the sand" {
+  set_time_limit(120s)
+  speed = each(1, 4)
+  var world = World()
+  world.set_vessels(with_line(:two_pairs, :bypass, [(-1, 15), (-4, 12), (-4, 0)]))
+  for place in [Place.water, :bath, :polar, :ice] {
+    expect stay(edit world, place, 300, speed).earned_mark()
+  }
+
+  expect stay(edit world, :sand, 300, speed).first_marked is none
+  expect world.trials.passed == [:water, :bath, :polar, :ice]
+  expect world.bird.reflexes.panting > 0
+  expect celsius(world.bird.heat.body_temperature()).to_fixed(1) == "41.7"
+}
+
+test "a bypass that only puts off the panting gets no mark" {
+  set_time_limit(120s)
+  var world = after_a_minute(with_line(:side_by_side, :bypass, [(-1, 14), (-4, 12), (-4, 0)]), :ice)
+  expect stay(edit world, :sand, 300).first_marked is none
+  expect world.bird.reflexes.panting > 0
+}
+
+test "a toe that's slow to freeze gets no mark" {
+  set_time_limit(120s)
+  var world = after_a_minute(crossing_at(13), :water)
+  expect stay(edit world, :polar, 300).first_marked is none
+  expect coldest_toe(world.bird).to_fixed(1) == "-0.2"
+}
+
+test "a duck that's slow to shiver gets no mark" {
+  set_time_limit(120s)
+  var world = after_a_minute(crossing_at(4), :sand)
+  expect stay(edit world, :polar, 300).first_marked is none
+  expect world.bird.reflexes.shivering > 0
 }

@@ -121,3 +121,72 @@ test "a duck that's slow to shiver gets no mark" {
   expect stay(edit world, :polar, 300).first_marked is none
   expect world.bird.reflexes.shivering > 0
 }
+
+// These families each have legs on both sides of a limit. A bypass leaves the artery at one row and
+// reaches the skin at another. A shunt is a bypass straight across to the vein.
+type Row = Int where 2 <= it <= 16
+type Pairs = one | two
+type Leg = bypassed(Pairs, Row, Row) | shunted(Pairs, Row) | crossing(Row)
+
+fn Leg.vessels(self) -> Vessels {
+  match self {
+    :bypassed(pairs, from, to) =>
+      with_line(pairs.design(), :bypass, [(-1, from), (-4, to), (-4, 0)])
+    :shunted(pairs, row) => with_line(pairs.design(), :bypass, [(-1, row), (0, row)])
+    :crossing(row) => crossing_at(row)
+  }
+}
+
+fn Pairs.design(self) -> Design {
+  if self == :one { :side_by_side } else { :two_pairs }
+}
+
+// Leaves the duck in a place for ten minutes, and holds the mark to what becomes of it.
+fn expect_true_mark(edit world: World, place: Place, speed: Int) {
+  seen = stay(edit world, place, 600, speed)
+  if seen.first_marked is some(first) { expect seen.last_unwell < first }
+
+  body = celsius(world.bird.heat.body_temperature())
+  has_room = 40.73 < body < 41.67 and coldest_toe(world.bird) > 0.3
+  if has_room and seen.last_unwell < 90.0 { expect seen.earned_mark() }
+}
+
+test "a mark shows just where the duck stays well, for any leg from anywhere" (
+  drawn: Leg,
+  from: Place,
+  to: Place,
+  seconds_before: u8,
+  is_hurrying: Bool,
+) {
+  set_time_limit(600s)
+  var world = World()
+  world.set_vessels(drawn.vessels())
+  _ = stay(edit world, from, seconds_before, speed: 4)
+  if from != to {
+    expect_true_mark(edit world, to, if is_hurrying { 4 } else { 1 })
+  }
+}
+
+// Drawn legs are seldom close to a limit, so these two walk across the limits.
+test "a mark on the sand is true for bypasses from too short to long enough" {
+  set_time_limit(600s)
+  drawn = Leg.bypassed(each(Pairs.one, Pairs.two), Row(each(13..=16)), Row(each(11..=14)))
+  var world = after_a_minute(drawn.vessels(), :ice)
+  expect_true_mark(edit world, :sand, 4)
+}
+
+test "a mark in the polar night is true for legs from too leaky to too thrifty" {
+  set_time_limit(600s)
+  var world = after_a_minute(crossing_at(each(2..=14)), each(Place.sand, Place.water))
+  expect_true_mark(edit world, :polar, 4)
+}
+
+test "a mark is true when the duck comes back to it from somewhere else" {
+  set_time_limit(600s)
+  drawn = Leg.bypassed(each(Pairs.one, Pairs.two), Row(each(14, 16)), 12)
+  place = each(Place.ice, Place.bath)
+  var world = after_a_minute(drawn.vessels(), :water)
+  expect stay(edit world, place, 90, speed: 4).earned_mark()
+  _ = stay(edit world, :sand, 90, speed: 4)
+  expect_true_mark(edit world, place, 4)
+}

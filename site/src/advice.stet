@@ -1,6 +1,7 @@
 // What the page says about how the bird is doing, and what to try next.
+import ./rules/health { Health }
 import ./rules/place { Place }
-import ./rules/trials { Health }
+import ./rules/trials
 
 pub data Note { title: Text, body: Text }
 

@@ -1,5 +1,5 @@
 import ./rules/bird { Bird }
-import ./rules/trials { Health }
+import ./rules/health { Health }
 
 test "each chapter has shown what it says by the time that it ends, on both laps" {
   var bird = Bird(all[0].design.vessels(), all[0].place), seen = List<(Health, Bool)>()
@@ -8,7 +8,7 @@ test "each chapter has shown what it says by the time that it ends, on both laps
     bird.move_to(shown.place)
     bird.set_vessels(shown.design.vessels())
     bird.run_for(shown.seconds - 3)
-    seen.push((trials.health(bird), bird.blood.circuits.size > 1))
+    seen.push((health.of(bird), bird.blood.circuits.size > 1))
     bird.run_for(3)
   }
 

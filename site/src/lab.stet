@@ -1,8 +1,8 @@
 // The page's one world, and the readings that are taken from it.
 import ./advice { Note }
+import ./rules/health
 import ./rules/place { Place }
 import ./rules/readings { Readings }
-import ./rules/trials
 import ./rules/vessels { Vessels }
 import ./world { World, steps_per_second }
 
@@ -22,7 +22,7 @@ task take_readings {
   loop {
     await sleep(200ms)
     @readings = Readings.of(@world.bird)
-    @passed = @world.trials.passed
+    @passed = @world.trials.passed()
     @note = current_note()
   }
 }
@@ -30,10 +30,10 @@ task take_readings {
 fn current_note() -> Note {
   bird = @world.bird
   advice.note(
-    trials.health(bird),
+    health.of(bird),
     bird.place,
     bird.blood.vessels.has_bypass(),
-    @world.trials.passed,
+    @world.trials.passed(),
   )
 }
 

@@ -16,7 +16,7 @@ const step_seconds = 1.0 / F64(steps_per_second)
 // The duck and the scenery go this share of the way to how they should look in each step.
 const easing = F32(4.0 * step_seconds)
 
-// `time` is the seconds that have been watched, and `ticks` is the bird's own clock.
+// `time` is the seconds that have been watched.
 pub type World {
   pub readonly bird: Bird,
   pub readonly trials: Trials = Trials(),
@@ -24,7 +24,6 @@ pub type World {
   pub readonly look: Look,
   pub readonly time: F64 = 0.0,
   pub readonly mood: Mood,
-  ticks: Int = 0,
 }
 
 // The bird has already been on the ice for twenty seconds, and sparks are well on their way.
@@ -54,8 +53,7 @@ pub fn World.set_vessels(edit self, drawn: Vessels) {
 pub fn World.step(edit self, speed: Int = 1) {
   for _ in 0..speed * ticks_per_second / steps_per_second {
     @bird.tick()
-    @ticks += 1
-    if @ticks % ticks_per_second == 0 { @trials.observe(@bird) }
+    @trials.observe(@bird)
   }
 
   @time += step_seconds

@@ -13,10 +13,10 @@ test "check marks last from place to place, until the vessels change" {
   world.move_to(:sand)
   world.set_vessels(Design.side_by_side.vessels())
   run_for(edit world, 1)
-  expect world.trials.passed == [:ice]
+  expect world.trials.passed() == [:ice]
 
   world.set_vessels(Design.bypassed.vessels())
-  expect world.trials.passed.is_empty()
+  expect world.trials.passed().is_empty()
 }
 
 test "hurrying changes when things happen to the bird, and not what" {
@@ -64,7 +64,7 @@ fn stay(edit world: World, place: Place, seconds: Int, speed: Int = 1) -> Stay {
     world.step(speed)
     now = F64(step * speed) / F64(steps_per_second)
     if not is_well(world.bird) { seen.last_unwell = now }
-    if not world.trials.passed.has(place) {
+    if not world.trials.passed().has(place) {
       seen.last_unmarked = now
     } else if seen.first_marked is none {
       seen.first_marked = now
@@ -96,7 +96,7 @@ test "a leg that's good in four places gets no fifth mark before it pants on the
   }
 
   expect stay(edit world, :sand, 300, speed).first_marked is none
-  expect world.trials.passed == [:water, :bath, :polar, :ice]
+  expect world.trials.passed() == [:water, :bath, :polar, :ice]
   expect world.bird.reflexes.panting > 0
   expect celsius(world.bird.heat.body_temperature()).to_fixed(1) == "41.7"
 }
@@ -120,6 +120,30 @@ test "a duck that's slow to shiver gets no mark" {
   var world = after_a_minute(crossing_at(4), :sand)
   expect stay(edit world, :polar, 300).first_marked is none
   expect world.bird.reflexes.shivering > 0
+}
+
+test "one leg earns each of the five marks, from every other place" {
+  set_time_limit(600s)
+  (from, to) = (Place.all[each(0..5)], Place.all[each(0..5)])
+  if from == to { return }
+  var world = after_a_minute(with_line(:two_pairs, :bypass, [(-1, 16), (-4, 15), (-4, 0)]), from)
+  expect stay(edit world, to, 300).earned_mark()
+}
+
+test "a ready-made layout gets a mark in just the places that suit it, from every other place" {
+  set_time_limit(600s)
+  (design, suited): (Design, List<Place>) = each(
+    (:far_apart, [:bath]),
+    (:side_by_side, [:ice, :water]),
+    (:bypassed, [:ice, :sand, :water, :bath]),
+    (:two_pairs, [:ice, :water, :polar]),
+  )
+
+  (from, to) = (Place.all[each(0..5)], Place.all[each(0..5)])
+  if from == to { return }
+  var world = after_a_minute(design.vessels(), from)
+  seen = stay(edit world, to, 300)
+  expect if suited.has(to) { seen.earned_mark() } else { seen.first_marked is none }
 }
 
 // These families each have legs on both sides of a limit. A bypass leaves the artery at one row and
@@ -162,9 +186,7 @@ test "a mark shows just where the duck stays well, for any leg from anywhere" (
   var world = World()
   world.set_vessels(drawn.vessels())
   _ = stay(edit world, from, seconds_before, speed: 4)
-  if from != to {
-    expect_true_mark(edit world, to, if is_hurrying { 4 } else { 1 })
-  }
+  expect_true_mark(edit world, to, if is_hurrying { 4 } else { 1 })
 }
 
 // Drawn legs are seldom close to a limit, so these two walk across the limits.

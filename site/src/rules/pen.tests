@@ -1,7 +1,7 @@
 import random
 import shading { vec2 }
 import ./bird { Bird }
-import ./trials
+import ./health
 import ./designs { Design }
 
 fn cell(across: Int, row: Int) -> Cell { grid.cell_at(across, row) else panic("off the grid") }
@@ -81,5 +81,5 @@ test "one freehand stroke, as the advice describes it, keeps a duck well on the 
   var bird = Bird(stroke.vessels(), :ice)
   bird.run_for(60)
   expect bird.blood.circuits.size == 1
-  expect trials.health(bird) == :well
+  expect health.of(bird) == :well
 }

@@ -1,6 +1,7 @@
 // The figures that the page shows.
 import ./bird { Bird, Making }
-import ./grid
+import ./circulation { Circulation }
+import ./grid { Cell }
 import ./heat { Heat, Losses }
 import ./leg
 import ./pressure { Flows }
@@ -52,14 +53,13 @@ pub data Toe { celsius: F64, has_blood: Bool }
 // Blood that flows within this many cells of a toe's tip is near enough to feed it.
 const feeding_reach = 3
 
+pub fn is_fed(tip: Cell, blood: Circulation) -> Bool {
+  flows = blood.flow_by_cell()
+  leg.cells.any(cell => flows[cell] > 0 and grid.steps_between(cell, tip) <= feeding_reach)
+}
+
 pub fn toes(bird: Bird) -> List<Toe> {
-  flows = bird.blood.flow_by_cell()
-  leg.toes.map(tip => Toe {
-    celsius: celsius(bird.heat.cells[tip]),
-    has_blood: leg.cells.any(
-      cell => flows[cell] > 0 and grid.steps_between(cell, tip) <= feeding_reach
-    ),
-  })
+  leg.toes.map(tip => Toe { celsius: celsius(bird.heat.cells[tip]), has_blood: is_fed(tip, bird.blood) })
 }
 
 // `making` and `losing` are heat in each tick.

@@ -1,61 +1,41 @@
 // The challenge, which is to draw one leg that keeps the bird well in every place.
 import ./bird { Bird }
+import ./forecast { Forecast, Verdict }
 import ./place { Place }
-import ./readings
-import ./units { joule }
 
-pub type Health = no_circuit | shivering | panting | starved_toe | frozen_toe | well
+// The bird's time in the place where it is now.
+data Stay { place: Place, forecast: Forecast }
 
-// The worst of what's wrong with the bird.
-pub fn health(bird: Bird) -> Health {
-  claim if result == :well { bird.reflexes.shivering == 0 and bird.reflexes.panting == 0 }
-
-  toes = readings.toes(bird)
-  if bird.blood.circuits.is_empty() { return :no_circuit }
-  if toes.any(toe => not toe.has_blood) { return :starved_toe }
-  if bird.reflexes.shivering > 0 { return :shivering }
-  if bird.reflexes.panting > 0 { return :panting }
-  if toes.any(toe => toe.celsius < 0.0) { :frozen_toe } else { :well }
-}
-
-// A bird that's warming up or cooling down passes through good health on its way. So a verdict
-// waits until it has stayed the same for this many seconds, within these limits.
-const settling_seconds = 8
-const most_stored = 4 * joule
-const most_toe_drift = 0.25
-
-// A toe that's warmer than this is in no danger, so it needn't settle.
-const safe_toe = 3.0
-
-data Sample { is_well: Bool, stored: Int, coldest_toe: F64 }
-
-fn Sample.of(bird: Bird) -> Sample {
-  var coldest_toe = safe_toe
-  for toe in readings.toes(bird) { coldest_toe = min(coldest_toe, toe.celsius) }
-  Sample { is_well: health(bird) == :well, stored: bird.heat.stored(), coldest_toe }
-}
-
-fn Sample.is_like(self, other: Sample) -> Bool {
-  @is_well == other.is_well
-    and (@stored - other.stored).abs() < most_stored
-    and (@coldest_toe - other.coldest_toe).abs() < most_toe_drift
-}
-
-// `recent` has a sample for each of the latest seconds that the bird has spent in one place.
-pub type Trials { pub readonly passed: List<Place> = [], recent: List<Sample> = [] }
+pub type Trials { earned: List<Place> = [], stay: Stay? = none }
 
 pub fn Trials.new() -> Trials { Trials {} }
 
-pub fn Trials.change_place(edit self) { @recent.clear() }
+pub fn Trials.change_place(edit self) { @stay = none }
 
-// Call this once for each second of the bird's time.
+// This is none until the forecast is done.
+pub fn Trials.verdict(self) -> Verdict? { try @stay?.forecast.verdict }
+
+// The places that show a check mark. A bird may come back to one in a worse state than when it
+// earned the mark, which is then hidden until the trouble is over.
+pub fn Trials.passed(self) -> List<Place> {
+  stay = @stay else return @earned
+  @earned.filter(place => place != stay.place or not stay.forecast.sees_trouble())
+}
+
+// Call this after each of the bird's ticks.
 pub fn Trials.observe(edit self, bird: Bird) {
-  now = Sample.of(bird)
-  if @recent.size == settling_seconds { _ = @recent.remove(0) }
-  @recent.push(now)
-  if @recent.size < settling_seconds or not @recent.all(sample => sample.is_like(now)) { return }
-  @passed.retain(place => place != bird.place)
-  if now.is_well { @passed.push(bird.place) }
+  edit stay = @stay else {
+    @stay = Stay { place: bird.place, forecast: Forecast(bird) }
+    return
+  }
+
+  stay.forecast.advance()
+  verdict = stay.forecast.verdict else return
+  if verdict != :stays_well {
+    @earned.retain(place => place != stay.place)
+  } else if not stay.forecast.sees_trouble() and not @earned.has(stay.place) {
+    @earned.push(stay.place)
+  }
 }
 
 pub fn next_to_try(passed: [Place]) -> Place? {

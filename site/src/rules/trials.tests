@@ -1,5 +1,7 @@
 import ./designs { Design }
 import ./grid
+import ./health
+import ./units { ticks_per_second }
 import ./vessels { Vessels }
 
 // Takes the bird to each place in turn for a minute, and returns those that ever got a pass.
@@ -8,14 +10,14 @@ fn passes(drawn: Vessels, route: [Place]) -> List<Place> {
   for place in route {
     bird.move_to(place)
     trials.change_place()
-    for _ in 0..60 {
-      bird.run_for(1)
+    for _ in 0..60 * ticks_per_second {
+      bird.tick()
       trials.observe(bird)
-      for passed in trials.passed { _ = ever.add(passed) }
+      for passed in trials.passed() { _ = ever.add(passed) }
     }
   }
 
-  expect ever.size == trials.passed.size
+  expect ever.size == trials.passed().size
   Place.all.filter(place => ever.has(place))
 }
 
@@ -44,6 +46,6 @@ test "the challenge can be won" {
 test "a loop that leaves out the foot doesn't pass" {
   var drawn = Vessels {}
   drawn.draw(grid.line_through([(2, 0), (1, 0), (1, 15), (0, 15), (0, 0)]), :vessel)
-  expect health(Bird(drawn, :water)) == :starved_toe
+  expect health.of(Bird(drawn, :water)) == :starved_toe
   expect passes(drawn, [:water]).is_empty()
 }

@@ -1,0 +1,31 @@
+// How the bird is doing at this moment.
+import ./bird { Bird }
+import ./circulation { Circulation }
+import ./leg
+import ./readings
+
+pub type Health = no_circuit | shivering | panting | starved_toe | frozen_toe | well
+
+// The worst of what's wrong with the bird.
+pub fn of(bird: Bird) -> Health {
+  claim (result == :well) == (feeds_every_toe(bird.blood) and warmth(bird) == :well)
+
+  if bird.blood.circuits.is_empty() { return :no_circuit }
+  if feeds_every_toe(bird.blood) { warmth(bird) } else { :starved_toe }
+}
+
+pub fn feeds_every_toe(blood: Circulation) -> Bool {
+  not blood.circuits.is_empty() and leg.toes.all(tip => readings.is_fed(tip, blood))
+}
+
+// The same, leaving out where the blood goes. This is quick enough to ask at every tick.
+pub fn warmth(bird: Bird) -> Health {
+  claim (result == :well)
+    == (bird.reflexes.shivering == 0
+      and bird.reflexes.panting == 0
+      and every tip in leg.toes { bird.heat.cells[tip] >= 0 })
+
+  if bird.reflexes.shivering > 0 { return :shivering }
+  if bird.reflexes.panting > 0 { return :panting }
+  if leg.toes.any(tip => bird.heat.cells[tip] < 0) { :frozen_toe } else { :well }
+}

@@ -1,11 +1,18 @@
 // What the page says about how the bird is doing, and what to try next.
+import ./rules/forecast { Verdict }
 import ./rules/health { Health }
 import ./rules/place { Place }
 import ./rules/trials
 
 pub data Note { title: Text, body: Text }
 
-pub fn note(health: Health, place: Place, has_bypass: Bool, passed: [Place]) -> Note {
+pub fn note(
+  health: Health,
+  place: Place,
+  has_bypass: Bool,
+  passed: [Place],
+  verdict: Verdict?,
+) -> Note {
   match health {
     :no_circuit => Note {
       title: "No blood is flowing.",
@@ -24,7 +31,7 @@ pub fn note(health: Health, place: Place, has_bypass: Bool, passed: [Place]) -> 
       title: "Its toes are freezing!",
       body: "Too little warmth reaches them. Send more blood, by a second loop or a shorter one.",
     }
-    :well => praise(place, passed)
+    :well => if passed.has(place) { praise(passed) } else { why_no_mark(verdict) }
   }
 }
 
@@ -33,17 +40,27 @@ table how_to_cool(has_bypass: Bool) -> Str {
   true  => "The bypass isn't shedding enough. It works best right along the skin, all the way from the ankle to an outer vein."
 }
 
-fn praise(place: Place, passed: [Place]) -> Note {
-  next = trials.next_to_try(passed) else return Note {
-    title: "One leg for all seasons!",
-    body: "It keeps the duck well in all five places. How little heat can you lose on the ice?",
-  }
-
-  if not passed.has(place) {
-    return Note {
+fn why_no_mark(verdict: Verdict?) -> Note {
+  match verdict {
+    some(:too_close) => Note {
+      title: "It's too close to call.",
+      body: "The duck ends up on the very edge of shivering, panting or a frozen toe, so there's no check mark here. Give it a little more room.",
+    }
+    some(:ends_unwell) => Note {
+      title: "The duck's comfort won't last.",
+      body: "Left here with these vessels it won't stay well, so there's no check mark. Wait and see what goes wrong.",
+    }
+    some(:stays_well) | none => Note {
       title: "The duck is comfortable so far.",
       body: "If it stays that way once its temperature settles, this place gets a check mark.",
     }
+  }
+}
+
+fn praise(passed: [Place]) -> Note {
+  next = trials.next_to_try(passed) else return Note {
+    title: "One leg for all seasons!",
+    body: "It keeps the duck well in all five places. How little heat can you lose on the ice?",
   }
 
   Note {

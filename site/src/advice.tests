@@ -1,10 +1,17 @@
 test "a bird that's well is sent to the first place that it hasn't passed" {
-  expect note(:well, :ice, false, []).title == "The duck is comfortable so far."
-  expect note(:well, :ice, false, [:sand, :ice]).body.ends_with("Try Chilly water next.")
-  expect note(:well, :ice, true, Place.all).title == "One leg for all seasons!"
+  expect note(:well, :ice, false, [], none).title == "The duck is comfortable so far."
+  expect note(:well, :ice, false, [:sand, :ice], :stays_well).body
+    .ends_with("Try Chilly water next.")
+  expect note(:well, :ice, true, Place.all, :stays_well).title == "One leg for all seasons!"
 }
 
 test "a panting bird's owner is only told to draw a bypass if there's none" {
-  expect note(:panting, :sand, false, []).body.starts_with("Draw a bypass")
-  expect note(:panting, :sand, true, []).body.starts_with("The bypass")
+  expect note(:panting, :sand, false, [], none).body.starts_with("Draw a bypass")
+  expect note(:panting, :sand, true, [], none).body.starts_with("The bypass")
+}
+
+test "a mark is only held out while it may still come" {
+  expect note(:well, :sand, true, [:ice], :stays_well).title == "The duck is comfortable so far."
+  expect note(:well, :sand, true, [:ice], :too_close).title == "It's too close to call."
+  expect note(:well, :sand, true, [:ice], :ends_unwell).title == "The duck's comfort won't last."
 }

@@ -1,5 +1,5 @@
-import shading { vec2 }
-import test_tabs { css, open_tab, wait }
+import shading { Vec2, vec2 }
+import test_tabs { BrowserTab, css, open_tab, wait }
 import ./browsing {
   brightness, color_in_landscape, color_in_lens, colors_in_vessel, drag_through, go_to, is_gold,
   is_gray, is_green, is_blue, is_red, look, open_page,
@@ -174,6 +174,36 @@ test "on hot sand the duck pants, until a bypass opens and earns a check mark" {
   expect tab.texts(css(".advice strong")) == ["This leg works here."]
   expect tab.texts(css("button:has(.passed)")) == ["Hot sand"]
   expect colors_in_vessel(tab, vec2(-3.46, 10)).any(blood => is_red(blood) and blood.r > 230)
+}
+
+// Gives "Two pairs" a bypass from the artery to the skin, and takes the duck to the sand.
+fn try_bypass_on_sand(from: Vec2, to: Vec2) -> BrowserTab {
+  tab = open_page()
+  for label in ["Faster", "Two pairs", "Bypass"] { tab.click(label) }
+  drag_through(tab, [from, to, vec2(-3.46, -1)])
+  tab.click("Hot sand")
+  tab
+}
+
+test "a poor bypass gets a warning in place of a check mark, and then the duck pants" {
+  set_time_limit(720s)
+  tab = try_bypass_on_sand(vec2(-0.87, 15.5), vec2(-3.46, 12))
+  wait(8s)
+  expect tab.texts(css(".advice strong")) == ["The duck's comfort won't last."]
+  for _ in 0..16 {
+    wait(500ms)
+    expect not tab.texts(css("button:has(.passed)")).has("Hot sand")
+  }
+
+  expect tab.texts(css(".advice strong")) == ["The duck is panting."]
+}
+
+test "a bypass that only just keeps the duck from panting is too close to call" {
+  set_time_limit(720s)
+  tab = try_bypass_on_sand(vec2(-0.87, 16.5), vec2(-3.46, 14))
+  wait(22s)
+  expect tab.texts(css(".advice strong")) == ["It's too close to call."]
+  expect tab.attribute("Hot sand", "aria-description") == "not passed yet"
 }
 
 test "a shut bypass is green, and toes that freeze are white with frost" {

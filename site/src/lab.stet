@@ -34,6 +34,7 @@ fn current_note() -> Note {
     bird.place,
     bird.blood.vessels.has_bypass(),
     @world.trials.passed(),
+    @world.trials.verdict(),
   )
 }
 

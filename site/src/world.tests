@@ -146,6 +146,48 @@ test "a ready-made layout gets a mark in just the places that suit it, from ever
   expect if suited.has(to) { seen.earned_mark() } else { seen.first_marked is none }
 }
 
+test "a duck that ends up within 0.02 of shivering, or 0.2 of freezing, is too close to call" {
+  set_time_limit(120s)
+  (row, body, toe, is_close) = each(
+    (5, 40.71, 4.1, true),
+    (6, 40.74, 3.3, false),
+    (11, 40.82, 0.5, false),
+    (12, 40.83, 0.1, true),
+  )
+
+  var world = after_a_minute(crossing_at(row), :water)
+  seen = stay(edit world, :polar, 300)
+  expect seen.last_unwell < 1.0
+  expect (celsius(world.bird.heat.body_temperature()) - body).abs() < 0.006
+  expect (coldest_toe(world.bird) - toe).abs() < 0.05
+  expect world.trials.verdict() == if is_close { :too_close } else { :stays_well }
+  expect if is_close { seen.first_marked is none } else { seen.earned_mark() }
+}
+
+test "a mark is kept through a return visit, and only hidden while the duck gets its breath back" {
+  set_time_limit(120s)
+  var world = after_a_minute(Design.side_by_side.vessels(), :ice)
+  _ = stay(edit world, :sand, 60)
+  expect stay(edit world, :ice, 1).first_marked is none
+  _ = stay(edit world, :sand, 10)
+  expect world.trials.passed() == [:ice]
+
+  seen = stay(edit world, :ice, 30)
+  expect seen.earned_mark() and 0.0 < seen.last_unmarked == seen.last_unwell
+}
+
+// Wide open, this bypass takes so much blood from the foot that the duck can't cool enough to shut it.
+test "a mark is lost if the duck comes back in a state that it can't get out of" {
+  set_time_limit(120s)
+  var world = after_a_minute(with_line(:side_by_side, :bypass, [(-1, 14), (-4, 12), (-4, 0)]), :ice)
+  expect stay(edit world, :bath, 90).earned_mark()
+  _ = stay(edit world, :sand, 120)
+  seen = stay(edit world, :bath, 60)
+  expect seen.first_marked is none and seen.last_unwell > 59.0
+  _ = stay(edit world, :ice, 30)
+  expect world.trials.passed() == [:ice]
+}
+
 // These families each have legs on both sides of a limit. A bypass leaves the artery at one row and
 // reaches the skin at another. A shunt is a bypass straight across to the vein.
 type Row = Int where 2 <= it <= 16

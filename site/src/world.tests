@@ -176,7 +176,8 @@ test "a mark is kept through a return visit, and only hidden while the duck gets
   expect seen.earned_mark() and 0.0 < seen.last_unmarked == seen.last_unwell
 }
 
-// Wide open, this bypass takes so much blood from the foot that the duck can't cool enough to shut it.
+// Wide open, this bypass takes so much blood from the foot that the duck never cools enough to
+// shut it.
 test "a mark is lost if the duck comes back in a state that it can't get out of" {
   set_time_limit(120s)
   var world = after_a_minute(with_line(:side_by_side, :bypass, [(-1, 14), (-4, 12), (-4, 0)]), :ice)

@@ -99,7 +99,8 @@ fn Forecast.judge(edit self) {
 
 fn Forecast.has_come_round(self) -> Bool {
   then = @snapshot else return false
+  all = @twin.heat
   then.opening == @twin.blood.opening
-    and (then.heat.body_temperature() - @twin.heat.body_temperature()).abs() <= body_tolerance
-    and leg.cells.all(cell => (then.heat.cells[cell] - @twin.heat.cells[cell]).abs() <= cell_tolerance)
+    and (then.heat.body_temperature() - all.body_temperature()).abs() <= body_tolerance
+    and leg.cells.all(cell => (then.heat.cells[cell] - all.cells[cell]).abs() <= cell_tolerance)
 }

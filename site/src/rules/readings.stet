@@ -59,7 +59,10 @@ pub fn is_fed(tip: Cell, blood: Circulation) -> Bool {
 }
 
 pub fn toes(bird: Bird) -> List<Toe> {
-  leg.toes.map(tip => Toe { celsius: celsius(bird.heat.cells[tip]), has_blood: is_fed(tip, bird.blood) })
+  leg.toes.map(tip => Toe {
+    celsius: celsius(bird.heat.cells[tip]),
+    has_blood: is_fed(tip, bird.blood),
+  })
 }
 
 // `making` and `losing` are heat in each tick.

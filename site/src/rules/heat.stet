@@ -40,16 +40,29 @@ pub type Heat {
   claim @made == (@body + @cells.sum() - @at_start) + (@lost.leg + @lost.feathers + @lost.breath)
   // No method can balance the books by moving their starting point.
   claim every method { @at_start == old @at_start }
+  // These hold for any method that's added later, too. Heat only comes from `make`, and only the
+  // methods that are named here can get rid of any, or reach the leg.
+  claim every method except [make] { @made == old @made }
+  claim every method except [lose_from_cell, lose_through_feathers, pant] { @lost == old @lost }
+  claim every method except [conduct, conduct_from_body, pump, carry, lose_from_cell] {
+    @cells == old @cells
+  }
 
 // The body starts at its normal temperature, and the leg at the one that's given.
 pub fn Heat.new(leg_temperature: Int) -> Heat {
   claim result.made == 0 and result.lost == Losses {}
+  claim result.body_temperature() == 41 * degree
+  claim every cell in result.cells { cell == leg_temperature }
 
   (body, cells) = (normal_temperature * body_size, List.filled(grid.cell_count, leg_temperature))
   Heat { body, cells, at_start: body + cells.sum() }
 }
 
-pub fn Heat.body_temperature(self) -> Int { @body.floor_div(body_size) }
+pub fn Heat.body_temperature(self) -> Int {
+  claim result * body_size <= @body < (result + 1) * body_size
+
+  @body.floor_div(body_size)
+}
 
 // How much more heat the bird holds than it did at the start. This counts what's in every cell.
 pub fn Heat.stored(self) -> Int {
@@ -60,10 +73,15 @@ pub fn Heat.stored(self) -> Int {
 
 spec fn is_between(value: Int, a: Int, b: Int) -> Bool { min(a, b) <= value <= max(a, b) }
 
+spec fn differ_only_at(now: [Int], before: [Int], changed: Cell) -> Bool {
+  now.size == before.size and every k in 0..now.size { k == changed or now[k] == before[k] }
+}
+
 // The heat that passes from something at one temperature to something at another.
 pub fn passed(from: Int, to: Int, rate: Rate) -> Int {
   claim is_between(2 * result, 0, from - to)
   claim if rate > 0 and (from - to).abs() >= degree { result != 0 }
+  claim (result * whole - (from - to) * rate).abs() < whole
 
   (from - to) * rate / whole
 }
@@ -87,6 +105,7 @@ pub fn Heat.conduct(edit self, border: Border, rate: Rate) {
   claim if a <= b { a <= @cells[border.first] <= @cells[border.second] <= b }
   claim @cells[border.first] + @cells[border.second] == a + b
   claim if rate > 0 and (a - b).abs() >= degree { @cells[border.first] != a }
+  claim a - @cells[border.first] == passed(a, b, rate)
   claim every cell in 0..grid.cell_count {
     cell == border.first or cell == border.second or @cells[cell] == (old @cells)[cell]
   }
@@ -101,7 +120,10 @@ pub fn Heat.conduct(edit self, border: Border, rate: Rate) {
 // A cell at the top of the leg trades heat with the body.
 pub fn Heat.conduct_from_body(edit self, cell: Cell, rate: Rate) {
   claim is_between(@cells[cell], old @cells[cell], old @body_temperature())
+  claim is_between(@body_temperature(), old @body_temperature(), @cells[cell])
   claim @body + @cells[cell] == old (@body + @cells[cell])
+  claim old @body - @body == passed(old @body_temperature(), old @cells[cell], rate)
+  claim differ_only_at(@cells, old @cells, cell)
 
   amount = passed(@body_temperature(), @cells[cell], rate)
   @body -= amount
@@ -172,6 +194,9 @@ spec fn mixed(here: Int, arriving: Int, flow: Flow) -> Int {
 pub fn Heat.lose_from_cell(edit self, cell: Cell, outside: Int, rate: Rate) {
   claim is_between(@cells[cell], old @cells[cell], outside)
   claim @lost.leg + @cells[cell] == old (@lost.leg + @cells[cell])
+  claim @lost.leg - old @lost.leg == passed(old @cells[cell], outside, rate)
+  claim differ_only_at(@cells, old @cells, cell)
+  claim @body == old @body and @lost == Losses { ..old @lost, leg: @lost.leg }
 
   amount = passed(@cells[cell], outside, rate)
   @cells[cell] -= amount
@@ -180,6 +205,8 @@ pub fn Heat.lose_from_cell(edit self, cell: Cell, outside: Int, rate: Rate) {
 
 pub fn Heat.lose_through_feathers(edit self, air: Int, rate: Rate) {
   claim is_between(@body_temperature(), old @body_temperature(), air)
+  claim old @body - @body == passed(old @body_temperature(), air, rate)
+  claim @cells == old @cells and @lost == Losses { ..old @lost, feathers: @lost.feathers }
 
   amount = passed(@body_temperature(), air, rate)
   @body -= amount
@@ -188,6 +215,9 @@ pub fn Heat.lose_through_feathers(edit self, air: Int, rate: Rate) {
 
 // Panting evaporates water, which takes heat away however warm the air is.
 pub fn Heat.pant(edit self, amount: Size) {
+  claim @body == old @body - amount and @cells == old @cells
+  claim @lost == Losses { ..old @lost, breath: old @lost.breath + amount }
+
   @body -= amount
   @lost.breath += amount
 }

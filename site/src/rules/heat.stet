@@ -1,6 +1,6 @@
 // All of the bird's heat, in whole numbers. Other modules can only move it by these methods, so the
 // rules here hold whatever they do.
-import ./circulation { Circulation, Flow }
+import ./circulation { Circuit, Circulation, Flow }
 import ./grid { Border, Cell }
 
 // This much heat warms one cell by a degree Celsius. A cell at 0 °C holds none, so a cell's heat is
@@ -47,6 +47,10 @@ pub type Heat {
   claim every method except [conduct, conduct_from_body, pump, carry, lose_from_cell] {
     @cells == old @cells
   }
+  // Moving heat around inside the bird never makes a spot that's hotter or colder than all were.
+  claim every method except [make, lose_from_cell, lose_through_feathers, pant] {
+    stays_in_range(old @warmth(), @warmth())
+  }
 
 // The body starts at its normal temperature, and the leg at the one that's given.
 pub fn Heat.new(leg_temperature: Int) -> Heat {
@@ -69,6 +73,23 @@ pub fn Heat.stored(self) -> Int {
   claim @made == result + @lost.leg + @lost.feathers + @lost.breath
 
   @body + @cells.sum() - @at_start
+}
+
+// Where the bird's heat is.
+pub spec data Warmth { body: Int, cells: [Int] }
+
+pub spec fn Heat.warmth(self) -> Warmth { Warmth { body: @body, cells: @cells } }
+
+pub spec fn Warmth.is_within(self, low: Int, high: Int) -> Bool {
+  low <= @body.floor_div(body_size) <= high and every cell in @cells { low <= cell <= high }
+}
+
+spec fn stays_in_range(before: Warmth, now: Warmth) -> Bool {
+  every low: Int {
+    every high: Int {
+      if before.is_within(low, high) { now.is_within(low, high) }
+    }
+  }
 }
 
 spec fn is_between(value: Int, a: Int, b: Int) -> Bool { min(a, b) <= value <= max(a, b) }
@@ -134,6 +155,7 @@ pub fn Heat.conduct_from_body(edit self, cell: Cell, rate: Rate) {
 
 // The heart pushes the blood along each circuit. This is the only way that blood moves any heat.
 pub fn Heat.pump(edit self, blood: Circulation) {
+  claim @warmth() == pumped(old @warmth(), blood.circuits)
   claim every cell in 0..grid.cell_count {
     blood.circuits.any(circuit => circuit.path.has(cell)) or @cells[cell] == (old @cells)[cell]
   }
@@ -141,7 +163,34 @@ pub fn Heat.pump(edit self, blood: Circulation) {
   claim if blood.circuits.is_empty() { identical(self, old self) }
   claim @made == old @made and @lost == old @lost
 
-  for circuit in blood.circuits { @carry(circuit.path, circuit.flow) }
+  for at, circuit in blood.circuits {
+    invariant @warmth() == pumped(old @warmth(), blood.circuits[..at])
+
+    @carry(circuit.path, circuit.flow)
+  }
+}
+
+// Every circuit has its turn, once.
+pub spec fn pumped(start: Warmth, circuits: [Circuit]) -> Warmth {
+  last = circuits.last() else return start
+  carried(pumped(start, circuits[..circuits.size - 1]), last.path, last.flow)
+}
+
+spec fn carried(start: Warmth, path: [Cell], flow: Flow) -> Warmth {
+  body = start.body.floor_div(body_size)
+  returning = upstream(body, start.cells, path, path.size)
+  Warmth {
+    body: start.body - share(body, flow) + share(returning, flow),
+    cells: range_list(0, start.cells.size).map(cell => rinsed(body, start.cells, path, flow, cell)),
+  }
+}
+
+// A cell's temperature once blood has gone along the path.
+spec fn rinsed(body: Int, cells: [Int], path: [Cell], flow: Flow, cell: Int) -> Int {
+  require 0 <= cell < cells.size
+
+  k = path.find_where(it => it == cell) else return cells[cell]
+  mixed(cells[cell], upstream(body, cells, path, k), flow)
 }
 
 // Each cell passes a share of its blood to the next, and the last one passes it to the body.
@@ -150,6 +199,7 @@ fn Heat.carry(edit self, path: [Cell], flow: Flow) {
   spec before = old @cells
   spec body = old @body_temperature()
 
+  claim @warmth() == carried(old @warmth(), path, flow)
   claim every k in 0..path.size {
     @cells[path[k]] == mixed(before[path[k]], upstream(body, before, path, k), flow)
   }
@@ -172,6 +222,15 @@ fn Heat.carry(edit self, path: [Cell], flow: Flow) {
   }
 
   @body += arriving
+  prove every cell in 0..grid.cell_count {
+    @cells[cell] == rinsed(body, before, path, flow, cell)
+  } by {
+    if path.find_where(it => it == cell) is some(k) {
+      prove path[k] == cell
+    } else {
+      prove not path.has(cell)
+    }
+  }
 }
 
 // The temperature of the blood that comes to the path's cell number k.

@@ -36,8 +36,17 @@ pub type Bird {
 }
   // The blood is never left flowing through a bypass that has shut.
   claim @blood.opening == @reflexes.opening
+  // What's worked out ahead of time is never out of date.
+  claim identical(@blood, Circulation(@blood.vessels, @reflexes.opening))
+  claim @contacts == Contacts(@blood, @place)
+  // Only the passing of time changes the heat, so nothing can start the books afresh.
+  claim every method except [tick, run_for] { identical(@heat, old @heat) }
+  claim every method except [move_to] { @place == old @place }
+  claim every method except [set_vessels] { identical(@blood.vessels, old @blood.vessels) }
 
 pub fn Bird.new(drawn: Vessels, place: Place) -> Bird {
+  claim identical(result.blood.vessels, drawn) and result.place == place
+
   blood = Circulation(drawn, 0)
   Bird { heat: Heat(12 * degree), contacts: Contacts(blood, place), blood, place }
 }
@@ -51,6 +60,8 @@ pub fn Bird.set_vessels(edit self, drawn: Vessels) {
 }
 
 pub fn Bird.move_to(edit self, place: Place) {
+  claim @place == place
+
   @place = place
   @contacts = Contacts(@blood, place)
 }
@@ -58,6 +69,18 @@ pub fn Bird.move_to(edit self, place: Place) {
 pub fn Bird.tick(edit self) {
   claim identical(@blood.vessels, old @blood.vessels)
   claim @reflexes == (old @reflexes).at(old @heat.body_temperature())
+
+  // The rates that the page shows are what went into the books.
+  claim @heat.made == old @heat.made + @making.resting + @making.shivering + @making.flapping
+  claim @heat.lost.leg == old @heat.lost.leg + @losing.leg
+  claim @heat.lost.feathers == old @heat.lost.feathers + @losing.feathers
+  claim @heat.lost.breath == old @heat.lost.breath + @losing.breath
+
+  // The bird makes 4.7 watts, up to 2 more by shivering and 5 by flapping, and pants away up to 12.
+  claim 10 * @making.resting == 47 * watt
+  claim 100 * @making.shivering == 2 * watt * @reflexes.shivering
+  claim @making.flapping == if @place == :bath { 5 * watt } else { 0 }
+  claim 100 * @losing.breath == 12 * watt * @reflexes.panting
 
   @react()
   before = copy @heat.lost

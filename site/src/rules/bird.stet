@@ -1,7 +1,7 @@
 // The whole bird: its heat, its blood and its reflexes, moved on one tick at a time.
 import ./circulation { Circulation }
 import ./contacts { Contacts }
-import ./heat { Heat, Losses, degree }
+import ./heat { Heat, Losses, Range, degree }
 import ./leg
 import ./place { Place }
 import ./reflexes { Reflexes }
@@ -39,6 +39,7 @@ pub type Bird {
   // What's worked out ahead of time is never out of date.
   claim identical(@blood, Circulation(@blood.vessels, @reflexes.opening))
   claim @contacts == Contacts(@blood, @place)
+  claim @contacts.are_in(@place)
   // Only the passing of time changes the heat, so nothing can start the books afresh.
   claim every method except [tick, run_for] { identical(@heat, old @heat) }
   claim every method except [move_to] { @place == old @place }
@@ -82,6 +83,22 @@ pub fn Bird.tick(edit self) {
   claim @making.flapping == if @place == :bath { 5 * watt } else { 0 }
   claim 100 * @losing.breath == 12 * watt * @reflexes.panting
 
+  // The blood goes round once, and heat crosses every surface once.
+  claim Heat.pump.calls.size == 1
+  claim every Heat.pump(_, blood) returned _ { identical(blood, @blood) }
+  claim has_crossed_once(@contacts)
+  claim Heat.lose_through_feathers.calls.size == 1
+  claim Heat.lose_through_feathers(_, @place.air * degree) called
+
+  // No cell ends up hotter or colder than all that could have reached it.
+  claim every range: Range {
+    if (old @heat.warmth()).heated(@making.total()).is_within(range)
+        and range.has(@place.ground * degree)
+        and range.has(@place.fluid * degree) {
+      every cell in @heat.cells { range.has(cell) }
+    }
+  }
+
   @react()
   before = copy @heat.lost
   @making = Making {
@@ -97,6 +114,8 @@ pub fn Bird.tick(edit self) {
 }
 
 fn Bird.react(edit self) {
+  claim @reflexes == (old @reflexes).at(@heat.body_temperature())
+
   @reflexes = @reflexes.at(@heat.body_temperature())
   if @reflexes.opening != @blood.opening {
     @blood = Circulation(copy @blood.vessels, @reflexes.opening)
@@ -105,12 +124,51 @@ fn Bird.react(edit self) {
 }
 
 fn conduct(edit all: Heat, touching: Contacts) {
-  for cell in top_row { all.conduct_from_body(cell, body_contact) }
-  for wall in touching.walls { all.conduct(wall.border, wall.rate) }
-  for skin in touching.exposures { all.lose_from_cell(skin.cell, skin.outside, skin.rate) }
+  claim has_crossed_once(touching)
+  claim keeps_range(old all, all, touching)
+
+  for cell in top_row {
+    invariant keeps_range(old all, all, touching)
+
+    all.conduct_from_body(cell, body_contact)
+  }
+
+  for wall in touching.walls {
+    invariant keeps_range(old all, all, touching)
+
+    all.conduct(wall.border, wall.rate)
+  }
+
+  for skin in touching.exposures {
+    invariant keeps_range(old all, all, touching)
+
+    all.lose_from_cell(skin.cell, skin.outside, skin.rate)
+  }
+}
+
+spec fn has_crossed_once(touching: Contacts) -> Bool {
+  Heat.conduct_from_body.calls.size == top_row.size
+    and (every top in top_row { Heat.conduct_from_body(_, top, body_contact) called })
+    and Heat.conduct.calls.size == touching.walls.size
+    and (every wall in touching.walls { Heat.conduct(_, wall.border, wall.rate) called })
+    and Heat.lose_from_cell.calls.size == touching.exposures.size
+    and every skin in touching.exposures {
+      Heat.lose_from_cell(_, skin.cell, skin.outside, skin.rate) called
+    }
+}
+
+spec fn keeps_range(before: Heat, now: Heat, touching: Contacts) -> Bool {
+  every range: Range {
+    if before.warmth().is_within(range)
+        and touching.exposures.all(skin => range.has(skin.outside)) {
+      now.warmth().is_within(range)
+    }
+  }
 }
 
 fn cool_body(edit all: Heat, doing: Reflexes, place: Place) {
+  claim all.cells == old all.cells
+
   extra = (through_sleek_feathers - through_fluffed_feathers) * F64(doing.sleekness) / 100.0
   all.lose_through_feathers(place.air * degree, rate(through_fluffed_feathers + extra))
   all.pant(most_panting * doing.panting / 100)

@@ -67,3 +67,6 @@ test "no cell gets colder or hotter than all around it" (changes: [(Design, Plac
     expect bird.heat.made == bird.heat.stored() + bird.heat.lost.total()
   }
 }
+
+expect top_row.map(grid.across_of) == List.filled_by(13, k => k - 6)
+expect top_row.all(cell => grid.row_of(cell) == 0)

@@ -27,10 +27,22 @@ pub data Exposure { cell: Cell, outside: Int, rate: Rate }
 pub data Contacts { walls: List<Wall>, exposures: List<Exposure> }
 
 pub fn Contacts.new(blood: Circulation, place: Place) -> Contacts {
+  claim result.walls.map(side => side.border) == leg.borders
+  claim result.exposures.map(skin => skin.cell)
+    == leg.cells.filter(cell => leg.touches_ground(cell) or leg.bare_sides(cell) != 0)
+  claim result.are_in(place)
+
   flows = blood.flow_by_cell()
   Contacts {
     walls: leg.borders.map(border => wall(border, blood, flows)),
     exposures: leg.cells.filter_map(cell => exposure(cell, place, flows[cell])),
+  }
+}
+
+// The foot touches the place's ground, and the rest of the skin its air or water.
+pub spec fn Contacts.are_in(self, place: Place) -> Bool {
+  every skin in @exposures {
+    skin.outside == degree * if leg.touches_ground(skin.cell) { place.ground } else { place.fluid }
   }
 }
 
@@ -46,6 +58,9 @@ fn wall(border: Border, blood: Circulation, flows: [Int]) -> Wall {
 }
 
 fn exposure(cell: Cell, place: Place, flow: Int) -> Exposure? {
+  claim (result is none) == (not leg.touches_ground(cell) and leg.bare_sides(cell) == 0)
+  claim if result is some(skin) { skin.cell == cell }
+
   if leg.touches_ground(cell) {
     return Exposure { cell, outside: place.ground * degree, rate: rate(place.contact) }
   }

@@ -80,15 +80,20 @@ pub spec data Warmth { body: Int, cells: [Int] }
 
 pub spec fn Heat.warmth(self) -> Warmth { Warmth { body: @body, cells: @cells } }
 
-pub spec fn Warmth.is_within(self, low: Int, high: Int) -> Bool {
-  low <= @body.floor_div(body_size) <= high and every cell in @cells { low <= cell <= high }
+pub spec fn Warmth.heated(self, amount: Int) -> Warmth { Warmth { ..self, body: @body + amount } }
+
+// A range of temperatures.
+pub spec data Range { low: Int, high: Int }
+
+pub spec fn Range.has(self, temperature: Int) -> Bool { @low <= temperature <= @high }
+
+pub spec fn Warmth.is_within(self, range: Range) -> Bool {
+  range.has(@body.floor_div(body_size)) and every cell in @cells { range.has(cell) }
 }
 
 spec fn stays_in_range(before: Warmth, now: Warmth) -> Bool {
-  every low: Int {
-    every high: Int {
-      if before.is_within(low, high) { now.is_within(low, high) }
-    }
+  every range: Range {
+    if before.is_within(range) { now.is_within(range) }
   }
 }
 

@@ -22,3 +22,14 @@ test "only the cells at the edge of the shank have bare skin" {
 }
 
 expect arteries.map(grid.across_of) == [-2, 2] and veins.map(grid.across_of) == [-4, 0, 4]
+
+test "the borders are all the pairs of the leg's cells that touch, each once" {
+  var touching = List<(Cell, Cell)>()
+  for a in cells {
+    for b in cells {
+      if a < b and (grid.center(a) - grid.center(b)).length() < 1.01 { touching.push((a, b)) }
+    }
+  }
+
+  expect borders.map(border => (border.first, border.second)) == touching
+}

@@ -36,6 +36,9 @@ pub type Bird {
 }
   // The blood is never left flowing through a bypass that has shut.
   claim @blood.opening == @reflexes.opening
+  // It never shivers with a bypass open, or pants while one could open farther.
+  claim if @reflexes.shivering > 0 { @blood.opening == 0 }
+  claim if @reflexes.panting > 0 { @blood.opening == vessels.fully_open }
   // What's worked out ahead of time is never out of date.
   claim identical(@blood, Circulation(@blood.vessels, @reflexes.opening))
   claim @contacts == Contacts(@blood, @place)
@@ -70,6 +73,10 @@ pub fn Bird.move_to(edit self, place: Place) {
 pub fn Bird.tick(edit self) {
   claim identical(@blood.vessels, old @blood.vessels)
   claim @reflexes == (old @reflexes).at(old @heat.body_temperature())
+
+  // These limits are spelled out as the README gives them, so they don't move with the constants.
+  claim if 100 * old @heat.body_temperature() <= 4120 * degree { @blood.opening == 0 }
+  claim if 100 * old @heat.body_temperature() >= 4125 * degree { @blood.opening > 0 }
 
   // The rates that the page shows are what went into the books.
   claim @heat.made == old @heat.made + @making.resting + @making.shivering + @making.flapping

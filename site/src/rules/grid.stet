@@ -35,6 +35,11 @@ fn depth(cell: Cell) -> Int { 2 * row_of(cell) + cell % 2 }
 
 // Whether two cells share a side.
 pub fn are_neighbors(a: Cell, b: Cell) -> Bool {
+  // Their centers are a cell apart. Columns are √3 half cells apart, so this counts in half cells.
+  spec right = a % columns - b % columns
+  spec lower = 2 * (a / columns - b / columns) + a % columns % 2 - b % columns % 2
+  claim result == (3 * right * right + lower * lower == 4)
+
   (sideways, down) = ((across_of(a) - across_of(b)).abs(), (depth(a) - depth(b)).abs())
   (sideways == 0 and down == 2) or (sideways == 1 and down == 1)
 }
@@ -47,7 +52,14 @@ pub fn neighbors(cell: Cell) -> List<Cell> {
 // The side that two cells share.
 pub data Border { first: Cell, second: Cell } where first < second and are_neighbors(first, second)
 
+pub spec fn Border.joins(self, a: Cell, b: Cell) -> Bool {
+  (@first == a and @second == b) or (@first == b and @second == a)
+}
+
 pub fn border_between(a: Cell, b: Cell) -> Border? {
+  claim (result is none) == not are_neighbors(a, b)
+  claim if result is some(border) { border.first == min(a, b) and border.second == max(a, b) }
+
   if are_neighbors(a, b) { Border { first: min(a, b), second: max(a, b) } } else { none }
 }
 

@@ -12,6 +12,12 @@ pub type Opening = Int where 0 <= it <= fully_open
 pub data Vessels { pieces: Map<Border, Kind> = Map() }
 
 pub fn Vessels.kind_between(self, a: Cell, b: Cell) -> Kind? {
+  claim every border, kind in @pieces {
+    if border.joins(a, b) { result == kind }
+  }
+
+  claim result is none or any border, _ in @pieces { border.joins(a, b) }
+
   @pieces.get(try grid.border_between(a, b))
 }
 
@@ -41,6 +47,22 @@ pub fn Vessels.has_bypass(self) -> Bool { @pieces.any((_, kind) => kind == :bypa
 
 // Joins each cell to the next. A piece that's there already keeps its kind.
 pub fn Vessels.draw(edit self, path: [Cell], kind: Kind) {
+  claim every border, was in old @pieces { @pieces.get(border) == was }
+
+  // Each new piece is a step of the path, and each step between neighbors in the leg has a piece.
+  claim every border, now in @pieces {
+    (old @pieces).has(border)
+      or (now == kind
+        and is_in_leg(border)
+        and any k in 1..path.size { border.joins(path[k - 1], path[k]) })
+  }
+
+  claim every k in 1..path.size {
+    if grid.border_between(path[k - 1], path[k]) is some(border) and is_in_leg(border) {
+      @pieces.has(border)
+    }
+  }
+
   for k in 1..path.size {
     border = grid.border_between(path[k - 1], path[k]) else continue
     if leg.has(border.first) and leg.has(border.second) and not @pieces.has(border) {
@@ -49,6 +71,17 @@ pub fn Vessels.draw(edit self, path: [Cell], kind: Kind) {
   }
 }
 
+spec fn is_in_leg(border: Border) -> Bool { leg.has(border.first) and leg.has(border.second) }
+
 pub fn Vessels.erase(edit self, cell: Cell) {
+  claim every border: Border {
+    @pieces.get(border)
+      == if border.first == cell or border.second == cell {
+        none
+      } else {
+        (old @pieces).get(border)
+      }
+  }
+
   @pieces.retain((border, _) => border.first != cell and border.second != cell)
 }

@@ -85,6 +85,14 @@ fn take_flow(edit left: Flows, path: [Cell]) -> Flow? {
 
 // The flow from each cell to the next, over all the circuits.
 pub fn Circulation.flows(self) -> Flows {
+  claim every (from, to), flow in result {
+    flow > 0 and any circuit in @circuits { goes(circuit.path, from, to) }
+  }
+
+  claim every circuit in @circuits {
+    every k in 1..circuit.path.size { result.has((circuit.path[k - 1], circuit.path[k])) }
+  }
+
   var sums = Flows()
   for circuit in @circuits {
     for k in 1..circuit.path.size {
@@ -95,8 +103,17 @@ pub fn Circulation.flows(self) -> Flows {
   sums
 }
 
+spec fn goes(path: [Cell], from: Cell, to: Cell) -> Bool {
+  any k in 1..path.size { path[k - 1] == from and path[k] == to }
+}
+
 // The flow through each cell of the grid.
 pub fn Circulation.flow_by_cell(self) -> List<Int> {
+  claim result.size == grid.cell_count
+  claim every cell: Cell {
+    (result[cell] > 0) == @circuits.any(circuit => circuit.path.has(cell))
+  }
+
   var sums = List.filled(grid.cell_count, 0)
   for circuit in @circuits {
     for cell in circuit.path { sums[cell] += circuit.flow }

@@ -15,6 +15,8 @@ pub fn of(bird: Bird) -> Health {
 }
 
 pub fn feeds_every_toe(blood: Circulation) -> Bool {
+  claim result == every tip in leg.toes { readings.is_fed(tip, blood) }
+
   not blood.circuits.is_empty() and leg.toes.all(tip => readings.is_fed(tip, blood))
 }
 

@@ -54,6 +54,10 @@ pub data Toe { celsius: F64, has_blood: Bool }
 const feeding_reach = 3
 
 pub fn is_fed(tip: Cell, blood: Circulation) -> Bool {
+  claim result == any cell in leg.cells {
+    grid.steps_between(cell, tip) <= 3 and blood.circuits.any(circuit => circuit.path.has(cell))
+  }
+
   flows = blood.flow_by_cell()
   leg.cells.any(cell => flows[cell] > 0 and grid.steps_between(cell, tip) <= feeding_reach)
 }
@@ -76,6 +80,9 @@ pub data Readings {
 }
 
 pub fn Readings.of(bird: Bird) -> Readings {
+  claim result.books == Books.of(bird.heat)
+  claim result.making == bird.making and result.losing == bird.losing
+
   Readings {
     body: celsius(bird.heat.body_temperature()),
     toes: toes(bird),

@@ -120,6 +120,13 @@ pub fn Bird.tick(edit self) {
   @losing = @heat.lost.since(before)
 }
 
+// The bird as it will be after its next tick. This is for claims, which can't call `tick` itself.
+pub fn Bird.ticked(self) -> Bird {
+  var next = copy self
+  next.tick()
+  next
+}
+
 fn Bird.react(edit self) {
   claim @reflexes == (old @reflexes).at(@heat.body_temperature())
 

@@ -19,7 +19,7 @@ const easing = F32(4.0 * step_seconds)
 // `time` is the seconds that have been watched.
 pub type World {
   pub readonly bird: Bird,
-  pub readonly trials: Trials = Trials(),
+  pub readonly trials: Trials,
   pub readonly sparks: Sparks = Sparks(),
   pub readonly look: Look,
   pub readonly time: F64 = 0.0,
@@ -30,7 +30,7 @@ pub type World {
 pub fn World.new() -> World {
   var bird = Bird(Design.side_by_side.vessels(), :ice)
   bird.run_for(14)
-  var world = World { look: Look.of(bird.place), mood: Mood.of(bird), bird }
+  var world = World { look: Look.of(bird.place), mood: Mood.of(bird), trials: Trials(bird), bird }
   for _ in 0..6 * steps_per_second { world.step() }
   world.time = 0.0
   world
@@ -39,21 +39,21 @@ pub fn World.new() -> World {
 pub fn World.move_to(edit self, place: Place) {
   if place == @bird.place { return }
   @bird.move_to(place)
-  @trials.change_place()
+  @trials.begin_stay(@bird)
 }
 
 // A different leg has to earn its check marks again.
 pub fn World.set_vessels(edit self, drawn: Vessels) {
   if drawn == @bird.blood.vessels { return }
   @bird.set_vessels(drawn)
-  @trials = Trials()
+  @trials = Trials(@bird)
 }
 
 // `speed` hurries the bird's heat along, and nothing else.
 pub fn World.step(edit self, speed: Int = 1) {
   for _ in 0..speed * ticks_per_second / steps_per_second {
     @bird.tick()
-    @trials.observe(@bird)
+    @trials.advance()
   }
 
   @time += step_seconds

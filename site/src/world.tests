@@ -176,6 +176,17 @@ test "a mark is kept through a return visit, and only hidden while the duck gets
   expect seen.earned_mark() and 0.0 < seen.last_unmarked == seen.last_unwell
 }
 
+// The page may read the marks before the next step, which doesn't come while it has no GPU.
+test "a mark is hidden from the moment that a panting duck comes back" {
+  set_time_limit(120s)
+  var world = after_a_minute(Design.side_by_side.vessels(), :ice)
+  _ = stay(edit world, :sand, 60)
+  expect world.trials.passed() == [:ice] and world.bird.reflexes.panting > 0
+
+  world.move_to(:ice)
+  expect world.trials.passed().is_empty()
+}
+
 // Wide open, this bypass takes so much blood from the foot that the duck never cools enough to
 // shut it.
 test "a mark is lost if the duck comes back in a state that it can't get out of" {

@@ -3,38 +3,35 @@ import ./bird { Bird }
 import ./forecast { Forecast, Verdict }
 import ./place { Place }
 
-// The bird's time in the place where it is now.
-data Stay { place: Place, forecast: Forecast }
+// `forecast` is for the bird's stay in `place`, where it is now.
+pub type Trials { earned: List<Place> = [], place: Place, forecast: Forecast }
 
-pub type Trials { earned: List<Place> = [], stay: Stay? = none }
+pub fn Trials.new(bird: Bird) -> Trials { Trials { place: bird.place, forecast: Forecast(bird) } }
 
-pub fn Trials.new() -> Trials { Trials {} }
-
-pub fn Trials.change_place(edit self) { @stay = none }
+// Call this as soon as the bird has moved.
+pub fn Trials.begin_stay(edit self, bird: Bird) {
+  @place = bird.place
+  @forecast = Forecast(bird)
+}
 
 // This is none until the forecast is done.
-pub fn Trials.verdict(self) -> Verdict? { try @stay?.forecast.verdict }
+pub fn Trials.verdict(self) -> Verdict? { @forecast.verdict }
 
 // The places that show a check mark. A bird may come back to one in a worse state than when it
 // earned the mark, which is then hidden until the trouble is over.
 pub fn Trials.passed(self) -> List<Place> {
-  stay = @stay else return @earned
-  @earned.filter(place => place != stay.place or not stay.forecast.sees_trouble())
+  @earned.filter(place => place != @place or not @forecast.sees_trouble())
 }
 
 // Call this after each of the bird's ticks.
-pub fn Trials.observe(edit self, bird: Bird) {
-  edit stay = @stay else {
-    @stay = Stay { place: bird.place, forecast: Forecast(bird) }
-    return
-  }
-
-  stay.forecast.advance()
-  verdict = stay.forecast.verdict else return
+pub fn Trials.advance(edit self) {
+  @forecast.advance()
+  verdict = @forecast.verdict else return
+  here = @place
   if verdict != :stays_well {
-    @earned.retain(place => place != stay.place)
-  } else if not stay.forecast.sees_trouble() and not @earned.has(stay.place) {
-    @earned.push(stay.place)
+    @earned.retain(place => place != here)
+  } else if not @forecast.sees_trouble() and not @earned.has(here) {
+    @earned.push(here)
   }
 }
 

@@ -6,13 +6,13 @@ import ./vessels { Vessels }
 
 // Takes the bird to each place in turn for a minute, and returns those that ever got a pass.
 fn passes(drawn: Vessels, route: [Place]) -> List<Place> {
-  var bird = Bird(drawn, :ice), trials = Trials(), ever = Set<Place>()
+  var bird = Bird(drawn, :ice), trials = Trials(bird), ever = Set<Place>()
   for place in route {
     bird.move_to(place)
-    trials.change_place()
+    trials.begin_stay(bird)
     for _ in 0..60 * ticks_per_second {
       bird.tick()
-      trials.observe(bird)
+      trials.advance()
       for passed in trials.passed() { _ = ever.add(passed) }
     }
   }

@@ -4,6 +4,7 @@ import ./picture/looks { Look }
 import ./picture/sparks { Sparks }
 import ./rules/bird { Bird }
 import ./rules/designs { Design }
+import ./rules/health
 import ./rules/place { Place }
 import ./rules/trials { Trials }
 import ./rules/units { ticks_per_second }
@@ -25,6 +26,22 @@ pub type World {
   pub readonly time: F64 = 0.0,
   pub readonly mood: Mood,
 }
+  claim @trials.follows(@bird)
+  // An unwell duck never has a check mark where it stands, for as far as its copy has lived.
+  claim if @trials.passed().has(@bird.place) and @trials.forecast.now <= @trials.forecast.reached {
+    health.of(@bird) == :well
+  }
+  // Marks last until the vessels change, and then none is left.
+  claim every method {
+    every place: Place {
+      if @bird.blood.vessels != old @bird.blood.vessels {
+        not @trials.has_earned(place)
+      } else {
+        place == @bird.place or @trials.has_earned(place) == old @trials.has_earned(place)
+      }
+    }
+  }
+  claim every method except [step] { identical(@bird.heat, old @bird.heat) }
 
 // The bird has already been on the ice for twenty seconds, and sparks are well on their way.
 pub fn World.new() -> World {
@@ -37,6 +54,9 @@ pub fn World.new() -> World {
 }
 
 pub fn World.move_to(edit self, place: Place) {
+  claim @bird.place == place and identical(@bird.blood.vessels, old @bird.blood.vessels)
+  claim @trials.has_earned(place) == old @trials.has_earned(place)
+
   if place == @bird.place { return }
   @bird.move_to(place)
   @trials.begin_stay(@bird)
@@ -44,6 +64,9 @@ pub fn World.move_to(edit self, place: Place) {
 
 // A different leg has to earn its check marks again.
 pub fn World.set_vessels(edit self, drawn: Vessels) {
+  claim @bird.blood.vessels == drawn and @bird.place == old @bird.place
+  claim if drawn == old @bird.blood.vessels { identical(self, old self) }
+
   if drawn == @bird.blood.vessels { return }
   @bird.set_vessels(drawn)
   @trials = Trials(@bird)
@@ -51,6 +74,9 @@ pub fn World.set_vessels(edit self, drawn: Vessels) {
 
 // `speed` hurries the bird's heat along, and nothing else.
 pub fn World.step(edit self, speed: Int = 1) {
+  claim @bird.place == old @bird.place and identical(@bird.blood.vessels, old @bird.blood.vessels)
+  claim if speed >= 0 { @trials.forecast.now == old @trials.forecast.now + 2 * speed }
+
   for _ in 0..speed * ticks_per_second / steps_per_second {
     @bird.tick()
     @trials.advance()

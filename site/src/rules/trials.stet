@@ -2,29 +2,80 @@
 import ./bird { Bird }
 import ./forecast { Forecast, Verdict }
 import ./place { Place }
+import ./units
 
 // `forecast` is for the bird's stay in `place`, where it is now.
-pub type Trials { earned: List<Place> = [], place: Place, forecast: Forecast }
+pub type Trials { earned: List<Place> = [], place: Place, pub readonly forecast: Forecast }
+  claim @place == @forecast.lived[0].place and @forecast.is_on_time()
+  // A verdict against the stay takes the mark away, and one for it gives it once the trouble's
+  // over.
+  claim if @forecast.verdict is some(:too_close | :ends_unwell) { not @has_earned(@place) }
+  claim if @deserves_mark() { @has_earned(@place) }
+  // Nothing else changes this place's mark, and nothing at all changes another's.
+  claim every method {
+    every place: Place {
+      @has_earned(place) == old @has_earned(place)
+        or (place == @place
+          and if @has_earned(place) {
+            @deserves_mark()
+          } else {
+            @forecast.verdict is some(:too_close | :ends_unwell)
+          })
+    }
+  }
 
-pub fn Trials.new(bird: Bird) -> Trials { Trials { place: bird.place, forecast: Forecast(bird) } }
+pub spec fn Trials.has_earned(self, place: Place) -> Bool { @earned.has(place) }
+
+pub spec fn Trials.deserves_mark(self) -> Bool {
+  @forecast.verdict == :stays_well and @forecast.is_well_from(@forecast.now)
+}
+
+// The forecast is for this very bird, which has so far lived just as its copy did.
+pub spec fn Trials.follows(self, bird: Bird) -> Bool {
+  @place == bird.place
+    and if @forecast.now <= @forecast.reached { identical(@forecast.lived[@forecast.now], bird) }
+}
+
+pub fn Trials.new(bird: Bird) -> Trials {
+  claim result.follows(bird) and every place: Place { not result.has_earned(place) }
+
+  Trials { place: bird.place, forecast: Forecast(bird) }
+}
 
 // Call this as soon as the bird has moved.
 pub fn Trials.begin_stay(edit self, bird: Bird) {
+  claim @follows(bird) and @forecast.now == 0 and @forecast.verdict is none
+
   @place = bird.place
   @forecast = Forecast(bird)
 }
 
 // This is none until the forecast is done.
-pub fn Trials.verdict(self) -> Verdict? { @forecast.verdict }
+pub fn Trials.verdict(self) -> Verdict? {
+  claim if @forecast.now >= 85 * units.ticks_per_second { result is not none }
+
+  @forecast.verdict
+}
 
 // The places that show a check mark. A bird may come back to one in a worse state than when it
 // earned the mark, which is then hidden until the trouble is over.
 pub fn Trials.passed(self) -> List<Place> {
+  claim every place: Place {
+    result.has(place)
+      == (@has_earned(place) and (place != @place or @forecast.is_well_from(@forecast.now)))
+  }
+
   @earned.filter(place => place != @place or not @forecast.sees_trouble())
 }
 
 // Call this after each of the bird's ticks.
 pub fn Trials.advance(edit self) {
+  claim @place == old @place and @forecast.now == old @forecast.now + 1
+  claim if @forecast.now <= @forecast.reached {
+    old @forecast.now <= old @forecast.reached
+      and identical(@forecast.lived[@forecast.now], (old @forecast.lived[@forecast.now]).ticked())
+  }
+
   @forecast.advance()
   verdict = @forecast.verdict else return
   here = @place
@@ -36,5 +87,8 @@ pub fn Trials.advance(edit self) {
 }
 
 pub fn next_to_try(passed: [Place]) -> Place? {
+  claim (result is none) == every place: Place { passed.has(place) }
+  claim if result is some(next) { not passed.has(next) }
+
   Place.all.first_where(place => not passed.has(place))
 }

@@ -1,5 +1,6 @@
 import ./designs { Design }
 import ./grid
+import ./circulation { tangle }
 import ./units { celsius, watts }
 
 fn settled(design: Design, place: Place) -> Bird {
@@ -70,3 +71,15 @@ test "no cell gets colder or hotter than all around it" (changes: [(Design, Plac
 
 expect top_row.map(grid.across_of) == List.filled_by(13, k => k - 6)
 expect top_row.all(cell => grid.row_of(cell) == 0)
+
+// The claims are about calls that return, so this looks for a leg on which one doesn't.
+test "any tangle of vessels can be lived in" (seed: u16, density: u8, place: Place) {
+  var bird = Bird(Design.side_by_side.vessels(), :bath)
+  bird.run_for(10)
+  expect bird.blood.opening > 0
+
+  bird.set_vessels(tangle(seed, density))
+  bird.move_to(place)
+  bird.run_for(1)
+  expect bird.heat.cells.all(cell => -20 * degree <= cell <= 46 * degree)
+}

@@ -61,7 +61,7 @@ fn has_way_back(drawn: Vessels, opening: Opening) -> Bool {
 }
 
 // Each piece in the leg is drawn with a chance of so many in 255.
-fn tangle(seed: u16, density: u8) -> Vessels {
+pub fn tangle(seed: u16, density: u8) -> Vessels {
   var drawn = Vessels {}, rng = random.new(seed)
   for border in leg.borders {
     kind: Kind = if rng.chance(0.3) { :bypass } else { :vessel }
@@ -81,4 +81,40 @@ test "blood flows in any tangle that has a way back" (seed: u16, density: u8, op
   for step, flow in pressure.flows(drawn, opening) {
     expect 0 <= flow - (carried.get(step) else 0) < 60
   }
+}
+
+// A way from the right artery to the right vein that wanders all over the leg. It's found by
+// walking at random, and backing out of each dead end.
+fn wandering(seed: u16) -> List<Cell> {
+  [artery, first] = grid.line_through([(2, 0), (2, 1)]) else panic("that's two cells")
+  [last, vein] = grid.line_through([(4, 1), (4, 0)]) else panic("that's two cells")
+  var path: List<Cell> = [first], seen = Set.of([first]), rng = random.new(seed)
+  loop {
+    ways = leg.neighbors(path[path.size - 1]).filter(next => grid.row_of(next) > 0)
+    fresh = ways.filter(next => next != last and not seen.has(next))
+    if not fresh.is_empty() {
+      path.push(fresh[rng.below(fresh.size)])
+      _ = seen.add(path[path.size - 1])
+    } else if ways.has(last) {
+      return [artery] + path + [last, vein]
+    } else {
+      _ = path.pop()
+    }
+  }
+}
+
+// A bypass that's fully open carries six times what a vessel does, and one that's half open a
+// quarter of that.
+test "one long way round carries what its length and width call for" (seed: u16, kind: Kind) {
+  (opening, path) = (Opening(each(1, 4, 8)), wandering(seed))
+  var drawn = Vessels {}
+  drawn.draw(path, kind)
+  [circuit] = Circulation(drawn, opening).circuits else panic("there isn't just one circuit")
+  width = if kind == :vessel { 1.0 } else { 6.0 * F64(opening * opening) / 64.0 }
+  expect circuit.path == path
+  expect (F64(circuit.flow) - 760_000.0 / (F64(path.size - 1) / width + 14.0)).abs() < 1.0
+}
+
+test "some of those ways go through over half of the leg" {
+  expect any seed in 0..20 { 2 * wandering(u16(seed)).size > leg.cells.size }
 }

@@ -9,6 +9,12 @@ pub type Health = no_circuit | shivering | panting | starved_toe | frozen_toe | 
 // The worst of what's wrong with the bird.
 pub fn of(bird: Bird) -> Health {
   claim (result == :well) == (feeds_every_toe(bird.blood) and warmth(bird) == :well)
+  claim (result == :no_circuit) == bird.blood.circuits.is_empty()
+  claim if feeds_every_toe(bird.blood) {
+    result == warmth(bird)
+  } else {
+    result is :no_circuit | :starved_toe
+  }
 
   if bird.blood.circuits.is_empty() { return :no_circuit }
   if feeds_every_toe(bird.blood) { warmth(bird) } else { :starved_toe }
@@ -26,6 +32,9 @@ pub fn warmth(bird: Bird) -> Health {
     == (bird.reflexes.shivering == 0
       and bird.reflexes.panting == 0
       and every tip in leg.toes { bird.heat.cells[tip] >= 0 })
+  claim (result == :shivering) == (bird.reflexes.shivering > 0)
+  claim (result == :panting) == (bird.reflexes.panting > 0)
+  claim result is :shivering | :panting | :frozen_toe | :well
 
   if bird.reflexes.shivering > 0 { return :shivering }
   if bird.reflexes.panting > 0 { return :panting }

@@ -1,4 +1,6 @@
 import ./designs { Design }
+import ./place { Place }
+import ./vessels { Vessels }
 
 fn settled(design: Design) -> Readings {
   var bird = Bird(design.vessels(), :ice)
@@ -15,6 +17,36 @@ test "a gauge reads the cells that the blood is leaving, and the blood going up 
     expect gauge.down == celsius(artery) and gauge.up == celsius(vein)
     expect artery > vein
   }
+}
+
+// From the fork, one way back has 10 pieces and the other has 30.
+test "a gauge gives more weight to the vessel that carries more" {
+  var drawn = Vessels {}
+  drawn.draw(grid.line_through([(2, 0), (2, 18), (0, 18), (0, 0)]), :vessel)
+  drawn.draw(grid.line_through([(2, 8), (4, 8), (4, 0)]), :vessel)
+  var bird = Bird(drawn, :ice)
+  bird.run_for(10)
+  [short, long] = [4, 0].map(
+    across => celsius(bird.heat.cells[grid.cell_at(across, 4) else panic("off the grid")])
+  ) else panic("that's two")
+  expect short > long + 5.0
+  expect ((Gauge.at(bird, 4).up else 0.0) - (3.0 * short + long) / 4.0).abs() < 0.01
+}
+
+test "the body and each toe have a thermometer of their own" {
+  var bird = Bird(Design.side_by_side.vessels(), each(Place.polar, Place.bath))
+  bird.run_for(20)
+  shown = Readings.of(bird)
+  expect (shown.body - F64(bird.heat.body) / 120_000_000.0).abs() < 0.0001
+  expect shown.toes.map(toe => toe.celsius)
+    == leg.toes.map(tip => F64(bird.heat.cells[tip]) / 100_000.0)
+}
+
+test "a loop that goes to only some toes feeds only those" {
+  (line, fed) = each((0, [false, true, true]), (1, [true, false, false]))
+  var drawn = Vessels {}
+  drawn.draw(Design.two_pairs.lines()[line].cells, :vessel)
+  expect toes(Bird(drawn, :ice)).map(toe => toe.has_blood) == fed
 }
 
 test "far apart, the blood comes back cold" {

@@ -47,6 +47,12 @@ fn Stroke.last_cell(self) -> Cell { @cells[@cells.size - 1] }
 
 // The vessels as they'd be if the stroke ended now.
 pub fn Stroke.vessels(self) -> Vessels {
+  // The pen never takes out a piece or changes its kind, and the eraser never adds one.
+  claim match @tool {
+    :draw(_) => every border, kind in @before.pieces { result.pieces.get(border) == kind }
+    :erase => every border, kind in result.pieces { @before.pieces.get(border) == kind }
+  }
+
   var drawn = copy @before
   match @tool {
     :draw(kind) => drawn.draw(@cells + @loose_end, kind)

@@ -40,6 +40,20 @@ test "a stroke right across a vessel joins it too" {
   expect stroke.vessels().joined_to(cell(0, 7)).size == 4
 }
 
+test "a stroke is of the pen's kind all along, even if it ends in the open" (kind: Kind) {
+  var stroke = Stroke(:draw(kind), Vessels {}, cell(2, 0))
+  stroke.reach(cell(2, 6))
+  expect stroke.vessels().pieces.values() == List.filled(6, kind)
+}
+
+test "a stroke goes round the end of a vessel if that's near, and cuts across if it's far" {
+  (end, is_joined) = each((8, false), (12, true))
+  var stroke = Stroke(:draw(:vessel), line([(0, 0), (0, end)]), cell(-2, 7))
+  stroke.reach(cell(2, 7))
+  expect (stroke.vessels().joined_to(cell(0, 7)).size == 4) == is_joined
+  expect stroke.vessels().joined_to(cell(0, end)).size == 1 and stroke.tip() == cell(2, 7)
+}
+
 test "going back over a stroke takes it out" {
   var stroke = Stroke(:draw(:vessel), Vessels {}, cell(2, 0))
   for row in [8, 6, 5] { stroke.reach(cell(2, row)) }

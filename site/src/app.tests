@@ -157,6 +157,69 @@ test "the thermometers and the budget show a warm bird with cold feet" {
   expect tab.texts(css(".toe")) == ["No blood", "No blood", "No blood"]
 }
 
+test "Faster makes heat four times as fast, until it's pressed again" {
+  set_time_limit(720s)
+  tab = open_page()
+  start = heat_made(tab)
+  tab.click("Faster")
+  wait(5s)
+  hurried = heat_made(tab)
+  tab.click("Faster")
+  wait(5s)
+
+  // That's 4.7 watts for 20 seconds and then for 5, though the figures are up to 0.2 seconds old.
+  expect (hurried - start - 94).abs() <= 4
+  expect (heat_made(tab) - hurried - 23).abs() <= 4
+}
+
+fn heat_made(tab: BrowserTab) -> Int {
+  tab.texts(css(".books b"))[0].replace(" J", "").to_int() else panic("that isn't a number")
+}
+
+test "the budget shows shivering, flapping and panting, each under its own name" {
+  set_time_limit(720s)
+  tab = open_page()
+  for label in ["Faster", "Far apart"] { tab.click(label) }
+  wait(8s)
+  expect tab.texts(css(".budget h2"))[0] == "Making 6.7 W"
+  expect tab.texts(css(".budget li"))
+    == ["resting 4.7", "shivering 2.0", "flapping 0.0", "leg 5.8", "feathers 1.1", "panting 0.0"]
+
+  // The duck has settled, so it pants away what the leg and feathers don't lose.
+  for label in ["Side by side", "Bath time"] { tab.click(label) }
+  wait(12s)
+  expect tab.texts(css(".budget h2")) == ["Making 9.7 W", "Losing 9.7 W"]
+  expect tab.texts(css(".budget li"))
+    == ["resting 4.7", "shivering 0.0", "flapping 5.0", "leg 1.8", "feathers 3.6", "panting 4.3"]
+  expect tab.texts(css(".books")) == ["Heat made 771 J = stored 30 J + lost 741 J"]
+}
+
+test "a check mark stays when the duck moves, and goes when the vessels change" {
+  set_time_limit(720s)
+  tab = open_page()
+  tab.click("Faster")
+  wait(3s)
+  tab.click("Hot sand")
+  wait(1s)
+  expect tab.texts(css("button:has(.passed)")) == ["Ice"]
+  expect tab.attribute("Ice", "aria-description") == "passed"
+
+  tab.press("b")
+  expect tab.texts(css(".tools [aria-pressed=true]")) == ["Bypass"]
+  tab.press("v")
+  expect tab.texts(css(".tools [aria-pressed=true]")) == ["Vessel"]
+  drag_through(tab, [vec2(1.73, 0), vec2(1.73, 5)])
+  wait(400ms)
+  expect tab.count(css(".passed")) == 0
+
+  // The old leg has to earn its mark again.
+  tab.press("ctrl+z")
+  wait(400ms)
+  expect tab.is_disabled("Undo") and tab.count(css(".passed")) == 0
+  tab.click("Redo")
+  expect tab.is_enabled("Undo") and tab.is_disabled("Redo")
+}
+
 test "on hot sand the duck pants, until a bypass opens and earns a check mark" {
   set_time_limit(720s)
   tab = open_page()

@@ -26,6 +26,23 @@ test "hurrying changes when things happen to the bird, and not what" {
   expect slow.bird.heat == fast.bird.heat
 }
 
+test "hurrying changes no verdict or mark, nor the tick at which it comes" {
+  set_time_limit(120s)
+  var slow = World(), fast = World()
+  for place in [Place.ice, :sand, :water, :ice] {
+    slow.move_to(place)
+    fast.move_to(place)
+    for _ in 0..30 * steps_per_second / 4 {
+      for _ in 0..4 { slow.step() }
+      fast.step(speed: 4)
+      expect slow.trials.verdict() == fast.trials.verdict()
+      expect slow.trials.passed() == fast.trials.passed()
+    }
+  }
+
+  expect slow.bird == fast.bird and fast.trials.passed() == [:ice, :water]
+}
+
 // ## Check marks
 
 fn with_line(design: Design, kind: Kind, corners: [(Int, Int)]) -> Vessels {

@@ -141,23 +141,9 @@ fn conduct(edit all: Heat, touching: Contacts) {
   claim has_crossed_once(touching)
   claim keeps_range(old all, all, touching)
 
-  for cell in top_row {
-    invariant keeps_range(old all, all, touching)
-
-    all.conduct_from_body(cell, body_contact)
-  }
-
-  for wall in touching.walls {
-    invariant keeps_range(old all, all, touching)
-
-    all.conduct(wall.border, wall.rate)
-  }
-
-  for skin in touching.exposures {
-    invariant keeps_range(old all, all, touching)
-
-    all.lose_from_cell(skin.cell, skin.outside, skin.rate)
-  }
+  for cell in top_row { all.conduct_from_body(cell, body_contact) }
+  for wall in touching.walls { all.conduct(wall.border, wall.rate) }
+  for skin in touching.exposures { all.lose_from_cell(skin.cell, skin.outside, skin.rate) }
 }
 
 spec fn has_crossed_once(touching: Contacts) -> Bool {

@@ -227,12 +227,16 @@ fn Heat.carry(edit self, path: [Cell], flow: Flow) {
   }
 
   @body += arriving
+
+  // The claims above go by position along the path, and `carried` goes by cell.
   prove every cell in 0..grid.cell_count {
     @cells[cell] == rinsed(body, before, path, flow, cell)
   } by {
     if path.find_where(it => it == cell) is some(k) {
+      // The path never repeats, so this is the cell's only position.
       prove path[k] == cell
     } else {
+      // The blood never came here.
       prove not path.has(cell)
     }
   }

@@ -147,6 +147,22 @@ test "one leg earns each of the five marks, from every other place" {
   expect stay(edit world, to, 300).earned_mark()
 }
 
+test "most marks show within 20 seconds of arriving" {
+  set_time_limit(120s)
+  drawn = with_line(:two_pairs, :bypass, [(-1, 16), (-4, 15), (-4, 0)])
+  var journeys = 0, quick = 0
+  for from in Place.all {
+    settled = after_a_minute(drawn, from)
+    for to in Place.all.filter(place => place != from) {
+      var world = copy settled
+      journeys += 1
+      if stay(edit world, to, 20).first_marked is not none { quick += 1 }
+    }
+  }
+
+  expect 2 * quick > journeys
+}
+
 test "a ready-made layout gets a mark in just the places that suit it, from every other place" {
   set_time_limit(600s)
   (design, suited): (Design, List<Place>) = each(

@@ -45,6 +45,8 @@ pub type Bird {
   claim @contacts.are_in(@place)
   // Only the passing of time changes the heat, so nothing can start the books afresh.
   claim every method except [tick, run_for] { identical(@heat, old @heat) }
+  claim every method except [tick, run_for] { @making == old @making and @losing == old @losing }
+  claim every method except [tick, run_for, react] { @reflexes == old @reflexes }
   claim every method except [move_to] { @place == old @place }
   claim every method except [set_vessels] { identical(@blood.vessels, old @blood.vessels) }
 

@@ -97,3 +97,31 @@ test "one freehand stroke, as the advice describes it, keeps a duck well on the 
   expect bird.blood.circuits.size == 1
   expect health.of(bird) == :well
 }
+
+// ## The pointer above the leg
+
+// Presses at the first place, and moves smoothly through the others.
+fn dragged(tool: Tool, before: Vessels, places: [Vec2]) -> Vessels {
+  var stroke = Stroke(tool, before, cell_under(places[0]) else panic("that's off the leg"))
+  for k in 1..places.size {
+    for step in 1..=40 { stroke.follow(places[k - 1].mix(places[k], F32(step) / 40)) }
+  }
+
+  stroke.vessels()
+}
+
+const heart = vec2(0, -4.9)
+
+// This goes from the right artery to the right vein.
+const hairpin: List<Vec2> = [vec2(1.73, 0), vec2(1.73, 9), vec2(3.46, 9), vec2(3.46, 0)]
+
+test "a stroke can begin at the heart, or go on to it" {
+  (from_heart, to_heart): (List<Vec2>, List<Vec2>) = each(
+    ([], [vec2(3, -2.7), vec2(2.2, -3.9)]),
+    ([], [vec2(3, -2.7), heart]),
+    ([heart, vec2(1.3, -3)], []),
+  )
+
+  expect dragged(:draw(:vessel), Vessels {}, from_heart + hairpin + to_heart)
+    == line([(2, 0), (2, 9), (3, 8), (4, 9), (4, 0)])
+}

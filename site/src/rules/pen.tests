@@ -125,3 +125,28 @@ test "a stroke can begin at the heart, or go on to it" {
   expect dragged(:draw(:vessel), Vessels {}, from_heart + hairpin + to_heart)
     == line([(2, 0), (2, 9), (3, 8), (4, 9), (4, 0)])
 }
+
+type Dot = Int where 0 <= it < 5
+
+test "what the pointer does up in the body makes no difference to a stroke" (
+  kind: Kind,
+  first: Dot,
+  last: Dot,
+  earlier: [(i8, u8); 2],
+  later: [(i8, u8); 3],
+) {
+  dots = leg.arteries + leg.veins
+  (from, to) = (grid.center(dots[first]), grid.center(dots[last]))
+  in_leg = [from + vec2(0, -1), from + vec2(0, 9), to + vec2(0, 9), to + vec2(0, -1)]
+  drawn = dragged(:draw(kind), Vessels {}, in_leg)
+  expect dragged(:draw(kind), Vessels {}, earlier.map(in_body) + in_leg + later.map(in_body))
+    == drawn
+
+  if from != to {
+    expect dots.filter(dot => drawn.touches(dot)).map(grid.center).sorted_by(at => at.x)
+      == [from, to].sorted_by(at => at.x)
+  }
+}
+
+// Somewhere among the great vessels, above the dots.
+fn in_body(place: (i8, u8)) -> Vec2 { vec2(F32(place.0) / 32, -1 - F32(place.1) / 50) }

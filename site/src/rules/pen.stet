@@ -17,6 +17,10 @@ const longest_detour = 4
 // Going back over this many of the latest cells takes them out again.
 const retraceable = 4
 
+// The dots at the top of the leg, where the heart's arteries and veins end.
+const ends = leg.arteries + leg.veins
+const end_radius: F32 = 0.6
+
 // The cell that the pointer is on, if it's on the leg or just beside it.
 pub fn cell_under(at: Vec2) -> Cell? {
   if leg.outline(at) < 1 { aim(at) } else { none }
@@ -24,9 +28,11 @@ pub fn cell_under(at: Vec2) -> Cell? {
 
 // Near the top of the leg, the arteries and veins draw the pen to them.
 fn aim(at: Vec2) -> Cell {
-  end = leg.nearest_of(leg.arteries + leg.veins, at)
-  if at.y < 0.6 and (grid.center(end).x - at.x).abs() < 1 { end } else { leg.nearest(at) }
+  end = leg.nearest_of(ends, at)
+  if at.y < end_radius and (grid.center(end).x - at.x).abs() < 1 { end } else { leg.nearest(at) }
 }
+
+fn is_in_body(at: Vec2) -> Bool { at.y < -end_radius }
 
 // One press of the pointer. `loose_end` leads on from `cells` to a vessel that the pointer is on,
 // and is forgotten if the pointer moves off again.
@@ -63,8 +69,15 @@ pub fn Stroke.vessels(self) -> Vessels {
 }
 
 pub fn Stroke.follow(edit self, pointer: Vec2) {
+  // The way between a dot and the heart is there already. So a stroke starts at the dot that the
+  // pointer comes down by, and waits at the one that it goes up by.
+  if is_in_body(pointer) and ends.has(@tip()) {
+    if @cells.size + @loose_end.size == 1 { @cells = [leg.nearest_of(ends, pointer)] }
+    return
+  }
+
   column = grid.center(@last_cell()).x
-  is_gripped = (pointer.x - column).abs() < column_grip and pointer.y > 0.6
+  is_gripped = (pointer.x - column).abs() < column_grip and pointer.y > end_radius
   @reach(aim(if is_gripped { Vec2 { x: column, y: pointer.y } } else { pointer }))
 }
 
@@ -82,7 +95,7 @@ pub fn Stroke.reach(edit self, target: Cell) {
 }
 
 fn Stroke.is_taken(self, cell: Cell) -> Bool {
-  leg.is_artery(cell) or leg.is_vein(cell) or @cells.has(cell) or @before.touches(cell)
+  ends.has(cell) or @cells.has(cell) or @before.touches(cell)
 }
 
 fn Stroke.way_to(self, target: Cell) -> List<Cell> {

@@ -102,7 +102,7 @@ test "one freehand stroke, as the advice describes it, keeps a duck well on the 
 
 // Presses at the first place, and moves smoothly through the others.
 fn dragged(tool: Tool, before: Vessels, places: [Vec2]) -> Vessels {
-  var stroke = Stroke(tool, before, cell_under(places[0]) else panic("that's off the leg"))
+  var stroke = Stroke(tool, before, cell_under(places[0]) else return before)
   for k in 1..places.size {
     for step in 1..=40 { stroke.follow(places[k - 1].mix(places[k], F32(step) / 40)) }
   }
@@ -150,3 +150,16 @@ test "what the pointer does up in the body makes no difference to a stroke" (
 
 // Somewhere among the great vessels, above the dots.
 fn in_body(place: (i8, u8)) -> Vec2 { vec2(F32(place.0) / 32, -1 - F32(place.1) / 50) }
+
+// ## The eraser off the leg
+
+test "an eraser that slips off the leg takes out nothing there" {
+  places: List<Vec2> = each(
+    [vec2(3, 6), vec2(16, 8)],
+    [vec2(-5.5, 0), vec2(-9, 2), vec2(-9, 20)],
+    [vec2(-5.5, 0), heart, vec2(5, -2)],
+    [heart],
+  )
+
+  expect dragged(:erase, Design.bypassed.vessels(), places) == Design.bypassed.vessels()
+}

@@ -1,5 +1,6 @@
 import random
 import shading { vec2 }
+import ../shapes
 import ./bird { Bird }
 import ./health
 import ./designs { Design }
@@ -162,4 +163,35 @@ test "an eraser that slips off the leg takes out nothing there" {
   )
 
   expect dragged(:erase, Design.bypassed.vessels(), places) == Design.bypassed.vessels()
+}
+
+// A quick hand gives the page only a few places, so the pointer jumps from each to the next.
+test "the eraser takes out every cell that the pointer crosses, and none that it's far from" (
+  start: Cell,
+  moves: [(i8, i8); 3],
+) {
+  first = leg.nearest(grid.center(start))
+  places = [grid.center(first)] + moves.map(((x, y)) => vec2(F32(x), F32(y)) / 8 + vec2(5, 10))
+  var mesh = Vessels {}
+  for border in leg.borders { mesh.draw([border.first, border.second], :vessel) }
+  var stroke = Stroke(:erase, mesh, first)
+  for at in places[1..] { stroke.follow(at) }
+
+  left = stroke.vessels()
+  for border in leg.borders {
+    miss = min(distance_from(places, border.first), distance_from(places, border.second))
+    if miss < 0.2 { expect not left.pieces.has(border) }
+
+    // The skin counts as part of the leg, and is nearly two cells from the middle of some.
+    if miss > 2 { expect left.pieces.has(border) }
+  }
+}
+
+fn distance_from(line: [Vec2], to: Cell) -> F32 {
+  var least: F32 = 99
+  for k in 1..line.size {
+    least = min(least, shapes.limb(grid.center(to), line[k - 1], line[k], 0, 0))
+  }
+
+  least
 }

@@ -47,7 +47,11 @@ pub view Cutaway(on.ready: HTMLCanvasElement) {
 
   fn move(event: PointerEvent) {
     at = place_of(event)
-    if @holder == event.id { sketch.drag(at) } else { sketch.hover(pen.cell_under(at)) }
+    if @holder == event.id {
+      sketch.drag(at)
+    } else {
+      sketch.hover(pen.cell_under(at, sketch.tool))
+    }
   }
 
   fn release(event: PointerEvent) {

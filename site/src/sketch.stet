@@ -30,7 +30,7 @@ pub fn choose(chosen: Tool) {
 
 pub fn press(at: Vec2) {
   take_over()
-  @cursor = pen.cell_under(at)
+  @cursor = pen.cell_under(at, @tool)
   begin_stroke()
 }
 

@@ -17,13 +17,21 @@ const longest_detour = 4
 // Going back over this many of the latest cells takes them out again.
 const retraceable = 4
 
+// The eraser looks this often along the pointer's way, so that a quick hand skips no cell.
+const rubbing_step: F32 = 0.25
+
 // The dots at the top of the leg, where the heart's arteries and veins end.
 const ends = leg.arteries + leg.veins
 const end_radius: F32 = 0.6
 
-// The cell that the pointer is on, if it's on the leg or just beside it.
-pub fn cell_under(at: Vec2) -> Cell? {
-  if leg.outline(at) < 1 { aim(at) } else { none }
+// The cell that a tool is on, if the pointer is on the leg or just beside it. The pen can start in
+// the body too, but there's nothing there to erase.
+pub fn cell_under(at: Vec2, tool: Tool) -> Cell? {
+  if leg.outline(at) >= 1 { return none }
+  match tool {
+    :draw(_) => aim(at)
+    :erase => if is_in_body(at) { none } else { leg.nearest(at) }
+  }
 }
 
 // Near the top of the leg, the arteries and veins draw the pen to them.
@@ -35,16 +43,17 @@ fn aim(at: Vec2) -> Cell {
 fn is_in_body(at: Vec2) -> Bool { at.y < -end_radius }
 
 // One press of the pointer. `loose_end` leads on from `cells` to a vessel that the pointer is on,
-// and is forgotten if the pointer moves off again.
+// and is forgotten if the pointer moves off again. `pointer` is where that was last seen.
 pub type Stroke {
   tool: Tool,
   pub readonly before: Vessels,
   cells: List<Cell>,
   loose_end: List<Cell> = [],
+  pointer: Vec2,
 }
 
 pub fn Stroke.new(tool: Tool, take before: Vessels, start: Cell) -> Stroke {
-  Stroke { tool, before, cells: [start] }
+  Stroke { tool, before, cells: [start], pointer: grid.center(start) }
 }
 
 pub fn Stroke.tip(self) -> Cell { @loose_end.last() else @last_cell() }
@@ -69,16 +78,37 @@ pub fn Stroke.vessels(self) -> Vessels {
 }
 
 pub fn Stroke.follow(edit self, pointer: Vec2) {
+  if @tool == :erase { @rub_to(pointer) } else { @draw_to(pointer) }
+  @pointer = pointer
+}
+
+// The pen follows the edge of the leg when the pointer is off it, but the eraser only takes out
+// what the pointer passes over.
+fn Stroke.rub_to(edit self, pointer: Vec2) {
+  steps = ((pointer - @pointer).length() / rubbing_step).to_int_clamped() + 1
+  for step in 1..=steps {
+    at = @pointer.mix(pointer, F32(step) / F32(steps))
+    under = cell_under(at, :erase) else continue
+    in_column = leg.nearest(@steadied(at))
+    cell = if (grid.center(in_column) - at).length() < 1 { in_column } else { under }
+    if cell != @last_cell() { @cells.push(cell) }
+  }
+}
+
+fn Stroke.draw_to(edit self, pointer: Vec2) {
   // The way between a dot and the heart is there already. So a stroke starts at the dot that the
   // pointer comes down by, and waits at the one that it goes up by.
-  if is_in_body(pointer) and ends.has(@tip()) {
-    if @cells.size + @loose_end.size == 1 { @cells = [leg.nearest_of(ends, pointer)] }
-    return
+  if not (is_in_body(pointer) and ends.has(@tip())) {
+    @reach(aim(@steadied(pointer)))
+  } else if @cells.size + @loose_end.size == 1 {
+    @cells = [leg.nearest_of(ends, pointer)]
   }
+}
 
+fn Stroke.steadied(self, pointer: Vec2) -> Vec2 {
   column = grid.center(@last_cell()).x
   is_gripped = (pointer.x - column).abs() < column_grip and pointer.y > end_radius
-  @reach(aim(if is_gripped { Vec2 { x: column, y: pointer.y } } else { pointer }))
+  if is_gripped { Vec2 { x: column, y: pointer.y } } else { pointer }
 }
 
 pub fn Stroke.reach(edit self, target: Cell) {

@@ -75,7 +75,8 @@ test "wherever the pointer goes, the vessel is unbroken and inside the leg" (mov
   for k in 1..path.size { expect stroke.vessels().is_open(path[k - 1], path[k], 0) }
 }
 
-expect cell_under(vec2(12, 6)) is none and cell_under(vec2(1.2, -2)) == cell(2, 0)
+expect cell_under(vec2(12, 6), :draw(:vessel)) is none
+expect cell_under(vec2(1.2, -2), :draw(:vessel)) == cell(2, 0)
 
 test "one freehand stroke, as the advice describes it, keeps a duck well on the ice" {
   set_time_limit(120s)
@@ -103,7 +104,7 @@ test "one freehand stroke, as the advice describes it, keeps a duck well on the 
 
 // Presses at the first place, and moves smoothly through the others.
 fn dragged(tool: Tool, before: Vessels, places: [Vec2]) -> Vessels {
-  var stroke = Stroke(tool, before, cell_under(places[0]) else return before)
+  var stroke = Stroke(tool, before, cell_under(places[0], tool) else return before)
   for k in 1..places.size {
     for step in 1..=40 { stroke.follow(places[k - 1].mix(places[k], F32(step) / 40)) }
   }
@@ -170,12 +171,22 @@ test "the eraser takes out every cell that the pointer crosses, and none that it
   start: Cell,
   moves: [(i8, i8); 3],
 ) {
-  first = leg.nearest(grid.center(start))
-  places = [grid.center(first)] + moves.map(((x, y)) => vec2(F32(x), F32(y)) / 8 + vec2(5, 10))
+  expect_clean_rub(
+    leg.nearest(grid.center(start)),
+    moves.map(((x, y)) => vec2(F32(x), F32(y)) / 8 + vec2(5, 10)),
+  )
+}
+
+test "keeping to its column doesn't pull the eraser back onto the leg" {
+  expect_clean_rub(cell(-6, 0), [vec2(6.5, 1.125), vec2(3.5, 10)])
+}
+
+fn expect_clean_rub(first: Cell, moves: List<Vec2>) {
+  places = [grid.center(first)] + moves
   var mesh = Vessels {}
   for border in leg.borders { mesh.draw([border.first, border.second], :vessel) }
   var stroke = Stroke(:erase, mesh, first)
-  for at in places[1..] { stroke.follow(at) }
+  for at in moves { stroke.follow(at) }
 
   left = stroke.vessels()
   for border in leg.borders {

@@ -23,4 +23,43 @@ test "Undo takes back a stroke while the keyboard's pen is still down" {
 
   tab.click("Undo")
   expect advice(tab) != no_blood and tab.is_disabled("Undo")
+
+  // A new stroke leaves nothing to redo.
+  expect tab.is_enabled("Redo")
+  press_keys(tab, "space")
+  expect advice(tab) == no_blood and tab.is_disabled("Redo")
+}
+
+table Move | keys: Str {
+  cut      | "e space right right"
+  scribble | "v space down down left"
+  lift     | "space"
+  undo     | "ctrl+z"
+  redo     | "ctrl+shift+z"
+}
+
+// The thermometers stand for the vessels, since they read where the blood goes.
+fn thermometers(tab: BrowserTab) -> List<Text> {
+  wait(200ms)
+  tab.texts(css(".label"))
+}
+
+test "whatever the keys have done, the buttons lead back to the first leg and forward again" {
+  set_time_limit(720s)
+  moves = [Move.all[each(0..5)], Move.all[each(0..5)]]
+  tab = open_tab("/")
+  first = thermometers(tab)
+  press_keys(tab, "down")
+  for move in moves { press_keys(tab, move.keys) }
+
+  last = thermometers(tab)
+  var steps = 0
+  while tab.is_enabled("Undo") {
+    tab.click("Undo")
+    steps += 1
+  }
+
+  expect thermometers(tab) == first
+  for _ in 0..steps { tab.click("Redo") }
+  expect thermometers(tab) == last
 }

@@ -14,8 +14,10 @@ pub var cursor: Cell? = none
 var stroke: Stroke? = none
 var history = undo.History<Vessels>.new(200)
 
-pub live can_undo = @history.can_undo()
-pub live can_redo = @history.can_redo()
+// The keyboard can leave its pen down, with a change that isn't in the history yet.
+live is_mid_change = @stroke is some(held) and held.vessels() != held.before
+pub live can_undo = @is_mid_change or @history.can_undo()
+pub live can_redo = not @is_mid_change and @history.can_redo()
 
 // Whatever a person does next starts from a still pen.
 fn take_over() {

@@ -63,3 +63,18 @@ test "whatever the keys have done, the buttons lead back to the first leg and fo
   for _ in 0..steps { tab.click("Redo") }
   expect thermometers(tab) == last
 }
+
+test "Space puts the pen down once, though it's held long enough to repeat" {
+  set_time_limit(720s)
+  tab = open_tab("/")
+  press_keys(tab, "e down left")
+  hold(tab, "space", 1)
+  press_keys(tab, "right")
+  expect advice(tab) == no_blood
+}
+
+fn hold(tab: BrowserTab, key: Str, repeats: Int) {
+  tab.key_down(key)
+  for _ in 0..repeats { tab.key_repeat(key) }
+  tab.key_up(key)
+}

@@ -73,6 +73,17 @@ test "Space puts the pen down once, though it's held long enough to repeat" {
   expect advice(tab) == no_blood
 }
 
+test "a key that picks a tool or works the pen does no more for being held" {
+  set_time_limit(720s)
+  (keys, is_erasing) = each(("e space", true), ("e space space", false), ("e space v", false))
+  repeats = each(0..4)
+  tab = open_tab("/")
+  press_keys(tab, "down left")
+  for key in keys.split(' ') { hold(tab, key, repeats) }
+  press_keys(tab, "right")
+  expect (advice(tab) == no_blood) == is_erasing
+}
+
 fn hold(tab: BrowserTab, key: Str, repeats: Int) {
   tab.key_down(key)
   for _ in 0..repeats { tab.key_repeat(key) }

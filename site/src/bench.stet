@@ -74,7 +74,7 @@ pub view Cutaway(on.ready: HTMLCanvasElement) {
     on.keydown.right.prevent={sketch.nudge(1, 0)}
     on.keydown.up.prevent={sketch.nudge(0, -1)}
     on.keydown.down.prevent={sketch.nudge(0, 1)}
-    on.keydown.space.prevent={sketch.press_or_lift()}
+    on.keydown.space.prevent={if not event.repeat { sketch.press_or_lift() }}
   ></canvas>
 }
 

@@ -89,3 +89,16 @@ fn hold(tab: BrowserTab, key: Str, repeats: Int) {
   for _ in 0..repeats { tab.key_repeat(key) }
   tab.key_up(key)
 }
+
+// With Shift, the first step to the right goes up where it would have gone down, so the vein is
+// only three steps away.
+test "the keys can draw a piece on either slant" {
+  set_time_limit(720s)
+  tab = open_tab("/")
+  tab.click("No vessels")
+  press_keys(tab, "down space down down down down shift+right right up up")
+  expect advice(tab) == no_blood
+
+  press_keys(tab, "up")
+  expect advice(tab) == "A toe is getting no blood."
+}

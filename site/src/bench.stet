@@ -70,10 +70,10 @@ pub view Cutaway(on.ready: HTMLCanvasElement) {
     on.pointerup={release(event)}
     on.pointercancel={release(event)}
     on.pointerleave={sketch.hover(none)}
-    on.keydown.left.prevent={sketch.nudge(-1, 0)}
-    on.keydown.right.prevent={sketch.nudge(1, 0)}
-    on.keydown.up.prevent={sketch.nudge(0, -1)}
-    on.keydown.down.prevent={sketch.nudge(0, 1)}
+    on.keydown.left.prevent={sketch.nudge(:left)}
+    on.keydown.right.prevent={sketch.nudge(:right)}
+    on.keydown.up.prevent={sketch.nudge(:up)}
+    on.keydown.down.prevent={sketch.nudge(:down)}
     on.keydown.space.prevent={if not event.repeat { sketch.press_or_lift() }}
   ></canvas>
 }

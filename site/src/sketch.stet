@@ -5,7 +5,7 @@ import ./lab
 import ./rules/designs { Design }
 import ./rules/grid { Cell }
 import ./rules/leg
-import ./rules/pen { Stroke, Tool }
+import ./rules/pen { Arrow, Stroke, Tool }
 import ./rules/vessels { Vessels }
 import ./tour
 
@@ -67,15 +67,14 @@ pub fn lift() {
 
 // ## The keyboard
 
-pub fn nudge(right: Int, down: Int) {
+pub fn nudge(arrow: Arrow) {
   tour.stop()
   from = @cursor else {
     @cursor = leg.arteries[0]
     return
   }
 
-  to = grid.cell_at(grid.across_of(from) + right, grid.row_of(from) + down) else return
-  if not leg.has(to) { return }
+  to = pen.next_cell(from, arrow) else return
   @cursor = to
   if edit @stroke is some(held) { held.reach(to) }
   show_stroke()

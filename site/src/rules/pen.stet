@@ -42,6 +42,22 @@ fn aim(at: Vec2) -> Cell {
 
 fn is_in_body(at: Vec2) -> Bool { at.y < -end_radius }
 
+// The ways that the keys can move the pen.
+pub type Arrow = up | down | left | right
+
+// The cell that an arrow leads to, if that's in the leg.
+pub fn next_cell(from: Cell, arrow: Arrow) -> Cell? {
+  (right, down) = match arrow {
+    :up => (0, -1)
+    :down => (0, 1)
+    :left => (-1, 0)
+    :right => (1, 0)
+  }
+
+  to = try grid.cell_at(grid.across_of(from) + right, grid.row_of(from) + down)
+  if leg.has(to) { to } else { none }
+}
+
 // One press of the pointer. `loose_end` leads on from `cells` to a vessel that the pointer is on,
 // and is forgotten if the pointer moves off again. `pointer` is where that was last seen.
 pub type Stroke {

@@ -100,6 +100,12 @@ test "one freehand stroke, as the advice describes it, keeps a duck well on the 
   expect health.of(bird) == :well
 }
 
+test "from any cell, one arrow leads to each of its neighbors, and none leads anywhere else" {
+  for from in leg.cells {
+    expect Arrow.all.filter_map(arrow => next_cell(from, arrow)).sorted() == leg.neighbors(from)
+  }
+}
+
 // ## The pointer above the leg
 
 // Presses at the first place, and moves smoothly through the others.

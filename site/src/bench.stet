@@ -60,10 +60,20 @@ pub view Cutaway(on.ready: HTMLCanvasElement) {
     sketch.lift()
   }
 
+  fn go_aslant(event: KeyEvent) {
+    match event.key {
+      "ArrowLeft" => sketch.nudge(:left_aslant)
+      "ArrowRight" => sketch.nudge(:right_aslant)
+      else => return
+    }
+
+    event.prevent_default()
+  }
+
   <canvas
     role="application"
     tabindex="0"
-    aria-label="A cutaway of a duck's leg, colored by temperature. Drag to draw a vessel, or move with the arrow keys and press Space to put the pen down or lift it."
+    aria-label="A cutaway of a duck's leg, colored by temperature. Drag to draw a vessel, or move with the arrow keys and press Space to put the pen down or lift it. Hold Shift to go left or right on the other slant."
     on.mount={on.ready(element)}
     on.pointerdown={press(event)}
     on.pointermove={move(event)}
@@ -74,6 +84,7 @@ pub view Cutaway(on.ready: HTMLCanvasElement) {
     on.keydown.right.prevent={sketch.nudge(:right)}
     on.keydown.up.prevent={sketch.nudge(:up)}
     on.keydown.down.prevent={sketch.nudge(:down)}
+    on.keydown={if event.shift { go_aslant(event) }}
     on.keydown.space.prevent={if not event.repeat { sketch.press_or_lift() }}
   ></canvas>
 }

@@ -42,16 +42,20 @@ fn aim(at: Vec2) -> Cell {
 
 fn is_in_body(at: Vec2) -> Bool { at.y < -end_radius }
 
-// The ways that the keys can move the pen.
-pub type Arrow = up | down | left | right
+// The ways that the keys can move the pen. A cell has two neighbors on each side: one in its own
+// row, which zigzags, and one on the other slant.
+pub type Arrow = up | down | left | right | left_aslant | right_aslant
 
 // The cell that an arrow leads to, if that's in the leg.
 pub fn next_cell(from: Cell, arrow: Arrow) -> Cell? {
+  slant = if grid.across_of(from) % 2 == 0 { -1 } else { 1 }
   (right, down) = match arrow {
     :up => (0, -1)
     :down => (0, 1)
     :left => (-1, 0)
     :right => (1, 0)
+    :left_aslant => (-1, slant)
+    :right_aslant => (1, slant)
   }
 
   to = try grid.cell_at(grid.across_of(from) + right, grid.row_of(from) + down)

@@ -233,6 +233,48 @@ test "a mark is lost if the duck comes back in a state that it can't get out of"
   expect world.trials.passed() == [:ice]
 }
 
+// A search added these little side loops one at a time, to put off the moment when the bypass
+// sticks wide open in the bath. That now comes after the copy's 17 minutes are up.
+fn slow_to_tip() -> Vessels {
+  loops: List<(Kind, List<(Int, Int)>)> = [
+    (:vessel, [(11, 16), (12, 17), (12, 16)]),
+    (:bypass, [(0, 8), (1, 8), (0, 9)]),
+    (:vessel, [(-1, 6), (-2, 7), (-1, 7)]),
+    (:bypass, [(0, 10), (1, 10), (0, 11)]),
+    (:vessel, [(13, 19), (12, 20), (13, 20)]),
+    (:vessel, [(-1, 4), (-2, 5), (-1, 5)]),
+    (:bypass, [(11, 16), (11, 15), (12, 16)]),
+    (:vessel, [(1, 15), (1, 16), (0, 16)]),
+    (:vessel, [(0, 11), (1, 11), (0, 12)]),
+    (:bypass, [(7, 20), (6, 21), (7, 21)]),
+    (:vessel, [(5, 15), (6, 15), (6, 16)]),
+    (:bypass, [(8, 21), (8, 22), (9, 21)]),
+    (:vessel, [(0, 9), (1, 9), (0, 10)]),
+    (:vessel, [(-1, 14), (-2, 15), (-1, 15)]),
+    (:vessel, [(6, 24), (6, 25), (7, 24)]),
+    (:vessel, [(7, 20), (8, 20), (8, 21)]),
+  ]
+
+  var drawn = with_line(:side_by_side, :bypass, [(-1, 11), (-4, 13), (-4, 0)])
+  for (kind, corners) in loops { drawn.draw(grid.line_through(corners), kind) }
+  drawn
+}
+
+test "a mark is lost if the duck pants after all, once its copy has stopped" {
+  set_time_limit(600s)
+  var world = after_a_minute(slow_to_tip(), :ice)
+  expect stay(edit world, :bath, 17 * 60, speed: 4).earned_mark()
+
+  // It ends up panting on and off, and the mark doesn't come back in between.
+  _ = stay(edit world, :bath, 3 * 60, speed: 4)
+  seen = stay(edit world, :bath, 30)
+  expect seen.last_unwell > 29.0
+  expect seen.first_marked is none and world.trials.verdict() == :ends_unwell
+
+  _ = stay(edit world, :ice, 30)
+  expect world.trials.passed() == [:ice]
+}
+
 // These families each have legs on both sides of a limit. A bypass leaves the artery at one row and
 // reaches the skin at another. A shunt is a bypass straight across to the vein.
 type Row = Int where 2 <= it <= 16

@@ -27,10 +27,8 @@ pub type World {
   pub readonly mood: Mood,
 }
   claim @trials.follows(@bird)
-  // An unwell duck never has a check mark where it stands, for as far as its copy has lived.
-  claim if @trials.passed().has(@bird.place) and @trials.forecast.now <= @trials.forecast.reached {
-    health.of(@bird) == :well
-  }
+  // An unwell duck never has a check mark where it stands.
+  claim if @trials.passed().has(@bird.place) { health.of(@bird) == :well }
   // Marks last until the vessels change, and then none is left.
   claim every method {
     every place: Place {

@@ -77,7 +77,7 @@ pub fn World.step(edit self, speed: Int = 1) {
 
   for _ in 0..speed * ticks_per_second / steps_per_second {
     @bird.tick()
-    @trials.advance()
+    @trials.advance(@bird)
   }
 
   @time += step_seconds

@@ -1,39 +1,50 @@
 // The challenge, which is to draw one leg that keeps the bird well in every place.
 import ./bird { Bird }
 import ./forecast { Forecast, Verdict }
+import ./health
 import ./place { Place }
 import ./units
 
-// `forecast` is for the bird's stay in `place`, where it is now.
-pub type Trials { earned: List<Place> = [], place: Place, pub readonly forecast: Forecast }
+// `forecast` is for the bird's stay in `place`, where it is now. The copy stops in the end, so from
+// there on the bird itself is watched, and `fell_ill` says whether it's been unwell since.
+pub type Trials {
+  earned: List<Place> = [],
+  place: Place,
+  pub readonly forecast: Forecast,
+  pub readonly fell_ill: Bool = false,
+}
   claim @place == @forecast.lived[0].place and @forecast.is_on_time()
+  claim if @fell_ill { @forecast.now > @forecast.reached }
   // A verdict against the stay takes the mark away, and one for it gives it once the trouble's
   // over.
-  claim if @forecast.verdict is some(:too_close | :ends_unwell) { not @has_earned(@place) }
+  claim if @has_failed() { not @has_earned(@place) }
   claim if @deserves_mark() { @has_earned(@place) }
   // Nothing else changes this place's mark, and nothing at all changes another's.
   claim every method {
     every place: Place {
       @has_earned(place) == old @has_earned(place)
-        or (place == @place
-          and if @has_earned(place) {
-            @deserves_mark()
-          } else {
-            @forecast.verdict is some(:too_close | :ends_unwell)
-          })
+        or (place == @place and if @has_earned(place) { @deserves_mark() } else { @has_failed() })
     }
   }
 
 pub spec fn Trials.has_earned(self, place: Place) -> Bool { @earned.has(place) }
 
 pub spec fn Trials.deserves_mark(self) -> Bool {
-  @forecast.verdict == :stays_well and @forecast.is_well_from(@forecast.now)
+  @forecast.verdict == :stays_well and @forecast.is_well_from(@forecast.now) and not @fell_ill
 }
 
-// The forecast is for this very bird, which has so far lived just as its copy did.
+spec fn Trials.has_failed(self) -> Bool {
+  @fell_ill or @forecast.verdict is some(:too_close | :ends_unwell)
+}
+
+// The forecast is for this very bird, which lives just as its copy did, and is watched after that.
 pub spec fn Trials.follows(self, bird: Bird) -> Bool {
   @place == bird.place
-    and if @forecast.now <= @forecast.reached { identical(@forecast.lived[@forecast.now], bird) }
+    and if @forecast.now <= @forecast.reached {
+      identical(@forecast.lived[@forecast.now], bird)
+    } else {
+      @fell_ill or health.of(bird) == :well
+    }
 }
 
 pub fn Trials.new(bird: Bird) -> Trials {
@@ -48,13 +59,15 @@ pub fn Trials.begin_stay(edit self, bird: Bird) {
 
   @place = bird.place
   @forecast = Forecast(bird)
+  @fell_ill = false
 }
 
 // This is none until the forecast is done.
 pub fn Trials.verdict(self) -> Verdict? {
   claim if @forecast.now >= 85 * units.ticks_per_second { result is not none }
+  claim (result is some(:too_close | :ends_unwell)) == @has_failed()
 
-  @forecast.verdict
+  if @fell_ill { :ends_unwell } else { @forecast.verdict }
 }
 
 // The places that show a check mark. A bird may come back to one in a worse state than when it
@@ -69,15 +82,19 @@ pub fn Trials.passed(self) -> List<Place> {
 }
 
 // Call this after each of the bird's ticks.
-pub fn Trials.advance(edit self) {
+pub fn Trials.advance(edit self, bird: Bird) {
   claim @place == old @place and @forecast.now == old @forecast.now + 1
   claim if @forecast.now <= @forecast.reached {
     old @forecast.now <= old @forecast.reached
       and identical(@forecast.lived[@forecast.now], (old @forecast.lived[@forecast.now]).ticked())
   }
 
+  claim @fell_ill
+    == (old @fell_ill or (@forecast.now > @forecast.reached and health.of(bird) != :well))
+
   @forecast.advance()
-  verdict = @forecast.verdict else return
+  if @forecast.now > @forecast.reached and not @fell_ill { @fell_ill = health.of(bird) != :well }
+  verdict = if @fell_ill { :ends_unwell } else { @forecast.verdict else return }
   here = @place
   if verdict != :stays_well {
     @earned.retain(place => place != here)

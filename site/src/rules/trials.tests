@@ -12,7 +12,7 @@ fn passes(drawn: Vessels, route: [Place]) -> List<Place> {
     trials.begin_stay(bird)
     for _ in 0..60 * ticks_per_second {
       bird.tick()
-      trials.advance()
+      trials.advance(bird)
       for passed in trials.passed() { _ = ever.add(passed) }
     }
   }

@@ -1,6 +1,7 @@
 // These pages have no GPU, so time stands still in them, and the advice says where the blood goes.
+import shading { vec2 }
 import test_tabs { BrowserTab, css, open_tab, wait }
-import ./browsing { close_up }
+import ./browsing { close_up, drag_through }
 
 with test_tabs
 
@@ -101,4 +102,33 @@ test "the keys can draw a piece on either slant" {
 
   press_keys(tab, "up")
   expect advice(tab) == "A toe is getting no blood."
+}
+
+test "a drag from the heart and back makes a loop, which an eraser on the heart leaves alone" {
+  set_time_limit(720s)
+  tab = open_tab("/")
+  tab.click("No vessels")
+  heart = vec2(0, -4.9)
+  drag_through(tab, [
+    heart,
+    vec2(1.7, -1),
+    vec2(1.7, 9),
+    vec2(3.5, 9),
+    vec2(3.5, 0),
+    vec2(2.2, -3.9),
+    heart,
+  ])
+  loop_readings = thermometers(tab)
+  expect not loop_readings[2].contains("none")
+
+  tab.click("Erase")
+  drag_through(tab, [vec2(1.7, -3), heart])
+  expect thermometers(tab) == loop_readings
+  drag_through(tab, [vec2(1.7, 0), heart])
+  expect advice(tab) == no_blood
+}
+
+test "the page stands up to random clicks and keys" {
+  set_time_limit(720s)
+  open_tab("/").run_random_steps(100)
 }

@@ -4,6 +4,7 @@ import shading { Vec2 }
 import test_tabs { BrowserTab, TestColor, css, open_blank_tab, wait }
 import ./picture/landscape
 import ./picture/lens
+import ./rules/grid
 
 pub const close_up = css(".lens canvas")
 
@@ -50,6 +51,11 @@ pub fn drag_through(tab: BrowserTab, places: [Vec2]) {
   tab.pointer_down()
   for at in places[1..] { point_at(tab, at) }
   tab.pointer_up()
+}
+
+// Drags it through every cell of a line, whose corners are as in the ready-made layouts.
+pub fn draw_line(tab: BrowserTab, corners: [(Int, Int)]) {
+  drag_through(tab, grid.line_through(corners).map(grid.center))
 }
 
 pub fn color_in_lens(tab: BrowserTab, at: Vec2) -> TestColor {

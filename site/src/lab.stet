@@ -1,6 +1,5 @@
 // The page's one world, and the readings that are taken from it.
 import ./advice { Note }
-import ./rules/health
 import ./rules/place { Place }
 import ./rules/readings { Readings }
 import ./rules/vessels { Vessels }
@@ -30,7 +29,7 @@ task take_readings {
 fn current_note() -> Note {
   bird = @world.bird
   advice.note(
-    health.of(bird),
+    @world.trouble(Clock.monotonic()),
     bird.place,
     bird.blood.vessels.has_bypass(),
     @world.trials.passed(),
@@ -55,8 +54,9 @@ var steps_due = 0.25
 
 pub fn advance(seconds: F64) {
   @steps_due = min(@steps_due + seconds * F64(steps_per_second), most_steps_at_once)
+  now = Clock.monotonic()
   while @steps_due >= 1.0 {
-    @world.step(if @is_hurrying { hurried_speed } else { 1 })
+    @world.step(if @is_hurrying { hurried_speed } else { 1 }, now)
     @steps_due -= 1.0
   }
 }

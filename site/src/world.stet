@@ -4,7 +4,7 @@ import ./picture/looks { Look }
 import ./picture/sparks { Sparks }
 import ./rules/bird { Bird }
 import ./rules/designs { Design }
-import ./rules/health
+import ./rules/health { Health }
 import ./rules/place { Place }
 import ./rules/trials { Trials }
 import ./rules/units { ticks_per_second }
@@ -70,8 +70,8 @@ pub fn World.set_vessels(edit self, drawn: Vessels) {
   @trials = Trials(@bird)
 }
 
-// `speed` hurries the bird's heat along, and nothing else.
-pub fn World.step(edit self, speed: Int = 1) {
+// `speed` hurries the bird's heat along, and nothing else. `now` is the time on the clock.
+pub fn World.step(edit self, speed: Int = 1, now: MonotonicTime = MonotonicTime.distant_past()) {
   claim @bird.place == old @bird.place and identical(@bird.blood.vessels, old @bird.blood.vessels)
   claim if speed >= 0 { @trials.forecast.now == old @trials.forecast.now + 2 * speed }
 
@@ -85,5 +85,8 @@ pub fn World.step(edit self, speed: Int = 1) {
   @mood += (Mood.of(@bird) - @mood) * easing
   @look += (Look.of(@bird.place) - @look) * easing
 }
+
+// The trouble that the advice should name.
+pub fn World.trouble(self, now: MonotonicTime) -> Health { health.of(@bird) }
 
 pub fn World.pose(self) -> Pose { Pose(@mood, F32(@time)) }

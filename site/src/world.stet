@@ -7,6 +7,7 @@ import ./rules/designs { Design }
 import ./rules/health { Health }
 import ./rules/place { Place }
 import ./rules/trials { Trials }
+import ./rules/troubles { Troubles, gravity }
 import ./rules/units { ticks_per_second }
 import ./rules/vessels { Vessels }
 
@@ -21,6 +22,7 @@ const easing = F32(4.0 * step_seconds)
 pub type World {
   pub readonly bird: Bird,
   pub readonly trials: Trials,
+  pub readonly troubles: Troubles = Troubles(),
   pub readonly sparks: Sparks = Sparks(),
   pub readonly look: Look,
   pub readonly time: F64 = 0.0,
@@ -39,6 +41,13 @@ pub type World {
       }
     }
   }
+  // A check mark where the duck stands forgets its troubles, and so do new vessels or a new place.
+  claim if @trials.passed().has(@bird.place) { @troubles.last_seen.is_empty() }
+  claim every method {
+    if @bird.place != old @bird.place or @bird.blood.vessels != old @bird.blood.vessels {
+      @troubles.last_seen.is_empty()
+    }
+  }
   claim every method except [step] { identical(@bird.heat, old @bird.heat) }
 
 // The bird has already been on the ice for twenty seconds, and sparks are well on their way.
@@ -54,10 +63,12 @@ pub fn World.new() -> World {
 pub fn World.move_to(edit self, place: Place) {
   claim @bird.place == place and identical(@bird.blood.vessels, old @bird.blood.vessels)
   claim @trials.has_earned(place) == old @trials.has_earned(place)
+  claim if place == old @bird.place { identical(self, old self) }
 
   if place == @bird.place { return }
   @bird.move_to(place)
   @trials.begin_stay(@bird)
+  @troubles = Troubles()
 }
 
 // A different leg has to earn its check marks again.
@@ -68,6 +79,7 @@ pub fn World.set_vessels(edit self, drawn: Vessels) {
   if drawn == @bird.blood.vessels { return }
   @bird.set_vessels(drawn)
   @trials = Trials(@bird)
+  @troubles = Troubles()
 }
 
 // `speed` hurries the bird's heat along, and nothing else. `now` is the time on the clock.
@@ -78,8 +90,10 @@ pub fn World.step(edit self, speed: Int = 1, now: MonotonicTime = MonotonicTime.
   for _ in 0..speed * ticks_per_second / steps_per_second {
     @bird.tick()
     @trials.advance(@bird)
+    @troubles.note(health.of(@bird), now)
   }
 
+  if @trials.passed().has(@bird.place) { @troubles = Troubles() }
   @time += step_seconds
   @sparks.step(@bird, step_seconds)
   @mood += (Mood.of(@bird) - @mood) * easing
@@ -87,6 +101,17 @@ pub fn World.step(edit self, speed: Int = 1, now: MonotonicTime = MonotonicTime.
 }
 
 // The trouble that the advice should name.
-pub fn World.trouble(self, now: MonotonicTime) -> Health { health.of(@bird) }
+pub fn World.trouble(self, now: MonotonicTime) -> Health {
+  claim result == health.of(@bird) or @troubles.has_seen_lately(result, now)
+  claim every state: Health {
+    if @troubles.has_seen_lately(state, now) { gravity(result) >= gravity(state) }
+  }
+
+  // It never makes light of how the duck is now, or warns of anything beside a check mark.
+  claim gravity(result) >= gravity(health.of(@bird))
+  claim if @trials.passed().has(@bird.place) { result == :well }
+
+  @troubles.worst(health.of(@bird), now)
+}
 
 pub fn World.pose(self) -> Pose { Pose(@mood, F32(@time)) }

@@ -4,7 +4,8 @@ import ./circulation { Circulation }
 import ./leg
 import ./readings
 
-pub type Health = no_circuit | shivering | panting | starved_toe | frozen_toe | well
+// The worst comes first.
+pub type Health = no_circuit | starved_toe | shivering | panting | frozen_toe | well
 
 // The worst of what's wrong with the bird.
 pub fn of(bird: Bird) -> Health {

@@ -2,12 +2,13 @@ import shading { Vec2, vec2 }
 import test_tabs { BrowserTab, css, open_tab, wait }
 import ./browsing {
   brightness, color_in_landscape, color_in_lens, colors_in_vessel, drag_through, go_to, is_gold,
-  is_gray, is_green, is_blue, is_red, look, open_page,
+  is_gray, is_green, is_blue, is_red, is_white, look, open_page,
 }
 import ./picture/lens
 import ./picture/looks { Look }
 import ./picture/weather
 import ./rules/designs { Design }
+import ./rules/grid
 import ./world { World }
 
 with test_tabs
@@ -111,6 +112,28 @@ test "the keyboard can draw, and a ring shows where its pen is" {
   look(tab)
   expect is_gray(color_in_lens(tab, vec2(-3.46, 2)))
   expect color_in_lens(tab, vec2(-3.46, 4.72)).g > 150
+}
+
+// Which places on the way out from a cell's center, to just past the ring, are white.
+fn ring_shape(tab: BrowserTab, cell: (Int, Int)) -> List<Bool> {
+  center = grid.center(grid.line_through([cell])[0])
+  look(tab)
+  [F32(0), 0.2, 0.72, 1.0].map(down => is_white(color_in_lens(tab, center + vec2(0, down))))
+}
+
+const hollow_ring: List<Bool> = [false, false, true, false]
+const filled_ring: List<Bool> = [true, true, true, false]
+
+test "Space fills the ring, and Space again leaves it as it was" {
+  set_time_limit(720s)
+  tool = each("v", "e")
+  tab = open_page()
+  for key in "{tool} down left down down down".split(' ') { tab.press_in(browsing.close_up, key) }
+  expect ring_shape(tab, (-3, 3)) == hollow_ring
+  tab.press_in(browsing.close_up, "space")
+  expect ring_shape(tab, (-3, 3)) == filled_ring
+  tab.press_in(browsing.close_up, "space")
+  expect ring_shape(tab, (-3, 3)) == hollow_ring
 }
 
 test "golden arrows cross from artery to vein, only while the two are side by side" {

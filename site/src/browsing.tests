@@ -92,6 +92,8 @@ pub fn is_green(color: TestColor) -> Bool { color.g > color.r + 50 and color.g >
 
 pub fn is_gold(color: TestColor) -> Bool { color.r > 200 and color.g > 160 and color.b < 110 }
 
+pub fn is_white(color: TestColor) -> Bool { min(color.r, min(color.g, color.b)) > 170 }
+
 // A vessel with no blood flowing in it is gray.
 pub fn is_gray(color: TestColor) -> Bool {
   brightness(color) > 110 and brightness(color) - min(color.r, min(color.g, color.b)) < 25

@@ -136,6 +136,40 @@ test "Space fills the ring, and Space again leaves it as it was" {
   expect ring_shape(tab, (-3, 3)) == hollow_ring
 }
 
+type Touch = key(Str) | button(Str) | press | release
+
+test "the ring is filled just while a tool is down, however it's put down or lifted" {
+  set_time_limit(720s)
+  tab = open_page()
+  tab.click("Bypass")
+  browsing.point_at(tab, vec2(-2.6, 3.5))
+  touches: List<(Touch, Bool)> = [
+    (:press, true),
+    (:release, false),
+    (:key("space"), true),
+    (:key("e"), false),
+    (:press, true),
+    (:key("space"), false),
+    (:release, false),
+    (:key("space"), true),
+    (:key("ctrl+z"), false),
+    (:key("space"), true),
+    (:button("Hot sand"), true),
+    (:button("Side by side"), false),
+  ]
+
+  for (touch, is_down) in touches {
+    match touch {
+      :key(key) => tab.press_in(browsing.close_up, key)
+      :button(label) => tab.press_in(label, "enter")
+      :press => tab.pointer_down()
+      :release => tab.pointer_up()
+    }
+
+    expect ring_shape(tab, (-3, 3)) == if is_down { filled_ring } else { hollow_ring }
+  }
+}
+
 test "golden arrows cross from artery to vein, only while the two are side by side" {
   set_time_limit(720s)
   tab = open_page()

@@ -37,7 +37,7 @@ task play {
     now = await Window.next_frame()
     lab.advance((now - last_frame) / 1000.0)
     last_frame = now
-    lens.draw(near, lab.world, sketch.cursor)
+    lens.draw(near, lab.world, sketch.cursor, sketch.is_down)
     if landscape.Layout.measure() is some(layout) { landscape.draw(far, lab.world, layout) }
   }
 }

@@ -14,6 +14,8 @@ pub var cursor: Cell? = none
 var stroke: Stroke? = none
 var history = undo.History<Vessels>.new(200)
 
+pub live is_down = @stroke is not none
+
 // The keyboard can leave its pen down, with a change that isn't in the history yet.
 live is_mid_change = @stroke is some(held) and held.vessels() != held.before
 pub live can_undo = @is_mid_change or @history.can_undo()

@@ -19,7 +19,7 @@ pub fn to_uv(at: Vec2) -> Vec2 { (at - camera.top_left) / camera.size }
 
 pub fn from_uv(uv: Vec2) -> Vec2 { camera.top_left + uv * camera.size }
 
-pub fn draw(canvas: HTMLCanvasElement, world: World, cursor: Cell?) {
+pub fn draw(canvas: HTMLCanvasElement, world: World, cursor: Cell?, is_down: Bool) {
   graphics.resize_to_display(canvas)
   frame = graphics.Frame.new(canvas)
   pixel_size = camera.size.y / F32(frame.height)
@@ -27,7 +27,7 @@ pub fn draw(canvas: HTMLCanvasElement, world: World, cursor: Cell?) {
     pass.camera = camera
     outdoors.draw(edit pass, world, world.look.shade, pixel_size)
     draw_cutaway(edit pass, world, pixel_size)
-    if cursor is some(cell) { draw_cursor(edit pass, grid.center(cell), pixel_size) }
+    if cursor is some(cell) { draw_cursor(edit pass, grid.center(cell), is_down, pixel_size) }
   })
 }
 
@@ -43,9 +43,11 @@ fn draw_cutaway(edit pass: RenderPass, world: World, pixel_size: F32) {
   heart.draw_ends(edit pass, pixel_size)
 }
 
-fn draw_cursor(edit pass: RenderPass, center: Vec2, pixel_size: F32) {
+// The ring is filled in while the pen or the eraser is down.
+fn draw_cursor(edit pass: RenderPass, center: Vec2, is_down: Bool, pixel_size: F32) {
   paint.area(edit pass, center - vec2(1, 1), center + vec2(1, 1), at => {
-    ring = ((at - center).length() - 0.72).abs() - 0.07
-    paint.coat(shading.transparent, shading.white, paint.cover(ring, pixel_size))
+    disc = (at - center).length() - 0.72
+    shape = (if is_down { disc } else { disc.abs() }) - 0.07
+    paint.coat(shading.transparent, shading.white, paint.cover(shape, pixel_size))
   })
 }

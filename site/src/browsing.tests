@@ -58,6 +58,8 @@ pub fn draw_line(tab: BrowserTab, corners: [(Int, Int)]) {
   drag_through(tab, grid.line_through(corners).map(grid.center))
 }
 
+pub fn marks(tab: BrowserTab) -> List<Text> { tab.texts(css("button:has(.passed)")) }
+
 pub fn color_in_lens(tab: BrowserTab, at: Vec2) -> TestColor {
   (x, y) = pixel_of(tab, at)
   tab.color_at(close_up, x, y)

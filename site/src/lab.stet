@@ -7,6 +7,7 @@ import ./world { World, steps_per_second }
 
 pub var world = World()
 pub live place = @world.bird.place
+pub live passed = @world.trials.passed()
 
 pub var is_hurrying = false
 
@@ -14,14 +15,12 @@ const hurried_speed = 4
 
 // Figures that changed at every frame would be a blur.
 pub var readings = Readings.of(@world.bird)
-pub var passed = List<Place>()
 pub var note = current_note()
 
 task take_readings {
   loop {
     await sleep(200ms)
     @readings = Readings.of(@world.bird)
-    @passed = @world.trials.passed()
     @note = current_note()
   }
 }
@@ -32,7 +31,7 @@ fn current_note() -> Note {
     @world.trouble(Clock.monotonic()),
     bird.place,
     bird.blood.vessels.has_bypass(),
-    @world.trials.passed(),
+    @passed,
     @world.trials.verdict(),
   )
 }

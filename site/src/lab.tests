@@ -1,6 +1,6 @@
 // What the page says and shows as time goes by.
 import test_tabs { BrowserTab, css, wait }
-import ./browsing { draw_line, open_page }
+import ./browsing { draw_line, marks, open_page }
 
 with test_tabs
 
@@ -46,4 +46,19 @@ test "a duck that shivers on and off is said to be shivering" {
   wait(35s)
   tab.click("Faster")
   expect_steady_advice(tab, "The duck is shivering.", 60)
+}
+
+test "a mark goes in the very moment that the vessels change, or a panting duck comes back" {
+  set_time_limit(720s)
+  tab = open_page()
+  for label in ["Faster", "Hot sand"] { tab.click(label) }
+  wait(8s)
+  expect headline(tab) == "The duck is panting." and marks(tab) == ["Ice"]
+  tab.click("Ice")
+  expect marks(tab).is_empty()
+
+  tab.click("Hot sand")
+  expect marks(tab) == ["Ice"]
+  tab.click("Two pairs")
+  expect marks(tab).is_empty()
 }

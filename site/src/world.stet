@@ -18,6 +18,10 @@ const step_seconds = 1.0 / F64(steps_per_second)
 // The duck and the scenery go this share of the way to how they should look in each step.
 const easing = F32(4.0 * step_seconds)
 
+// Some vessels, with the check marks that they've earned. Other modules can't pair the two, so they
+// can only give a leg back the marks that it had.
+pub type MarkedLeg { pub readonly vessels: Vessels, pub readonly marks: List<Place> }
+
 // `time` is the seconds that have been watched.
 pub type World {
   pub readonly bird: Bird,
@@ -31,8 +35,8 @@ pub type World {
   claim @trials.follows(@bird)
   // An unwell duck never has a check mark where it stands.
   claim if @trials.passed().has(@bird.place) { health.of(@bird) == :well }
-  // Marks last until the vessels change, and then none is left.
-  claim every method {
+  // Marks last until the vessels change, and then none is left, unless an old leg brings its own.
+  claim every method except [return_to] {
     every place: Place {
       if @bird.blood.vessels != old @bird.blood.vessels {
         not @trials.has_earned(place)
@@ -79,6 +83,25 @@ pub fn World.set_vessels(edit self, drawn: Vessels) {
   if drawn == @bird.blood.vessels { return }
   @bird.set_vessels(drawn)
   @trials = Trials(@bird)
+  @troubles = Troubles()
+}
+
+// This has a mark that's hidden for now, too.
+pub fn World.marked_leg(self) -> MarkedLeg {
+  claim identical(result.vessels, @bird.blood.vessels)
+  claim every place: Place { result.marks.has(place) == @trials.has_earned(place) }
+
+  MarkedLeg { vessels: @bird.blood.vessels, marks: @trials.earned }
+}
+
+// The place where the bird stands is judged afresh, as on a return visit.
+pub fn World.return_to(edit self, earlier: MarkedLeg) {
+  claim identical(@bird.blood.vessels, earlier.vessels) and @bird.place == old @bird.place
+  claim every place: Place { @trials.has_earned(place) == earlier.marks.has(place) }
+  claim @trials.forecast.now == 0 and @trials.forecast.verdict is none
+
+  @bird.set_vessels(earlier.vessels)
+  @trials = Trials(@bird, earned: earlier.marks)
   @troubles = Troubles()
 }
 

@@ -220,6 +220,33 @@ test "a mark is hidden from the moment that a panting duck comes back" {
   expect world.trials.passed().is_empty()
 }
 
+test "a leg that's returned to has its marks, but none where the duck still shivers" {
+  set_time_limit(120s)
+  var world = after_a_minute(Design.side_by_side.vessels(), :water)
+  _ = stay(edit world, :ice, 60)
+  left = world.marked_leg()
+  world.set_vessels(Design.far_apart.vessels())
+  _ = stay(edit world, :ice, 30)
+
+  world.return_to(left)
+  expect world.bird.reflexes.shivering > 0 and world.trials.passed() == [:water]
+  seen = stay(edit world, :ice, 60)
+  expect seen.earned_mark() and 0.0 < seen.last_unmarked == seen.last_unwell
+}
+
+test "a mark that was hidden when its leg was left comes back with it" {
+  set_time_limit(120s)
+  var world = after_a_minute(Design.side_by_side.vessels(), :sand)
+  world.move_to(:ice)
+  expect world.trials.passed().is_empty()
+  left = world.marked_leg()
+  world.set_vessels(Design.far_apart.vessels())
+  world.move_to(:water)
+
+  world.return_to(left)
+  expect world.trials.passed() == [:ice]
+}
+
 // Wide open, this bypass takes so much blood from the foot that the duck never cools enough to
 // shut it.
 test "a mark is lost if the duck comes back in a state that it can't get out of" {
@@ -231,6 +258,20 @@ test "a mark is lost if the duck comes back in a state that it can't get out of"
   expect seen.first_marked is none and seen.last_unwell > 59.0
   _ = stay(edit world, :ice, 30)
   expect world.trials.passed() == [:ice]
+}
+
+test "a leg that's returned to loses the mark where the duck stands, if this visit fails" {
+  set_time_limit(120s)
+  var world = after_a_minute(with_line(:side_by_side, :bypass, [(-1, 14), (-4, 12), (-4, 0)]), :ice)
+  expect stay(edit world, :bath, 90).earned_mark()
+  left = world.marked_leg()
+  world.set_vessels(Design.side_by_side.vessels())
+  _ = stay(edit world, :sand, 120)
+  world.move_to(:bath)
+
+  world.return_to(left)
+  expect stay(edit world, :bath, 60).first_marked is none
+  expect left.marks == [:ice, :bath] and world.marked_leg().marks == [:ice]
 }
 
 // A search added these little side loops one at a time, to put off the moment when the bypass

@@ -8,7 +8,7 @@ import ./units
 // `forecast` is for the bird's stay in `place`, where it is now. The copy stops in the end, so from
 // there on the bird itself is watched, and `fell_ill` says whether it's been unwell since.
 pub type Trials {
-  earned: List<Place> = [],
+  pub readonly earned: List<Place>,
   place: Place,
   pub readonly forecast: Forecast,
   pub readonly fell_ill: Bool = false,
@@ -47,10 +47,12 @@ pub spec fn Trials.follows(self, bird: Bird) -> Bool {
     }
 }
 
-pub fn Trials.new(bird: Bird) -> Trials {
-  claim result.follows(bird) and every place: Place { not result.has_earned(place) }
+// `earned` has the marks that the bird's vessels have from earlier stays.
+pub fn Trials.new(bird: Bird, earned: [Place] = []) -> Trials {
+  claim result.follows(bird) and result.earned == earned
+  claim result.forecast.now == 0 and result.forecast.verdict is none
 
-  Trials { place: bird.place, forecast: Forecast(bird) }
+  Trials { earned, place: bird.place, forecast: Forecast(bird) }
 }
 
 // Call this as soon as the bird has moved.

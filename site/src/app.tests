@@ -128,7 +128,7 @@ test "Space fills the ring, and Space again leaves it as it was" {
   set_time_limit(720s)
   tool = each("v", "e")
   tab = open_page()
-  for key in "{tool} down left down down down".split(' ') { tab.press_in(browsing.close_up, key) }
+  browsing.press_keys(tab, "{tool} down left down down down")
   expect ring_shape(tab, (-3, 3)) == hollow_ring
   tab.press_in(browsing.close_up, "space")
   expect ring_shape(tab, (-3, 3)) == filled_ring
@@ -269,10 +269,9 @@ test "a check mark stays when the duck moves, and goes when the vessels change" 
   wait(400ms)
   expect tab.count(css(".passed")) == 0
 
-  // The old leg has to earn its mark again.
   tab.press("ctrl+z")
   wait(400ms)
-  expect tab.is_disabled("Undo") and tab.count(css(".passed")) == 0
+  expect tab.is_disabled("Undo") and tab.texts(css("button:has(.passed)")) == ["Ice"]
   tab.click("Redo")
   expect tab.is_enabled("Undo") and tab.is_disabled("Redo")
 }

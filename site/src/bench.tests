@@ -1,15 +1,11 @@
 // These pages have no GPU, so time stands still in them, and the advice says where the blood goes.
 import shading { vec2 }
 import test_tabs { BrowserTab, css, open_tab, wait }
-import ./browsing { close_up, drag_through }
+import ./browsing { drag_through, press_keys }
 
 with test_tabs
 
 const no_blood = "No blood is flowing."
-
-fn press_keys(tab: BrowserTab, keys: Str) {
-  for key in keys.split(' ') { tab.press_in(close_up, key) }
-}
 
 fn advice(tab: BrowserTab) -> Text {
   wait(200ms)

@@ -1,7 +1,7 @@
 // Helpers for the tests that open the page.
 import page
 import shading { Vec2 }
-import test_tabs { BrowserTab, TestColor, css, open_blank_tab, wait }
+import test_tabs { BrowserTab, TestColor, becomes_true, css, open_blank_tab, wait }
 import ./picture/landscape
 import ./picture/lens
 import ./rules/grid
@@ -59,6 +59,34 @@ pub fn draw_line(tab: BrowserTab, corners: [(Int, Int)]) {
 }
 
 pub fn marks(tab: BrowserTab) -> List<Text> { tab.texts(css("button:has(.passed)")) }
+
+pub fn headline(tab: BrowserTab) -> Text { tab.texts(css(".advice strong"))[0] }
+
+pub const all_five: List<Text> = ["Ice", "Hot sand", "Chilly water", "Bath time", "Polar night"]
+
+// Takes the duck to each place in turn, until it has its mark there.
+pub fn earn(tab: BrowserTab, places: [Text]) {
+  tab.click("Faster")
+  for place in places {
+    tab.click(place)
+    expect becomes_true(30s, () => marks(tab).has(place))
+  }
+
+  tab.click("Faster")
+}
+
+// The duck ends up on the ice.
+pub fn earn_all_five(tab: BrowserTab) {
+  for label in ["Two pairs", "Bypass"] { tab.click(label) }
+  draw_line(tab, [(-1, 16), (-4, 15), (-4, 0)])
+  tab.click("Vessel")
+  earn(tab, all_five.reversed())
+  expect marks(tab) == all_five
+}
+
+pub fn press_keys(tab: BrowserTab, keys: Str) {
+  for key in keys.split(' ') { tab.press_in(close_up, key) }
+}
 
 pub fn color_in_lens(tab: BrowserTab, at: Vec2) -> TestColor {
   (x, y) = pixel_of(tab, at)

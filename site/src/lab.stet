@@ -3,7 +3,7 @@ import ./advice { Note }
 import ./rules/place { Place }
 import ./rules/readings { Readings }
 import ./rules/vessels { Vessels }
-import ./world { World, steps_per_second }
+import ./world { MarkedLeg, World, steps_per_second }
 
 pub var world = World()
 pub live place = @world.bird.place
@@ -41,6 +41,10 @@ pub fn move_to(destination: Place) { @world.move_to(destination) }
 pub fn vessels() -> Vessels { @world.bird.blood.vessels }
 
 pub fn set_vessels(drawn: Vessels) { @world.set_vessels(drawn) }
+
+pub fn marked_leg() -> MarkedLeg { @world.marked_leg() }
+
+pub fn return_to(earlier: MarkedLeg) { @world.return_to(earlier) }
 
 pub fn toggle_hurry() { @is_hurrying = not @is_hurrying }
 

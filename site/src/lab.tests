@@ -1,10 +1,8 @@
 // What the page says and shows as time goes by.
-import test_tabs { BrowserTab, css, wait }
-import ./browsing { draw_line, marks, open_page }
+import test_tabs { BrowserTab, wait }
+import ./browsing { draw_line, headline, marks, open_page }
 
 with test_tabs
-
-fn headline(tab: BrowserTab) -> Text { tab.texts(css(".advice strong"))[0] }
 
 // Looks five times a second.
 fn expect_steady_advice(tab: BrowserTab, title: Str, seconds: Int) {

@@ -6,20 +6,28 @@ import ./rules/designs { Design }
 import ./rules/grid { Cell }
 import ./rules/leg
 import ./rules/pen { Arrow, Stroke, Tool }
-import ./rules/vessels { Vessels }
 import ./tour
+import ./world { MarkedLeg }
 
 pub var tool = Tool.draw(:vessel)
 pub var cursor: Cell? = none
 var stroke: Stroke? = none
-var history = undo.History<Vessels>.new(200)
+var history = undo.History<MarkedLeg>.new(200)
+
+// The leg that the stroke in hand has left, once it has changed anything.
+var left: MarkedLeg? = none
 
 pub live is_down = @stroke is not none
 
 // The keyboard can leave its pen down, with a change that isn't in the history yet.
-live is_mid_change = @stroke is some(held) and held.vessels() != held.before
+live is_mid_change = @left is some(before) and is_worth_a_step(before)
 pub live can_undo = @is_mid_change or @history.can_undo()
 pub live can_redo = not @is_mid_change and @history.can_redo()
+
+// Even with the same vessels as now, a leg is worth going back to for its marks.
+fn is_worth_a_step(before: MarkedLeg) -> Bool {
+  before.vessels != lab.vessels() or not before.marks.is_empty()
+}
 
 // Whatever a person does next starts from a still pen.
 fn take_over() {
@@ -58,13 +66,23 @@ pub fn hover(cell: Cell?) {
 fn show_stroke() {
   held = @stroke else return
   @cursor = held.tip()
-  lab.set_vessels(held.vessels())
+  drawn = held.vessels()
+  if lab.vessels() == held.before and drawn != held.before { note_leaving() }
+  lab.set_vessels(drawn)
+}
+
+// A stroke that wavers can come back to the leg that it began with, and then leave it again.
+fn note_leaving() {
+  var leaving = lab.marked_leg()
+  if @left is some(earlier) { leaving.add_marks_of(earlier) }
+  @left = leaving
 }
 
 // Each stroke that changed anything is one step to undo.
 pub fn lift() {
-  held = @stroke.take() else return
-  if held.before != lab.vessels() { @history.record(held.before) }
+  @stroke = none
+  before = @left.take() else return
+  if is_worth_a_step(before) { @history.record(before) }
 }
 
 // ## The keyboard
@@ -89,16 +107,25 @@ pub fn press_or_lift() {
 // ## Whole layouts
 
 pub fn load(design: Design) {
-  change((edit past, edit drawn) => past.change(edit drawn, it => it = design.vessels()))
+  take_over()
+  if design.vessels() != lab.vessels() { @history.record(lab.marked_leg()) }
+  lab.set_vessels(design.vessels())
 }
 
-pub fn go_back() { change((edit past, edit drawn) => past.undo(edit drawn)) }
-
-pub fn go_forward() { change((edit past, edit drawn) => past.redo(edit drawn)) }
-
-fn change(step: fn(edit undo.History<Vessels>, edit Vessels)) {
+// The tour would clear a leg's marks later on, even if it began with the same vessels.
+pub fn load_for_tour(design: Design) {
   take_over()
-  var drawn = lab.vessels()
-  step(edit @history, edit drawn)
-  lab.set_vessels(drawn)
+  before = lab.marked_leg()
+  lab.set_vessels(design.vessels())
+  if is_worth_a_step(before) { @history.record(before) }
+}
+
+pub fn go_back() { travel((edit past, edit shown) => past.undo(edit shown)) }
+
+pub fn go_forward() { travel((edit past, edit shown) => past.redo(edit shown)) }
+
+fn travel(step: fn(edit undo.History<MarkedLeg>, edit MarkedLeg) -> Bool) {
+  take_over()
+  var shown = lab.marked_leg()
+  if step(edit @history, edit shown) { lab.return_to(shown) }
 }

@@ -9,7 +9,7 @@ pub var is_playing = true
 pub var chapter = chapters.all[0]
 
 pub fn start() {
-  sketch.load(chapters.all[0].design)
+  sketch.load_for_tour(chapters.all[0].design)
   @is_playing = true
 }
 

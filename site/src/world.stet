@@ -22,6 +22,17 @@ const easing = F32(4.0 * step_seconds)
 // can only give a leg back the marks that it had.
 pub type MarkedLeg { pub readonly vessels: Vessels, pub readonly marks: List<Place> }
 
+// The same vessels may have earned different marks at different times.
+pub fn MarkedLeg.add_marks_of(edit self, other: MarkedLeg) {
+  require other.vessels == @vessels
+  claim identical(@vessels, old @vessels)
+  claim every place: Place {
+    @marks.has(place) == ((old @marks).has(place) or other.marks.has(place))
+  }
+
+  @marks = Place.all.filter(place => @marks.has(place) or other.marks.has(place))
+}
+
 // `time` is the seconds that have been watched.
 pub type World {
   pub readonly bird: Bird,

@@ -27,7 +27,9 @@ pub fn draw(canvas: HTMLCanvasElement, world: World, cursor: Cell?, is_down: Boo
     pass.camera = camera
     outdoors.draw(edit pass, world, world.look.shade, pixel_size)
     draw_cutaway(edit pass, world, pixel_size)
-    if cursor is some(cell) { draw_cursor(edit pass, grid.center(cell), is_down, pixel_size) }
+    if cursor is some(cell) {
+      draw_cursor(edit pass, grid.center(cell), is_down, pixel_size)
+    }
   })
 }
 

@@ -11,6 +11,8 @@ import ./panels
 import ./picture/landscape
 import ./picture/lens
 import ./sketch
+import ./tour
+import ./work
 
 var wide_view: HTMLCanvasElement? = none
 var close_up: HTMLCanvasElement? = none
@@ -40,6 +42,14 @@ task play {
     lens.draw(near, lab.world, sketch.cursor, sketch.is_down)
     if landscape.Layout.measure() is some(layout) { landscape.draw(far, lab.world, layout) }
   }
+}
+
+// A tab only writes when its own work changes, so the one that changed last is kept.
+task keep_work {
+  run while not tour.is_playing
+  restart on lab.work_so_far
+
+  work.keep(lab.work_so_far)
 }
 
 view Page() {

@@ -3,11 +3,17 @@ import ./advice { Note }
 import ./rules/place { Place }
 import ./rules/readings { Readings }
 import ./rules/vessels { Vessels }
+import ./work { Work }
 import ./world { MarkedLeg, World, steps_per_second }
 
-pub var world = World()
+// What the browser had kept when the page opened. It's never read again, so no other tab can change
+// this one's leg.
+pub var resumed = work.load()
+
+pub var world = if @resumed is some(kept) { World.resume(kept.leg, kept.place) } else { World() }
 pub live place = @world.bird.place
 pub live passed = @world.trials.passed()
+pub live work_so_far = Work { leg: @world.marked_leg(), place: @place }
 
 pub var is_hurrying = false
 

@@ -1,11 +1,12 @@
-// A tour that plays by itself, from when the page opens until a person takes over.
+// A tour that plays until a person takes over. It starts by itself, unless they have work to
+// resume.
 import ./chapters
 import ./lab
 import ./rules/designs { Design }
 import ./rules/vessels { Vessels }
 import ./sketch
 
-pub var is_playing = true
+pub var is_playing = lab.resumed is none
 pub var chapter = chapters.all[0]
 
 pub fn start() {

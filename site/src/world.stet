@@ -1,4 +1,5 @@
 // Everything that moves. None of it is kept on the GPU, so losing the GPU loses nothing.
+import json { Json }
 import ./picture/duck { Mood, Pose }
 import ./picture/looks { Look }
 import ./picture/sparks { Sparks }
@@ -18,9 +19,11 @@ const step_seconds = 1.0 / F64(steps_per_second)
 // The duck and the scenery go this share of the way to how they should look in each step.
 const easing = F32(4.0 * step_seconds)
 
-// Some vessels, with the check marks that they've earned. Other modules can't pair the two, so they
-// can only give a leg back the marks that it had.
+// Some vessels, with the check marks that they've earned. Other modules can only get one from a
+// World, or read one back, so they can't give a leg another's marks.
 pub type MarkedLeg { pub readonly vessels: Vessels, pub readonly marks: List<Place> }
+
+pub MarkedLeg is Json
 
 // The same vessels may have earned different marks at different times.
 pub fn MarkedLeg.add_marks_of(edit self, other: MarkedLeg) {
@@ -73,6 +76,17 @@ pub fn World.new() -> World {
   for _ in 0..6 * steps_per_second { world.step() }
   world.time = 0.0
   world
+}
+
+// A fresh bird with an earlier leg. Its place is judged as on a return visit.
+pub fn World.resume(earlier: MarkedLeg, place: Place) -> World {
+  claim identical(result.bird.blood.vessels, earlier.vessels) and result.bird.place == place
+  claim every other: Place { result.trials.has_earned(other) == earlier.marks.has(other) }
+  claim result.trials.forecast.now == 0 and result.trials.forecast.verdict is none
+
+  bird = Bird(earlier.vessels, place)
+  trials = Trials(bird, earned: earlier.marks)
+  World { look: Look.of(place), mood: Mood.of(bird), trials, bird }
 }
 
 pub fn World.move_to(edit self, place: Place) {

@@ -1,5 +1,6 @@
 // A grid of six-sided cells. Columns run straight down, and odd ones sit half a cell lower.
 // Places are measured in cells from the top of the leg's middle column, with y running down.
+import json { Json }
 import shading { Vec2, vec2 }
 
 pub const columns = 28
@@ -51,6 +52,8 @@ pub fn neighbors(cell: Cell) -> List<Cell> {
 
 // The side that two cells share.
 pub data Border { first: Cell, second: Cell } where first < second and are_neighbors(first, second)
+
+Border is Json
 
 pub spec fn Border.joins(self, a: Cell, b: Cell) -> Bool {
   (@first == a and @second == b) or (@first == b and @second == a)

@@ -1,5 +1,6 @@
 // The vessels that have been drawn. Each piece joins two neighboring cells, and has no direction of
 // its own: the heart's pressure decides which way the blood goes.
+import json { Json }
 import ./grid { Border, Cell }
 import ./leg
 
@@ -10,6 +11,9 @@ pub const fully_open = 8
 pub type Opening = Int where 0 <= it <= fully_open
 
 pub data Vessels { pieces: Map<Border, Kind> = Map() }
+
+Kind is Json
+Vessels is Json
 
 pub fn Vessels.kind_between(self, a: Cell, b: Cell) -> Kind? {
   claim every border, kind in @pieces {
@@ -44,6 +48,12 @@ pub fn Vessels.has_all(self, path: [Cell]) -> Bool {
 }
 
 pub fn Vessels.has_bypass(self) -> Bool { @pieces.any((_, kind) => kind == :bypass) }
+
+pub fn Vessels.fit_the_leg(self) -> Bool {
+  claim result == every border, _ in @pieces { is_in_leg(border) }
+
+  @pieces.all((border, _) => leg.has(border.first) and leg.has(border.second))
+}
 
 // Joins each cell to the next. A piece that's there already keeps its kind.
 pub fn Vessels.draw(edit self, path: [Cell], kind: Kind) {

@@ -1,0 +1,254 @@
+// A page from `open_tab` has no GPU, so time stands still in it.
+import random
+import test_tabs { BrowserTab, becomes_true, css, open_blank_tab, open_tab, wait }
+import ./browsing { all_five, draw_line, earn_all_five, headline, marks, open_page, press_keys }
+import ./rules/designs { Design }
+import ./rules/grid
+import ./rules/leg
+import ./rules/vessels { Vessels }
+
+with test_tabs
+
+fn kept_in(tab: BrowserTab) -> Work {
+  Work.read(tab.stored(:local, storage_key) else panic("nothing is kept"))
+    else panic("what's kept can't be read")
+}
+
+fn place_in(tab: BrowserTab) -> Text { tab.texts(css(".places [aria-pressed=true]"))[0] }
+
+fn is_touring(tab: BrowserTab) -> Bool { tab.attribute("Tour", "aria-pressed") == "true" }
+
+fn reload(tab: BrowserTab) {
+  tab.reload()
+  tab.set_gpu_drawing(false)
+}
+
+fn open_with(text: Str) -> BrowserTab {
+  tab = open_blank_tab()
+  tab.store(:local, storage_key, text)
+  tab.visit("/")
+  tab
+}
+
+fn five_mark_leg() -> Vessels {
+  var drawn = Design.two_pairs.vessels()
+  drawn.draw(grid.line_through([(-1, 16), (-4, 15), (-4, 0)]), :bypass)
+  drawn
+}
+
+fn text_of(drawn: Vessels, earned: [Place], place: Place) -> Text {
+  json.fill(`{"leg": {"vessels": ?, "marks": ?}, "place": ?}`, drawn, earned, place)
+}
+
+fn expect_five_marks_in_the_polar_night(tab: BrowserTab) {
+  expect place_in(tab) == "Polar night" and not is_touring(tab) and tab.is_disabled("Undo")
+  expect marks(tab)[..4] == all_five[..4]
+  expect tab.texts(css(".books")) == ["Heat made 0 J = stored 0 J + lost 0 J"]
+
+  // The page has now written down the leg that it opened with.
+  expect kept_in(tab).leg.vessels == five_mark_leg()
+
+  tab.click("Faster")
+  wait(90s / 4)
+  expect marks(tab) == all_five and headline(tab) == "One leg for all seasons!"
+}
+
+test "a leg, its place and its marks outlast a reload, and so they do if the tour is playing" {
+  set_time_limit(720s)
+  tab = open_page()
+  earn_all_five(tab)
+  tab.click("Polar night")
+  reload(tab)
+  expect_five_marks_in_the_polar_night(tab)
+
+  tab.click("Tour")
+  wait(40s)
+  expect place_in(tab) == "Chilly water"
+  reload(tab)
+  expect_five_marks_in_the_polar_night(tab)
+}
+
+test "nothing is kept of a first visit's tour, which plays from its start after a reload" {
+  set_time_limit(720s)
+  tab = open_page()
+  wait(40s)
+  expect place_in(tab) == "Chilly water" and tab.stored_keys(:local).is_empty()
+  reload(tab)
+  expect is_touring(tab) and headline(tab) == "Warmth takes a shortcut." and place_in(tab) == "Ice"
+
+  tab.click("Tour")
+  reload(tab)
+  expect not is_touring(tab) and marks(tab) == ["Ice"]
+}
+
+test "a mark is kept as soon as it's earned, though nothing is pressed" {
+  set_time_limit(720s)
+  tab = open_page()
+  for label in ["Faster", "Chilly water"] { tab.click(label) }
+  expect becomes_true(30s, () => marks(tab).has("Chilly water"))
+  expect kept_in(tab).leg.marks == [:ice, :water]
+}
+
+test "a stroke is kept while the pen is still down" {
+  set_time_limit(720s)
+  tab = open_tab("/")
+  press_keys(tab, "e down space")
+  tab.reload()
+  expect headline(tab) == "No blood is flowing." and marks(tab).is_empty()
+}
+
+// This is spelled out, since it's what browsers already hold.
+const one_piece =
+  `{"leg":{"vessels":{"pieces":[[{"first":4,"second":5},"bypass"]]},"marks":[]},"place":"sand"}`
+
+test "the page opens with the tour if what was kept can't be read, or doesn't fit the leg" {
+  set_time_limit(720s)
+  tab = open_with(one_piece)
+  expect not is_touring(tab) and place_in(tab) == "Hot sand"
+
+  spoiled: List<Text> = [
+    "nonsense",
+    "",
+    "\{}",
+    one_piece[..40],
+    one_piece.replace("sand", "moon"),
+    one_piece.replace("bypass", "straw"),
+    one_piece.replace(`:5`, `:9`),
+    one_piece.replace(`:4`, `:26`).replace(`:5`, `:27`),
+    one_piece.replace(`:4`, `:12`).replace(`:5`, `:13`),
+    one_piece.replace(`:4`, `:9004`).replace(`:5`, `:9005`),
+  ]
+
+  for text in spoiled {
+    tab.store(:local, storage_key, text)
+    tab.reload()
+    expect is_touring(tab) and headline(tab) == "Warmth takes a shortcut."
+  }
+}
+
+test "the page works, and says nothing, when the browser refuses to keep anything" {
+  set_time_limit(720s)
+  tab = open_blank_tab()
+  tab.set_storage_full(true)
+  tab.visit("/")
+  tab.click("No vessels")
+  wait(200ms)
+  expect headline(tab) == "No blood is flowing." and tab.stored_keys(:local).is_empty()
+  tab.click("Undo")
+  expect marks(tab) == ["Ice"] and tab.texts(css("[role=alert]")) == ["This page needs WebGPU."]
+}
+
+test "two tabs leave each other alone, and the one that changed last is kept whole" {
+  set_time_limit(720s)
+  first = open_with(text_of(five_mark_leg(), Place.all, :ice))
+  second = open_tab("/")
+  second.click("No vessels")
+  wait(1s)
+  expect marks(first) == all_five and headline(first) == "One leg for all seasons!"
+
+  first.click("Hot sand")
+  wait(1s)
+  expect place_in(second) == "Ice" and headline(second) == "No blood is flowing."
+
+  // None of this changes the second tab's vessels, place or marks.
+  for label in ["Faster", "Erase", "Ice", "No vessels"] { second.click(label) }
+  second.close()
+  expect Work.read(text_of(five_mark_leg(), Place.all, :sand)) == kept_in(first)
+}
+
+test "a tab that's left running doesn't write over another's work" {
+  set_time_limit(720s)
+  running = open_page()
+  running.click("Ice")
+  open_tab("/").click("Far apart")
+  wait(5s)
+  expect kept_in(running).leg.vessels == Design.far_apart.vessels()
+}
+
+test "a leg with every piece that fits is kept, and opens again" {
+  set_time_limit(720s)
+  full = Vessels { pieces: Map.of(leg.borders, border => (border, :vessel)) }
+  tab = open_with(text_of(full, [], :ice))
+  tab.click("Hot sand")
+  tab.reload()
+  expect kept_in(tab).leg.vessels == full and place_in(tab) == "Hot sand"
+}
+
+// ## Against a plain model
+
+data Plain { drawn: Vessels, earned: List<Place> = [] }
+
+// `legs[at]` is the one that shows.
+data Model { legs: List<Plain>, at: Int = 0, place: Place = :ice }
+
+fn Model.change(edit self, make: fn(edit Vessels)) {
+  var drawn = copy @legs[@at].drawn
+  make(edit drawn)
+  if drawn == @legs[@at].drawn { return }
+  @legs.truncate(@at + 1)
+  @legs.push(Plain { drawn })
+  @at += 1
+}
+
+type Deed = choose | draw | erase | undo | redo | visit | reload
+
+// Undo is the likeliest, so that the leg with the marks keeps coming back.
+const deeds: List<Deed> = [
+  :choose, :draw, :erase, :undo, :undo, :undo, :undo, :undo, :redo, :visit, :reload,
+]
+
+// The pointer stays high in the leg, above the notice that there's no GPU.
+fn Model.do(edit self, deed: Deed, tab: BrowserTab, pick: Int) {
+  match deed {
+    :choose => {
+      tab.click(Design.all[pick].title)
+      @change(drawn => drawn = Design.all[pick].vessels())
+    }
+    :draw => {
+      corners = [(3, 2 + pick % 3), (3, 3 + pick % 3)]
+      tab.click(if pick < 2 { "Bypass" } else { "Vessel" })
+      draw_line(tab, corners)
+      @change(
+        drawn => drawn.draw(grid.line_through(corners), if pick < 2 { :bypass } else { :vessel })
+      )
+    }
+    :erase => {
+      tab.click("Erase")
+      draw_line(tab, [(pick - 2, 4)])
+      @change(drawn => drawn.erase(grid.line_through([(pick - 2, 4)])[0]))
+    }
+    :undo => {
+      press_keys(tab, "ctrl+z")
+      @at = max(@at - 1, 0)
+    }
+    :redo => {
+      press_keys(tab, "ctrl+shift+z")
+      @at = min(@at + 1, @legs.size - 1)
+    }
+    :visit => {
+      tab.click(Place.all[pick].title)
+      @place = Place.all[pick]
+    }
+    :reload => {
+      tab.reload()
+      (@legs, @at) = ([@legs[@at]], 0)
+    }
+  }
+}
+
+test "whatever is done, the page has and keeps just the vessels, place and marks that it should" {
+  set_time_limit(720s)
+  var rng = random.new(each(1, 2, 3))
+  earned: List<Place> = [:ice, :bath, :polar]
+  var model = Model { legs: [Plain { drawn: five_mark_leg(), earned }] }
+  tab = open_with(text_of(five_mark_leg(), earned, :ice))
+  for _ in 0..60 {
+    model.do(deeds[rng.below(deeds.size)], tab, rng.below(5))
+    (shown, kept) = (model.legs[model.at], kept_in(tab))
+    expect kept.leg.vessels == shown.drawn and kept.leg.marks == shown.earned
+    expect kept.place == model.place and place_in(tab) == model.place.title
+    expect marks(tab) == shown.earned.map(place => Text(place.title))
+    expect tab.is_enabled("Undo") == (model.at > 0)
+    expect tab.is_enabled("Redo") == (model.at < model.legs.size - 1)
+  }
+}

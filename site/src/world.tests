@@ -274,6 +274,16 @@ test "a leg that's returned to loses the mark where the duck stands, if this vis
   expect left.marks == [:ice, :bath] and world.marked_leg().marks == [:ice]
 }
 
+test "a fresh duck with a leg that had all five marks keeps them, wherever it stands" {
+  set_time_limit(120s)
+  place = Place.all[each(0..5)]
+  drawn = with_line(:two_pairs, :bypass, [(-1, 16), (-4, 15), (-4, 0)])
+  var world = World.resume(MarkedLeg { vessels: drawn, marks: Place.all }, place)
+  expect world.bird == Bird(drawn, place)
+  seen = stay(edit world, place, 180)
+  expect max(seen.last_unmarked, seen.last_unwell) < 90.0 and world.trials.passed() == Place.all
+}
+
 // A search added these little side loops one at a time, to put off the moment when the bypass
 // sticks wide open in the bath. That now comes after the copy's 17 minutes are up.
 fn slow_to_tip() -> Vessels {

@@ -20,6 +20,11 @@ pub fn open_page(width: Int = 860, height: Int = 520) -> BrowserTab {
   tab
 }
 
+pub fn reload(tab: BrowserTab) {
+  tab.reload()
+  tab.set_gpu_drawing(false)
+}
+
 // Draws a fresh picture.
 pub fn look(tab: BrowserTab) {
   tab.set_gpu_drawing(true)
@@ -61,6 +66,10 @@ pub fn draw_line(tab: BrowserTab, corners: [(Int, Int)]) {
 pub fn marks(tab: BrowserTab) -> List<Text> { tab.texts(css("button:has(.passed)")) }
 
 pub fn headline(tab: BrowserTab) -> Text { tab.texts(css(".advice strong"))[0] }
+
+pub fn place_in(tab: BrowserTab) -> Text { tab.texts(css(".places [aria-pressed=true]"))[0] }
+
+pub fn is_touring(tab: BrowserTab) -> Bool { tab.attribute("Tour", "aria-pressed") == "true" }
 
 pub const all_five: List<Text> = ["Ice", "Hot sand", "Chilly water", "Bath time", "Polar night"]
 

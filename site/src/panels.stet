@@ -18,7 +18,7 @@ pub view Heading() {
     <button
       aria-pressed={tour.is_playing}
       data-tip="Watch the duck try each layout and place"
-      on.click={if tour.is_playing { tour.stop() } else { tour.start() }}
+      on.click={if tour.is_playing { tour.leave() } else { tour.start() }}
     >
       <Icon name={icons.play}/>
       "Tour"

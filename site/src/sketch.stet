@@ -6,6 +6,7 @@ import ./rules/designs { Design }
 import ./rules/grid { Cell }
 import ./rules/leg
 import ./rules/pen { Arrow, Stroke, Tool }
+import ./rules/place { Place }
 import ./tour
 import ./world { MarkedLeg }
 
@@ -128,4 +129,20 @@ fn travel(step: fn(edit undo.History<MarkedLeg>, edit MarkedLeg) -> Bool) {
   take_over()
   var shown = lab.marked_leg()
   if step(edit @history, edit shown) { lab.return_to(shown) }
+}
+
+// ## While the tour plays
+
+// All of a person's work, with the steps that they can undo and redo.
+pub type Desk { leg: MarkedLeg, place: Place, history: undo.History<MarkedLeg> }
+
+pub fn put_away() -> Desk {
+  take_over()
+  Desk { leg: lab.marked_leg(), place: lab.place, history: @history }
+}
+
+pub fn bring_back(desk: Desk) {
+  lab.move_to(desk.place)
+  lab.return_to(desk.leg)
+  @history = desk.history
 }

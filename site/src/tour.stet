@@ -4,14 +4,24 @@ import ./chapters
 import ./lab
 import ./rules/designs { Design }
 import ./rules/vessels { Vessels }
-import ./sketch
+import ./sketch { Desk }
 
 pub var is_playing = lab.resumed is none
 pub var chapter = chapters.all[0]
 
+// What the person had when they last started the tour. This is none if it began by itself.
+var before_tour: Desk? = none
+
 pub fn start() {
+  @before_tour = sketch.put_away()
   sketch.load_for_tour(chapters.all[0].design)
   @is_playing = true
+}
+
+// The tour's own button gives back what it took.
+pub fn leave() {
+  stop()
+  if @before_tour.take() is some(desk) { sketch.bring_back(desk) }
 }
 
 // A layout that was half drawn is finished at once.

@@ -1,7 +1,10 @@
 // A page from `open_tab` has no GPU, so time stands still in it.
 import random
 import test_tabs { BrowserTab, becomes_true, css, open_blank_tab, open_tab, wait }
-import ./browsing { all_five, draw_line, earn_all_five, headline, marks, open_page, press_keys }
+import ./browsing {
+  all_five, draw_line, earn, earn_all_five, headline, is_touring, marks, open_page, place_in,
+  press_keys, reload,
+}
 import ./rules/designs { Design }
 import ./rules/grid
 import ./rules/leg
@@ -12,15 +15,6 @@ with test_tabs
 fn kept_in(tab: BrowserTab) -> Work {
   Work.read(tab.stored(:local, storage_key) else panic("nothing is kept"))
     else panic("what's kept can't be read")
-}
-
-fn place_in(tab: BrowserTab) -> Text { tab.texts(css(".places [aria-pressed=true]"))[0] }
-
-fn is_touring(tab: BrowserTab) -> Bool { tab.attribute("Tour", "aria-pressed") == "true" }
-
-fn reload(tab: BrowserTab) {
-  tab.reload()
-  tab.set_gpu_drawing(false)
 }
 
 fn open_with(text: Str) -> BrowserTab {
@@ -66,6 +60,58 @@ test "a leg, its place and its marks outlast a reload, and so they do if the tou
   expect place_in(tab) == "Chilly water"
   reload(tab)
   expect_five_marks_in_the_polar_night(tab)
+}
+
+test "the tour's button brings back the leg, its marks, its place and its step to undo" {
+  set_time_limit(720s)
+  tab = open_page()
+  tab.click("Two pairs")
+  reload(tab)
+  tab.click("Bypass")
+  draw_line(tab, [(-1, 16), (-4, 15), (-4, 0)])
+  earn(tab, all_five)
+  tab.click("Tour")
+  wait(40s)
+  expect place_in(tab) == "Chilly water"
+
+  tab.click("Tour")
+  expect place_in(tab) == "Polar night" and marks(tab)[..4] == all_five[..4]
+  expect kept_in(tab).leg.vessels == five_mark_leg() and tab.is_disabled("Redo")
+  tab.click("Undo")
+  expect kept_in(tab).leg.vessels == Design.two_pairs.vessels() and tab.is_disabled("Undo")
+
+  tab.click("Redo")
+  reload(tab)
+  expect_five_marks_in_the_polar_night(tab)
+}
+
+test "the tour's button brings back what could be redone, and a stroke that was in hand" {
+  set_time_limit(720s)
+  tab = open_with(text_of(five_mark_leg(), [:ice], :sand))
+  for label in ["Far apart", "Undo", "Tour", "Tour"] { tab.click(label) }
+  expect marks(tab) == ["Ice"] and place_in(tab) == "Hot sand" and tab.is_disabled("Undo")
+  tab.click("Redo")
+  expect kept_in(tab).leg.vessels == Design.far_apart.vessels()
+
+  press_keys(tab, "e down space")
+  cut = kept_in(tab)
+  for label in ["Tour", "Tour"] { tab.click(label) }
+  expect kept_in(tab) == cut and cut.leg.vessels != Design.far_apart.vessels()
+  tab.click("Undo")
+  expect kept_in(tab).leg.vessels == Design.far_apart.vessels()
+}
+
+test "a tour that's stopped in another way leaves its own leg, which the next one gives back" {
+  set_time_limit(720s)
+  tab = open_with(text_of(five_mark_leg(), Place.all, :polar))
+  for label in ["Tour", each("Erase", "Ice")] { tab.click(label) }
+  left = Work.read(text_of(Design.side_by_side.vessels(), [], :ice))
+  expect left == kept_in(tab)
+
+  for label in ["Tour", "Tour"] { tab.click(label) }
+  expect left == kept_in(tab)
+  tab.click("Undo")
+  expect kept_in(tab).leg.vessels == five_mark_leg()
 }
 
 test "nothing is kept of a first visit's tour, which plays from its start after a reload" {

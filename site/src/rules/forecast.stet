@@ -1,7 +1,7 @@
 // What will become of the bird if it's left where it is. A bird can look steady for minutes and
 // then tip over, when a bypass opens one notch more. So a copy of it is run ahead, to find out.
 import ./bird { Bird }
-import ./health
+import ./health { Health }
 import ./heat { Heat, degree }
 import ./leg
 import ./reflexes { pants_above, shivers_below }
@@ -35,7 +35,7 @@ pub type Forecast {
   pub readonly now: Int = 0,
   pub readonly reached: Int = 0,
   pub readonly lived: ProofOnly<List<Bird>>,
-  twin: Bird,
+  pub readonly twin: Bird,
   is_fed: Bool,
   last_unwell: Int,
   last_close: Int,
@@ -95,9 +95,34 @@ pub fn Forecast.advance(edit self) {
   @now += 1
   for _ in 0..pace {
     if @verdict is not none { return }
-    @tick_twin()
-    @judge()
+    @look_further()
   }
+}
+
+// Takes the copy one tick further, and leaves the bird where it is.
+pub fn Forecast.look_further(edit self) {
+  proved require @verdict is none
+  claim @reached == old @reached + 1 and @now == old @now
+  claim if @reached == 17 * 60 * ticks_per_second { @verdict is not none }
+  claim @stretch_start() == old @stretch_start() or @stretch_start() == @reached
+
+  @tick_twin()
+  @judge()
+}
+
+// Whether the copy's latest tick is the first of a stretch.
+pub fn Forecast.has_begun_stretch(self) -> Bool {
+  claim result == (@stretch_start() == @reached)
+
+  (@snapshot?.tick else 0) == @reached
+}
+
+// This is quick enough to ask at every tick.
+pub fn Forecast.twin_health(self) -> Health {
+  claim result == health.of(@twin)
+
+  if @is_fed { return health.warmth(@twin) }
+  if @twin.blood.circuits.is_empty() { :no_circuit } else { :starved_toe }
 }
 
 fn Forecast.tick_twin(edit self) {
@@ -172,7 +197,7 @@ pub spec fn Forecast.is_well_from(self, tick: Int) -> Bool {
   every k, then in @lived { k < tick or health.of(then) == :well }
 }
 
-spec fn Forecast.has_room_from(self, tick: Int) -> Bool {
+pub spec fn Forecast.has_room_from(self, tick: Int) -> Bool {
   every k, then in @lived { k < tick or has_room(then.heat) }
 }
 
@@ -190,7 +215,7 @@ spec fn Forecast.has_settled(self) -> Bool {
 }
 
 // The last stretch of the copy's life is the time since the latest snapshot.
-spec fn Forecast.stretch_start(self) -> Int { @snapshot?.tick else 0 }
+pub spec fn Forecast.stretch_start(self) -> Int { @snapshot?.tick else 0 }
 
 // Until there's a verdict, the copy goes twelve times as fast as the bird, for under 85 seconds.
 pub spec fn Forecast.is_on_time(self) -> Bool {

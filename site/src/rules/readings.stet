@@ -26,7 +26,7 @@ pub data Gauge { key y: Int, down: F64?, up: F64? }
 
 const gauge_heights = [4, 8, 12]
 
-fn Gauge.at(bird: Bird, y: Int) -> Gauge {
+pub fn Gauge.at(bird: Bird, y: Int) -> Gauge {
   flows = bird.blood.flows()
   Gauge {
     y,

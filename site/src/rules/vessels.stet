@@ -55,6 +55,17 @@ pub fn Vessels.fit_the_leg(self) -> Bool {
   @pieces.all((border, _) => leg.has(border.first) and leg.has(border.second))
 }
 
+// The blood's pressures are summed in floating point, piece by piece, so the order in which the
+// pieces were drawn could tip a rounding. This has them in the leg's own order.
+pub fn Vessels.in_order(self) -> Vessels {
+  var pieces = Map<Border, Kind>()
+  for border in leg.borders {
+    if @pieces.get(border) is some(kind) { pieces[border] = kind }
+  }
+
+  Vessels { pieces }
+}
+
 // Joins each cell to the next. A piece that's there already keeps its kind.
 pub fn Vessels.draw(edit self, path: [Cell], kind: Kind) {
   claim every border, was in old @pieces { @pieces.get(border) == was }

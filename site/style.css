@@ -18,7 +18,7 @@ body { margin: 0; color: var(--ink); background: #0d1426; }
 
 /* ## The frame */
 
-main {
+.scene {
   position: relative;
   display: grid;
   grid-template-columns: minmax(0, 46rem) auto;
@@ -104,6 +104,11 @@ button[aria-pressed="true"] { color: #141a30; background: var(--ink); }
 .designs span { align-self: center; font-weight: 600; text-align: center; color: #141a30; }
 .designs button { height: auto; padding: 0.45em 0; border-radius: 2em; }
 
+.record { top: 20%; right: 2.2%; display: grid; width: 30%; }
+.record button { gap: 0.4em; height: auto; padding: 0.6em 0; border-radius: 2em; font-weight: 600; color: #141a30; background: var(--warm); }
+.record button:hover { background: #ffc894; }
+.record svg { width: 1.2em; height: 1.2em; }
+
 /* ## Thermometers */
 
 .label, .legend, .key { pointer-events: none; font-variant-numeric: tabular-nums; white-space: nowrap; }
@@ -182,11 +187,31 @@ button[aria-pressed="true"] { color: #141a30; background: var(--ink); }
 
 .books b { color: var(--ink); }
 
+/* ## The notebook, which is for reading, and so doesn't shrink as far as the scene does */
+
+.notebook { --card: #18223f; display: grid; grid-template-columns: minmax(0, 1fr); gap: 1em; max-width: 92em; margin: 0 auto; padding: 1.5em 1.25rem 3em; font-size: max(0.94rem, 14px); }
+.notebook h2 { flex: 1; margin: 0; font: 600 1.7em/1.1 Georgia, "Times New Roman", serif; }
+.notebook h3 { margin: 0; font-size: 1.15em; overflow-wrap: anywhere; }
+.notebook p { margin: 0; }
+.hint { color: var(--faint); }
+
+.cards { display: grid; grid-template-columns: repeat(auto-fill, minmax(min(100%, 27em), 1fr)); gap: 1em; outline: 0; }
+.entry { display: grid; grid-template-columns: auto minmax(0, 1fr); align-content: start; gap: 0.5em 1em; padding: 0.9em; border-radius: 1em; background: var(--card); scroll-margin: 1em; }
+.entry[aria-current="true"] { box-shadow: 0 0 0 2px var(--warm); }
+.title { display: flex; flex-wrap: wrap; align-items: center; gap: 0.3em 0.6em; }
+
+.thumbnail { grid-row: span 2; width: 6em; fill: none; stroke-linecap: round; }
+.thumbnail .flesh { stroke: #3a4677; stroke-width: 1.8; }
+.thumbnail .vessel { stroke: var(--ink); stroke-width: 0.45; }
+.thumbnail .bypass { stroke: var(--good); stroke-width: 0.45; stroke-dasharray: 0.2 0.8; }
+.thumbnail .artery { stroke: #f23a52; stroke-width: 1.3; }
+.thumbnail .vein { stroke: #2a9df0; stroke-width: 1.3; }
+
 /* ## A tall window has one column, with the close-up as wide as it can be */
 
 @media (max-aspect-ratio: 1) {
   :root { font-size: clamp(0.8rem, 2.2vw, 1.2rem); }
-  main { display: flex; flex-direction: column; justify-content: start; gap: 0.6rem; padding: 0.7rem; }
+  .scene { display: flex; flex-direction: column; justify-content: start; gap: 0.6rem; padding: 0.7rem; }
   h1 { font-size: 1.3rem; }
 
   .places button { padding-inline: 0.4rem; font-size: 0.9em; }
@@ -200,4 +225,5 @@ button[aria-pressed="true"] { color: #141a30; background: var(--ink); }
   .perch { flex: none; height: 17vh; }
   .lens { width: min(100%, 62vh); height: auto; }
   .ledger { order: 1; }
+  .notebook { padding-inline: 0.7rem; }
 }

@@ -2,8 +2,10 @@
 import browser
 import gpu
 import widgets/shortcuts
+import widgets/toasts
 import widgets/tooltips
 import ./bench
+import ./cards
 import ./gauges
 import ./lab
 import ./ledger
@@ -58,22 +60,27 @@ view Page() {
   <main
     on.keydown={if @listener.press(event, bench.commands) is some(chosen) { bench.run(chosen) }}
   >
-    <canvas class="landscape" aria-hidden="true" on.mount={@wide_view = element}></canvas>
-    <div class="story">
-      <panels.Heading/>
-      <panels.Places/>
-      <panels.Advice/>
-      <div class="perch" role="img" aria-label="A duck that stands on one leg"></div>
-      <ledger.Ledger/>
+    <div class="scene">
+      <canvas class="landscape" aria-hidden="true" on.mount={@wide_view = element}></canvas>
+      <div class="story">
+        <panels.Heading/>
+        <panels.Places/>
+        <panels.Advice/>
+        <div class="perch" role="img" aria-label="A duck that stands on one leg"></div>
+        <ledger.Ledger/>
+      </div>
+      <div class="lens">
+        <bench.Cutaway on.ready={@close_up = value}/>
+        <gauges.Thermometers/>
+        <gauges.Legend/>
+        <bench.Tools/>
+        <bench.Designs/>
+        <cards.RecordButton/>
+        if @has_gpu == false { <p class="alert" role="alert">"This page needs WebGPU."</p> }
+      </div>
     </div>
-    <div class="lens">
-      <bench.Cutaway on.ready={@close_up = value}/>
-      <gauges.Thermometers/>
-      <gauges.Legend/>
-      <bench.Tools/>
-      <bench.Designs/>
-      if @has_gpu == false { <p class="alert" role="alert">"This page needs WebGPU."</p> }
-    </div>
+    <cards.Notebook/>
+    <toasts.ToastList/>
     <tooltips.Tooltips/>
   </main>
 }

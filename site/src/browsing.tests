@@ -139,3 +139,14 @@ pub fn is_gray(color: TestColor) -> Bool {
 }
 
 pub fn brightness(color: TestColor) -> Int { max(color.r, max(color.g, color.b)) }
+
+// ## The notebook
+
+pub fn names(tab: BrowserTab) -> List<Text> { tab.texts(css(".entry h3")) }
+
+pub fn record_leg(tab: BrowserTab) { tab.click("Record this leg") }
+
+pub fn record_layout(tab: BrowserTab, layout: Str) {
+  tab.click(layout)
+  record_leg(tab)
+}

@@ -31,7 +31,7 @@ fn is_worth_a_step(before: MarkedLeg) -> Bool {
 }
 
 // Whatever a person does next starts from a still pen.
-fn take_over() {
+pub fn take_over() {
   tour.stop()
   lift()
 }

@@ -1,0 +1,53 @@
+import ./designs { Design }
+import ./grid
+import ./leg
+
+fn one_piece(k: Int) -> Vessels {
+  Vessels { pieces: Map.of([leg.borders[k]], it => (it, :vessel)) }
+}
+
+fn named(names: [Text]) -> List<Listed> {
+  List.filled_by(names.size, k => Listed {
+    id: "{k}",
+    entry: Entry { name: Name(names[k]), vessels: one_piece(k), position: 2 * k },
+  })
+}
+
+fn next_name(names: [Text]) -> Text {
+  :new(entry) = record(named(names), Vessels {}) else panic("nothing was added")
+  entry.name
+}
+
+test "a new entry takes the lowest number that no name has" {
+  expect next_name([]) == "Leg 1"
+  expect next_name(["Leg 2", "Leg 1"]) == "Leg 3"
+  expect next_name(["Leg 1", "Leg 3", "Leg 20"]) == "Leg 2"
+  expect next_name(["Mine", "Leg 01", "Leg 11"]) == "Leg 1"
+}
+
+test "the twenty-first leg is refused, but one of the twenty is still pointed to" {
+  all = named(List.filled_by(20, k => "Leg {k + 1}"))
+  expect record(all[..19], Vessels {}) is :new(Entry { name: "Leg 20", position: 37, .. })
+  expect record(all, Vessels {}) == :full
+  expect record(all, one_piece(7)) == :known(all[7])
+}
+
+test "vessels are the same in any order, but not with a piece of another kind" {
+  drawn = Design.two_pairs.vessels()
+  all = [Listed { id: "a", entry: Entry { name: "Mine", vessels: drawn, position: 1 } }]
+  expect record(all, drawn.in_order()) == :known(all[0])
+
+  var other = copy drawn
+  other.pieces[drawn.pieces.keys()[9]] = :bypass
+  expect record(all, other) is :new(_)
+}
+
+test "entries are listed by position and then by id, without any that doesn't fit the leg" {
+  outside = Vessels { pieces: Map.of([grid.Border { first: 26, second: 27 }], it => (it, :vessel)) }
+  kept = Map.of(
+    [("a", 10, Vessels {}), ("d", 9, Vessels {}), ("b", 1, outside), ("c", 9, Vessels {})],
+    ((id, position, vessels)) => (Text(id), Entry { name: "Mine", vessels, position }),
+  )
+
+  expect list(kept).map(listed => listed.id) == ["c", "d", "a"]
+}

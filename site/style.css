@@ -196,9 +196,20 @@ button[aria-pressed="true"] { color: #141a30; background: var(--ink); }
 .hint { color: var(--faint); }
 
 .cards { display: grid; grid-template-columns: repeat(auto-fill, minmax(min(100%, 27em), 1fr)); gap: 1em; outline: 0; }
-.entry { display: grid; grid-template-columns: auto minmax(0, 1fr); align-content: start; gap: 0.5em 1em; padding: 0.9em; border-radius: 1em; background: var(--card); scroll-margin: 1em; }
+
+/* A card has room for its results before they come, so nothing moves when they do. */
+.entry { display: grid; grid-template-columns: auto minmax(0, 1fr); align-content: start; gap: 0.5em 1em; min-height: 23.5em; padding: 0.9em; border-radius: 1em; background: var(--card); scroll-margin: 1em; }
 .entry[aria-current="true"] { box-shadow: 0 0 0 2px var(--warm); }
 .title { display: flex; flex-wrap: wrap; align-items: center; gap: 0.3em 0.6em; }
+.best { padding: 0.1em 0.7em; border-radius: 1em; font-weight: 600; color: #06301f; background: var(--good); }
+.testing { color: var(--faint); }
+
+.figures { --row-background: var(--card); grid-column: 1 / -1; font-size: 0.92em; }
+.figures :is(th, td) { height: auto; padding: 0.3em 0.35em; font-size: inherit; white-space: normal; }
+.figures th { color: var(--faint); background: none; }
+.entry th:nth-child(n + 3) { width: 4.4em; }
+.entry td:first-child { white-space: nowrap; }
+.well { color: var(--good); }
 
 .thumbnail { grid-row: span 2; width: 6em; fill: none; stroke-linecap: round; }
 .thumbnail .flesh { stroke: #3a4677; stroke-width: 1.8; }

@@ -150,3 +150,10 @@ pub fn record_layout(tab: BrowserTab, layout: Str) {
   tab.click(layout)
   record_leg(tab)
 }
+
+// Waits for an entry's test, and reads its table.
+pub fn results_of(tab: BrowserTab, name: Str) -> List<Text> {
+  rows = css(`.entry[aria-label="` + name + `"] tbody tr`)
+  expect becomes_true(10s, () => tab.count(rows) == 5)
+  tab.texts(rows)
+}

@@ -1,5 +1,6 @@
-// The notebook's entries, and the rules for adding one.
+// The notebook's entries, and the rules for adding one and for picking the best.
 import json { Json }
+import ./results { Results, Watts }
 import ./vessels { Vessels }
 
 const most_entries = 20
@@ -11,13 +12,14 @@ pub data Entry { name: Name, vessels: Vessels, position: Int }
 
 Entry is Json
 
-// An entry as the page has it, with the id that it's kept under.
-pub data Listed { key id: Text, entry: Entry }
+// An entry as the page has it, with the id that it's kept under. It has no results until it's
+// tested.
+pub data Listed { key id: Text, entry: Entry, results: Results? = none }
 
 // Two tabs can take one position at the same moment, and the ids then give both the same order.
-pub fn list(kept: Map<Text, Entry>) -> List<Listed> {
+pub fn list(kept: Map<Text, Entry>, tested: Map<Text, Results>) -> List<Listed> {
   kept
-    .map((id, entry) => Listed { id, entry })
+    .map((id, entry) => Listed { id, entry, results: tested.get(id) })
     .filter(listed => listed.entry.vessels.fit_the_leg())
     .sorted_by(listed => (listed.entry.position, listed.id[..]))
 }
@@ -37,4 +39,18 @@ fn free_number(all: [Listed]) -> Int {
   var number = 1
   while all.any(listed => listed.entry.name == "Leg {number}") { number += 1 }
   number
+}
+
+// The position in the list of the entry that's labelled "Best".
+pub fn best(all: [Listed]) -> Int? {
+  var leader: (Int, Watts)? = none
+  for k, listed in all {
+    found = listed.results else continue
+    if found.outcomes.any(outcome => outcome.finding != :stays_well) { continue }
+    loss = found.at(:ice).leg_loss
+    if leader is some((_, least)) and least <= loss { continue }
+    leader = (k, loss)
+  }
+
+  leader?.0
 }

@@ -1,6 +1,7 @@
 import ./designs { Design }
 import ./grid
 import ./leg
+import ./place
 
 fn one_piece(k: Int) -> Vessels {
   Vessels { pieces: Map.of([leg.borders[k]], it => (it, :vessel)) }
@@ -49,5 +50,26 @@ test "entries are listed by position and then by id, without any that doesn't fi
     ((id, position, vessels)) => (Text(id), Entry { name: "Mine", vessels, position }),
   )
 
-  expect list(kept).map(listed => listed.id) == ["c", "d", "a"]
+  expect list(kept, Map()).map(listed => listed.id) == ["c", "d", "a"]
+}
+
+// The leg loses less on the sand the more that it loses on the ice.
+fn tested(on_ice: Watts, in_the_bath: results.Finding = :stays_well) -> Listed {
+  outcomes = place.Place.all.map(here => results.Outcome {
+    finding: if here == :bath { in_the_bath } else { :stays_well },
+    leg_loss: if here == :ice { on_ice } else { 9.0 - on_ice },
+    body: 41.0,
+    coldest_toe: 2.0,
+    down: List.filled(15, none),
+    up: List.filled(15, none),
+  })
+
+  Listed { ..named(["Mine"])[0], results: Results { outcomes } }
+}
+
+test "the best stays well everywhere and loses least on the ice, and a tie goes to the earliest" {
+  untested = named(["Mine"])[0]
+  expect best([]) is none and best([untested, tested(1.0, :too_close)]) is none
+  expect best([untested, tested(1.0, :panting), tested(3.0)]) == 2
+  expect best([tested(2.72), tested(2.71), tested(3.0), tested(2.71)]) == 1
 }

@@ -1,4 +1,5 @@
 // What the notebook says of a leg. The figures are kept as they're shown, already rounded.
+import json { Json }
 import ./place { Place }
 
 pub type Watts = Decimal(2)
@@ -33,4 +34,9 @@ pub data Outcome {
 // There's an outcome for each place, in the places' order.
 pub data Results { outcomes: List<Outcome> } where outcomes.size == 5
 
+Results is Json
+
 pub fn Results.at(self, place: Place) -> read Outcome { @outcomes[Int(place)] }
+
+// A figure as people write it, with a true minus sign.
+pub fn written<D: Decimal>(figure: D) -> Text { figure.text().replace("-", "−") }

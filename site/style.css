@@ -201,6 +201,9 @@ button[aria-pressed="true"] { color: #141a30; background: var(--ink); }
 .entry { display: grid; grid-template-columns: auto minmax(0, 1fr); align-content: start; gap: 0.5em 1em; min-height: 23.5em; padding: 0.9em; border-radius: 1em; background: var(--card); scroll-margin: 1em; }
 .entry[aria-current="true"] { box-shadow: 0 0 0 2px var(--warm); }
 .title { display: flex; flex-wrap: wrap; align-items: center; gap: 0.3em 0.6em; }
+.actions { display: flex; flex-wrap: wrap; align-items: center; align-content: start; gap: 0.35em; }
+.notebook button { padding-inline: 0.8em; border-radius: 2em; font-size: inherit; background: #2c3a64; }
+.notebook button:hover { background: #3c4d82; }
 .best { padding: 0.1em 0.7em; border-radius: 1em; font-weight: 600; color: #06301f; background: var(--good); }
 .testing { color: var(--faint); }
 
@@ -217,6 +220,10 @@ button[aria-pressed="true"] { color: #141a30; background: var(--ink); }
 .thumbnail .bypass { stroke: var(--good); stroke-width: 0.45; stroke-dasharray: 0.2 0.8; }
 .thumbnail .artery { stroke: #f23a52; stroke-width: 1.3; }
 .thumbnail .vein { stroke: #2a9df0; stroke-width: 1.3; }
+
+dialog { max-width: min(28em, 92vw); font-size: max(0.94rem, 16px); overflow-wrap: anywhere; color: var(--ink); background: #18223f; }
+dialog button.primary { color: #141a30; background: var(--warm); }
+dialog button.danger { background: #b3263a; }
 
 /* ## A tall window has one column, with the close-up as wide as it can be */
 

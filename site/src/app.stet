@@ -1,6 +1,7 @@
 // The page. It finds a GPU, and then moves the world on and draws it at each frame.
 import browser
 import gpu
+import widgets/dialog
 import widgets/shortcuts
 import widgets/toasts
 import widgets/tooltips
@@ -80,6 +81,7 @@ view Page() {
       </div>
     </div>
     <cards.Notebook/>
+    <dialog.ConfirmDialog/>
     <toasts.ToastList/>
     <tooltips.Tooltips/>
   </main>

@@ -71,6 +71,7 @@ pub view Cutaway(on.ready: HTMLCanvasElement) {
   }
 
   <canvas
+    id="close-up"
     role="application"
     tabindex="0"
     aria-label="A cutaway of a duck's leg, colored by temperature. Drag to draw a vessel, or move with the arrow keys and press Space to put the pen down or lift it. Hold Shift to go left or right on the other slant."
@@ -112,7 +113,7 @@ pub view Designs() {
   <div class="designs" role="group" aria-label="Layouts to start from">
     <span>"Start from"</span>
     for design in Design.all {
-      <button on.click={sketch.load(design)}>{design.title}</button>
+      <button on.click={sketch.load(design.vessels())}>{design.title}</button>
     }
   </div>
 }

@@ -1,10 +1,13 @@
 // Helpers for the tests that open the page.
+import json
 import page
 import shading { Vec2 }
 import test_tabs { BrowserTab, TestColor, becomes_true, css, open_blank_tab, wait }
 import ./picture/landscape
 import ./picture/lens
 import ./rules/grid
+import ./rules/vessels { Vessels }
+import ./work { Work }
 
 pub const close_up = css(".lens canvas")
 
@@ -156,4 +159,30 @@ pub fn results_of(tab: BrowserTab, name: Str) -> List<Text> {
   rows = css(`.entry[aria-label="` + name + `"] tbody tr`)
   expect becomes_true(10s, () => tab.count(rows) == 5)
   tab.texts(rows)
+}
+
+pub fn rename_entry(tab: BrowserTab, name: Str, typed: Str) {
+  tab.click("Rename {name}")
+  tab.type("Name", typed)
+  tab.press("enter")
+}
+
+pub fn delete_entry(tab: BrowserTab, name: Str) {
+  tab.click("Delete {name}")
+  tab.click(css("dialog button", text: "Delete"))
+}
+
+const work_key = "warm-bird-cold-feet"
+
+// This goes by what the browser keeps, so it's the duck of the tab that changed last.
+pub fn duck_has(tab: BrowserTab) -> Vessels {
+  Work.read(tab.stored(:local, work_key) else panic("nothing is kept"))?.leg.vessels
+    else panic("what's kept can't be read")
+}
+
+// The page is reloaded with these vessels, which is quicker than drawing them.
+pub fn record_vessels(tab: BrowserTab, drawn: Vessels) {
+  tab.store(:local, work_key, json.fill(`{"leg": {"vessels": ?, "marks": []}, "place": "ice"}`, drawn))
+  tab.reload()
+  record_leg(tab)
 }

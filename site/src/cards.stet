@@ -2,11 +2,13 @@
 import fields
 import icons { Icon }
 import extra/data_table { column }
+import widgets/dialog
 import ./notebook
 import ./picture/thumbnail { Thumbnail }
 import ./rules/entries { Listed }
 import ./rules/place { Place }
 import ./rules/results { Results, written }
+import ./sketch
 
 pub view RecordButton() {
   <div class="record">
@@ -36,7 +38,15 @@ pub view Notebook() {
   </section>
 }
 
+// The duck may be far above the card, so the page goes back to it.
+fn load(listed: Listed) {
+  sketch.load(listed.entry.vessels)
+  Window.focus("close-up")
+  Window.scroll_into_view("close-up")
+}
+
 view Card(listed: Listed) {
+  var is_renaming = false
   live name = listed.entry.name
 
   <article
@@ -50,10 +60,50 @@ view Card(listed: Listed) {
     <div class="title">
       <h3>{@name}</h3>
       if notebook.best_id == listed.id { <span class="best">"Best"</span> }
-      <span class="testing" role="status">if listed.results is none { "Testing" }</span>
+      <span class="testing" role="status">
+        if listed.results is none { "Testing" }
+      </span>
+    </div>
+    <div class="actions">
+      <button aria-label="Load {@name}" on.click={load(listed)}>"Load"</button>
+      <button aria-label="Rename {@name}" on.click={@is_renaming = true}>"Rename"</button>
+      <button aria-label="Delete {@name}" on.click={notebook.ask_to_delete(listed)}>
+        "Delete"
+      </button>
     </div>
     if listed.results is some(found) { <Outcomes found={found} name={@name}/> }
+    if @is_renaming {
+      <Renaming listed={listed} on.close={@is_renaming = false}/>
+    }
   </article>
+}
+
+view Renaming(listed: Listed, on.close) {
+  var typed: Text = listed.entry.name
+  var is_refused = false
+
+  fn save() {
+    name = entries.name_from(@typed) else {
+      @is_refused = true
+      return
+    }
+
+    notebook.rename(listed.id, name)
+    on.close()
+  }
+
+  <dialog.Dialog aria-label="Rename {listed.entry.name}" on.close={on.close()}>
+    <form on.submit={save()}>
+      <label>"Name" <input autofocus aria-invalid={@is_refused} value={edit @typed}/></label>
+      if @is_refused {
+        <p class="danger" role="alert">"A name needs 1 to 30 characters."</p>
+      }
+      <footer>
+        <button type="button" on.click={on.close()}>"Cancel"</button>
+        <button class="primary">"Save"</button>
+      </footer>
+    </form>
+  </dialog.Dialog>
 }
 
 data Row { place: Text, verdict: Text, is_well: Bool, leg: Text, body: Text, toe: Text }
@@ -81,7 +131,8 @@ view Outcomes(found: Results, name: Str) {
     column("toe", "Coldest toe, °C", sortable: false, numeric: true),
   ]
 
-  live table = data_table.table(Place.all.map(place => row_for(found, place)), row => row.place, @columns)
+  live table =
+    data_table.table(Place.all.map(place => row_for(found, place)), row => row.place, @columns)
 
   <data_table.Table table={@table} label="Results for {name}" cards={false} class="figures">
     view cell(row, field) {

@@ -2,9 +2,10 @@
 import page
 import storage
 import worker
+import widgets/dialog
 import widgets/toasts
 import ./lab
-import ./rules/entries { Entry }
+import ./rules/entries { Entry, Listed, Name }
 import ./rules/exam
 import ./rules/place { Place }
 import ./rules/results { Outcome, Results }
@@ -50,6 +51,22 @@ fn point_to(id: Str) {
   @pointed_to = id
   Window.focus("entry-{id}")
   Window.scroll_into_view("entry-{id}")
+}
+
+pub fn rename(id: Str, name: Name) { @kept.change(id, entry => entry.name = name) }
+
+pub action ask_to_delete(listed: Listed) {
+  skip if running
+
+  question = "Delete “{listed.entry.name}”?"
+  if await dialog.confirm(question, detail: "This can't be undone.", accept: "Delete", is_destructive: true) {
+    delete(listed.id)
+  }
+}
+
+fn delete(id: Str) {
+  @kept.remove(id)
+  @tested.remove(id)
 }
 
 // ## Testing

@@ -7,6 +7,7 @@ import ./rules/grid { Cell }
 import ./rules/leg
 import ./rules/pen { Arrow, Stroke, Tool }
 import ./rules/place { Place }
+import ./rules/vessels { Vessels }
 import ./tour
 import ./world { MarkedLeg }
 
@@ -107,10 +108,10 @@ pub fn press_or_lift() {
 
 // ## Whole layouts
 
-pub fn load(design: Design) {
+pub fn load(drawn: Vessels) {
   take_over()
-  if design.vessels() != lab.vessels() { @history.record(lab.marked_leg()) }
-  lab.set_vessels(design.vessels())
+  if drawn != lab.vessels() { @history.record(lab.marked_leg()) }
+  lab.set_vessels(drawn)
 }
 
 // The tour would clear a leg's marks later on, even if it began with the same vessels.

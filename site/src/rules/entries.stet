@@ -1,11 +1,14 @@
 // The notebook's entries, and the rules for adding one and for picking the best.
 import json { Json }
+import unicode
 import ./results { Results, Watts }
 import ./vessels { Vessels }
 
 const most_entries = 20
 
 pub type Name = Text where 1 <= it.char_count() <= 30
+
+pub fn name_from(typed: Str) -> Name? { Name.of(unicode.trim(typed)) }
 
 // Entries are listed by `position`, which is higher than that of any entry that was there before.
 pub data Entry { name: Name, vessels: Vessels, position: Int }

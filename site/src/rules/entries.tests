@@ -19,6 +19,15 @@ fn next_name(names: [Text]) -> Text {
   entry.name
 }
 
+test "a name is trimmed, and then has 1 to 30 characters" {
+  expect name_from(" \u{a0}My  leg\t") == "My  leg"
+  for blank in ["", "   ", "\u{3000}"] { expect name_from(blank) is none }
+  for letter in ["a", "é", "🦆"] {
+    expect name_from(" {letter.repeat(30)} ") == letter.repeat(30)
+    expect name_from(letter.repeat(31)) is none
+  }
+}
+
 test "a new entry takes the lowest number that no name has" {
   expect next_name([]) == "Leg 1"
   expect next_name(["Leg 2", "Leg 1"]) == "Leg 3"

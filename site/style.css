@@ -87,6 +87,7 @@ button[aria-pressed="true"] { color: #141a30; background: var(--ink); }
   box-shadow: 0 0 0 3px rgb(255 255 255 / 0.9), 0 0.8rem 2.5rem rgb(5 12 40 / 0.5);
   cursor: crosshair;
   touch-action: none;
+  scroll-margin: 1rem;
 }
 
 .lens .alert { position: absolute; inset: 40% 10% auto; }
@@ -195,15 +196,18 @@ button[aria-pressed="true"] { color: #141a30; background: var(--ink); }
 .notebook p { margin: 0; }
 .hint { color: var(--faint); }
 
-.cards { display: grid; grid-template-columns: repeat(auto-fill, minmax(min(100%, 27em), 1fr)); gap: 1em; outline: 0; }
+.spread { display: grid; grid-template-columns: minmax(0, 1fr) 30em; align-items: start; gap: 1em; outline: 0; }
+.cards { display: grid; grid-template-columns: repeat(auto-fill, minmax(min(100%, 25em), 1fr)); gap: 1em; }
 
 /* A card has room for its results before they come, so nothing moves when they do. */
-.entry { display: grid; grid-template-columns: auto minmax(0, 1fr); align-content: start; gap: 0.5em 1em; min-height: 23.5em; padding: 0.9em; border-radius: 1em; background: var(--card); scroll-margin: 1em; }
+.entry { display: grid; grid-template-columns: auto minmax(0, 1fr); align-content: start; gap: 0.5em 1em; min-height: 22.5em; padding: 0.9em; border-radius: 1em; background: var(--card); scroll-margin: 1em; }
 .entry[aria-current="true"] { box-shadow: 0 0 0 2px var(--warm); }
 .title { display: flex; flex-wrap: wrap; align-items: center; gap: 0.3em 0.6em; }
-.actions { display: flex; flex-wrap: wrap; align-items: center; align-content: start; gap: 0.35em; }
+.actions, .compare { display: flex; flex-wrap: wrap; align-items: center; align-content: start; gap: 0.35em; }
 .notebook button { padding-inline: 0.8em; border-radius: 2em; font-size: inherit; background: #2c3a64; }
 .notebook button:hover { background: #3c4d82; }
+.compare { justify-content: space-between; }
+.compare label { display: flex; align-items: center; gap: 0.5em; min-height: 2.2em; font-size: inherit; }
 .best { padding: 0.1em 0.7em; border-radius: 1em; font-weight: 600; color: #06301f; background: var(--good); }
 .testing { color: var(--faint); }
 
@@ -214,12 +218,47 @@ button[aria-pressed="true"] { color: #141a30; background: var(--ink); }
 .entry td:first-child { white-space: nowrap; }
 .well { color: var(--good); }
 
-.thumbnail { grid-row: span 2; width: 6em; fill: none; stroke-linecap: round; }
+.thumbnail { grid-row: span 3; width: 6em; fill: none; stroke-linecap: round; }
 .thumbnail .flesh { stroke: #3a4677; stroke-width: 1.8; }
 .thumbnail .vessel { stroke: var(--ink); stroke-width: 0.45; }
 .thumbnail .bypass { stroke: var(--good); stroke-width: 0.45; stroke-dasharray: 0.2 0.8; }
 .thumbnail .artery { stroke: #f23a52; stroke-width: 1.3; }
 .thumbnail .vein { stroke: #2a9df0; stroke-width: 1.3; }
+
+/* ## The graph, which stays beside the cards if there's room */
+
+.comparison { position: sticky; top: 1em; display: grid; grid-template-columns: minmax(0, 1fr); grid-auto-rows: max-content; gap: 0.7em; max-height: calc(100dvh - 2em); overflow: auto; padding: 0.9em; border-radius: 1em; background: var(--card); }
+.comparison h3 { flex: 1; }
+.comparison select { width: auto; font-size: inherit; color: var(--ink); background-color: #2c3a64; }
+.comparison .figures td { padding-block: 0.05em; }
+.comparison th { overflow-wrap: anywhere; }
+.comparison th:first-child { white-space: nowrap; }
+.notebook .to-graph { display: none; }
+
+.graph { width: 100%; max-width: 36em; font-size: 12px; fill: var(--faint); text-anchor: middle; }
+.graph line { stroke: rgb(255 255 255 / 0.14); }
+.graph .degrees { text-anchor: end; }
+.graph .axis { font-size: 13px; fill: var(--ink); }
+
+.line { stroke: currentColor; }
+.line .course { fill: none; stroke-width: 2; }
+.line .arrowheads { fill: currentColor; stroke-width: 1.2; }
+.line.second.down { color: #ffe066; }
+.line.second.up { color: var(--good); }
+.line.second .course { stroke-dasharray: 4 3; }
+.line.second .arrowheads { fill: var(--card); }
+
+.line-key { display: grid; grid-template-columns: 1fr 1fr; gap: 0.2em 0.8em; margin: 0; padding: 0; font-size: 0.92em; list-style: none; }
+.line-key li { display: flex; align-items: center; gap: 0.4em; overflow-wrap: anywhere; }
+.line-key svg { flex: none; width: 2.8em; }
+
+@media (max-width: 860px) {
+  .spread { grid-template-columns: minmax(0, 1fr); }
+  .comparison { position: static; max-height: none; }
+  .notebook .to-graph { display: inline-flex; }
+}
+
+/* ## Dialogs */
 
 dialog { max-width: min(28em, 92vw); font-size: max(0.94rem, 16px); overflow-wrap: anywhere; color: var(--ink); background: #18223f; }
 dialog button.primary { color: #141a30; background: var(--warm); }

@@ -3,6 +3,7 @@ import fields
 import icons { Icon }
 import extra/data_table { column }
 import widgets/dialog
+import ./comparison
 import ./notebook
 import ./picture/thumbnail { Thumbnail }
 import ./rules/entries { Listed }
@@ -32,22 +33,28 @@ pub view Notebook() {
     if notebook.all.is_empty() and not notebook.is_loading {
       <p class="hint">"It's empty. Press “Record this leg” to test a leg in all five places."</p>
     }
-    <div class="cards" tabindex="-1">
-      for listed in notebook.all { <Card listed={listed}/> }
+    <div class="spread" tabindex="-1">
+      <div class="cards">for listed in notebook.all { <Card listed={listed}/> }</div>
+      if not notebook.all.is_empty() { <comparison.Comparison/> }
     </div>
   </section>
 }
 
-// The duck may be far above the card, so the page goes back to it.
+// The duck and the graph may be a long way from a card.
+fn go_to(id: Str) {
+  Window.focus(id)
+  Window.scroll_to(id)
+}
+
 fn load(listed: Listed) {
   sketch.load(listed.entry.vessels)
-  Window.focus("close-up")
-  Window.scroll_into_view("close-up")
+  go_to("close-up")
 }
 
 view Card(listed: Listed) {
   var is_renaming = false
   live name = listed.entry.name
+  live is_ticked = comparison.ticked.has(listed.id)
 
   <article
     id="entry-{listed.id}"
@@ -63,6 +70,13 @@ view Card(listed: Listed) {
       <span class="testing" role="status">
         if listed.results is none { "Testing" }
       </span>
+    </div>
+    <div class="compare">
+      <label>
+        <input type="checkbox" aria-label="Compare {@name}" checked={@is_ticked} on.change={comparison.toggle(listed.id)}/>
+        "Compare"
+      </label>
+      if @is_ticked { <button class="to-graph" on.click={go_to("comparison")}>"See graph"</button> }
     </div>
     <div class="actions">
       <button aria-label="Load {@name}" on.click={load(listed)}>"Load"</button>
@@ -126,7 +140,7 @@ view Outcomes(found: Results, name: Str) {
   live columns = [
     column("place", "Place", sortable: false),
     column("verdict", "Verdict", sortable: false),
-    column("leg", "Leg loses, W", sortable: false, numeric: true),
+    column("leg", "Leg loss, W", sortable: false, numeric: true),
     column("body", "Body, °C", sortable: false, numeric: true),
     column("toe", "Coldest toe, °C", sortable: false, numeric: true),
   ]

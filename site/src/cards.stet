@@ -1,4 +1,5 @@
 // The notebook on the page, with a card for each entry.
+import browser
 import fields
 import icons { Icon }
 import extra/data_table { column }
@@ -8,6 +9,7 @@ import ./notebook
 import ./picture/thumbnail { Thumbnail }
 import ./rules/entries { Listed }
 import ./rules/place { Place }
+import ./rules/report
 import ./rules/results { Results, written }
 import ./sketch
 
@@ -20,10 +22,15 @@ pub view RecordButton() {
   </div>
 }
 
+fn download() {
+  Files.download(File([report.text(notebook.all)], "duck-legs.csv", type: "text/csv"))
+}
+
 pub view Notebook() {
   <section class="notebook" aria-label="Notebook">
     <header>
       <h2>"Notebook"</h2>
+      <button on.click={download()}><Icon name={icons.download}/>"Download"</button>
     </header>
     if notebook.will_not_last {
       <p class="alert warning" role="alert">
@@ -34,7 +41,9 @@ pub view Notebook() {
       <p class="hint">"It's empty. Press “Record this leg” to test a leg in all five places."</p>
     }
     <div class="spread" tabindex="-1">
-      <div class="cards">for listed in notebook.all { <Card listed={listed}/> }</div>
+      <div class="cards">
+        for listed in notebook.all { <Card listed={listed}/> }
+      </div>
       if not notebook.all.is_empty() { <comparison.Comparison/> }
     </div>
   </section>
@@ -73,10 +82,17 @@ view Card(listed: Listed) {
     </div>
     <div class="compare">
       <label>
-        <input type="checkbox" aria-label="Compare {@name}" checked={@is_ticked} on.change={comparison.toggle(listed.id)}/>
+        <input
+          type="checkbox"
+          aria-label="Compare {@name}"
+          checked={@is_ticked}
+          on.change={comparison.toggle(listed.id)}
+        />
         "Compare"
       </label>
-      if @is_ticked { <button class="to-graph" on.click={go_to("comparison")}>"See graph"</button> }
+      if @is_ticked {
+        <button class="to-graph" on.click={go_to("comparison")}>"See graph"</button>
+      }
     </div>
     <div class="actions">
       <button aria-label="Load {@name}" on.click={load(listed)}>"Load"</button>

@@ -34,6 +34,24 @@ test "a name is trimmed, a blank or long one is refused, and the old number is f
   expect becomes_true(1s, () => names(tab) == ["very best", "Leg 1"])
 }
 
+test "Download gives the figures as they're shown, under the entry's new name" {
+  set_time_limit(720s)
+  tab = open_tab("/")
+  record_leg(tab)
+  expect results_of(tab, "Leg 1")[4] == "Polar night Frozen toe 1.81 40.9 −1.4"
+  rename_entry(tab, "Leg 1", `Mine, "v2"`)
+  tab.click("Download")
+  expect tab.downloads().map(file => file.name) == ["duck-legs.csv"]
+  expect tab.downloads()[0].text().lines() == [
+    "leg,place,verdict,leg_watts,body_c,coldest_toe_c",
+    `"Mine, ""v2""",Ice,Stays well,1.68,41.0,1.4`,
+    `"Mine, ""v2""",Hot sand,Pants,0.19,41.9,43.0`,
+    `"Mine, ""v2""",Chilly water,Stays well,1.72,41.1,4.4`,
+    `"Mine, ""v2""",Bath time,Pants,1.76,42.1,4.4`,
+    `"Mine, ""v2""",Polar night,Frozen toe,1.81,40.9,-1.4`,
+  ]
+}
+
 test "an entry is only deleted once that's confirmed, even while it's being tested" {
   set_time_limit(720s)
   tab = open_tab("/")

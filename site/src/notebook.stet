@@ -59,7 +59,12 @@ pub action ask_to_delete(listed: Listed) {
   skip if running
 
   question = "Delete “{listed.entry.name}”?"
-  if await dialog.confirm(question, detail: "This can't be undone.", accept: "Delete", is_destructive: true) {
+  if await dialog.confirm(
+    question,
+    detail: "This can't be undone.",
+    accept: "Delete",
+    is_destructive: true,
+  ) {
     delete(listed.id)
   }
 }

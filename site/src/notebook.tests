@@ -1,8 +1,10 @@
 // A page from `open_tab` has no GPU, so its duck stands still, though its notebook works.
 import json
+import random
 import test_tabs { BrowserTab, becomes_true, css, open_blank_tab, open_tab, role, wait }
 import ./browsing {
-  draw_line, is_touring, marks, names, open_page, press_keys, record_layout, record_leg, results_of,
+  delete_entry, duck_has, earn, is_touring, marks, names, open_page, press_keys, record_layout,
+  record_leg, rename_entry, results_of,
 }
 import ./rules/designs { Design }
 import ./rules/leg
@@ -160,4 +162,104 @@ test "results that can't be read are worked out again" {
   tab.store_file("notebook-results/a", `{"outcomes":[]}`.bytes)
   tab.reload()
   expect results_of(tab, "Mine") == side_by_side
+}
+
+// ## Two tabs
+
+test "two tabs share the notebook but not their ducks, and a test that a reload cut short finishes" {
+  set_time_limit(720s)
+  (first, second) = (open_tab("/"), open_page())
+  second.click("Two pairs")
+  earn(second, ["Chilly water"])
+  second.click("Hot sand")
+
+  record_layout(first, "Far apart")
+  expect becomes_true(1s, () => names(second) == ["Leg 1"])
+  record_leg(second)
+  expect first.has_text(css(".notebook"), "Testing")
+  first.reload()
+  for tab in [first, second] {
+    expect results_of(tab, "Leg 1")[3].starts_with("Bath time Stays well 6.83")
+    expect results_of(tab, "Leg 2")[4].starts_with("Polar night Stays well")
+  }
+
+  expect marks(second) == ["Chilly water"]
+  second.click("Load Leg 1")
+  expect duck_has(second) == Design.far_apart.vessels() and marks(second).is_empty()
+  second.click("Undo")
+  expect duck_has(second) == Design.two_pairs.vessels() and marks(second) == ["Chilly water"]
+  expect names(first) == ["Leg 1", "Leg 2"] and names(second) == names(first)
+}
+
+test "a test that ends after another tab has renamed or deleted its entry undoes neither" {
+  set_time_limit(720s)
+  (first, second) = (open_tab("/"), open_tab("/"))
+  for layout in ["Side by side", "Two pairs"] { record_layout(first, layout) }
+  rename_entry(second, "Leg 1", "Mine")
+  delete_entry(second, "Leg 2")
+  expect first.has_text(css(".notebook"), "Testing")
+
+  wait(1s)
+  second.reload()
+  for tab in [first, second] {
+    expect results_of(tab, "Mine") == side_by_side and names(tab) == ["Mine"]
+  }
+}
+
+test "a name that's being typed doesn't bring back an entry that another tab deletes" {
+  set_time_limit(720s)
+  (first, second) = (open_tab("/"), open_tab("/"))
+  for k in 0..2 { store_tested(first, k) }
+  for tab in [first, second] { tab.reload() }
+  first.click("Rename Leg 2")
+  first.type("Name", "Mine")
+  delete_entry(second, "Leg 2")
+  wait(1s)
+  expect first.count(css("dialog")) == 0 and names(first) == ["Leg 3"]
+}
+
+test "an entry that the browser refused stays, and is kept with the next one that it takes" {
+  set_time_limit(720s)
+  (first, second) = (open_tab("/"), open_tab("/"))
+  first.set_storage_full(true)
+  record_leg(first)
+  first.set_storage_full(false)
+  store_tested(second, 0)
+  wait(1s)
+  expect names(first) == ["Leg 2", "Leg 1"]
+
+  rename_entry(first, "Leg 2", "Mine")
+  wait(1s)
+  expect names(second) == ["Mine", "Leg 1"] and first.count(css(".notebook .alert")) == 0
+}
+
+const quick_to_test: List<Design> = [:side_by_side, :bypassed, :two_pairs]
+
+// No time passes, so no test ends, and every entry stays unfinished.
+test "whatever two tabs do by turns, both have just the entries that they should" {
+  set_time_limit(720s)
+  var rng = random.new(each(1, 2)), model = List<(Text, Design)>()
+  tabs = [open_tab("/"), open_tab("/")]
+  for step in 0..20 {
+    (tab, pick) = (tabs[rng.below(2)], rng.below(max(model.size, 1)))
+    match if model.is_empty() { 0 } else { rng.below(7) } {
+      0..=2 => {
+        design = quick_to_test[rng.below(3)]
+        record_layout(tab, design.title)
+        free = ["Leg 1", "Leg 2", "Leg 3"].filter(name => model.all(it => it.0 != name))
+        if model.all(it => it.1 != design) { model.push((free[0], design)) }
+      }
+      3 => {
+        rename_entry(tab, model[pick].0, "Step {step}")
+        model[pick].0 = "Step {step}"
+      }
+      4 => delete_entry(tab, model.remove(pick).0)
+      5 => for label in ["No vessels", "Far apart", "Load {model[pick].0}", "Undo", "Redo"] {
+        tab.click(label)
+      }
+      else => tab.reload()
+    }
+
+    for each_tab in tabs { expect names(each_tab) == model.map(it => it.0) }
+  }
 }

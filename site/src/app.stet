@@ -10,12 +10,16 @@ import ./cards
 import ./gauges
 import ./lab
 import ./ledger
+import ./notebook
 import ./panels
 import ./picture/landscape
 import ./picture/lens
 import ./sketch
 import ./tour
 import ./work
+
+// Nothing can undo a deletion, so the student is always asked.
+claim before notebook.delete(_) { dialog.confirm returned true }
 
 var wide_view: HTMLCanvasElement? = none
 var close_up: HTMLCanvasElement? = none

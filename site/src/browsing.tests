@@ -182,7 +182,11 @@ pub fn duck_has(tab: BrowserTab) -> Vessels {
 
 // The page is reloaded with these vessels, which is quicker than drawing them.
 pub fn record_vessels(tab: BrowserTab, drawn: Vessels) {
-  tab.store(:local, work_key, json.fill(`{"leg": {"vessels": ?, "marks": []}, "place": "ice"}`, drawn))
+  tab.store(
+    :local,
+    work_key,
+    json.fill(`{"leg": {"vessels": ?, "marks": []}, "place": "ice"}`, drawn),
+  )
   tab.reload()
   record_leg(tab)
 }

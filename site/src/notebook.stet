@@ -69,7 +69,8 @@ pub action ask_to_delete(listed: Listed) {
   }
 }
 
-fn delete(id: Str) {
+// This is only public so that app.stet can claim when it's called.
+pub fn delete(id: Str) {
   @kept.remove(id)
   @tested.remove(id)
 }

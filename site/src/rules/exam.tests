@@ -78,7 +78,7 @@ test "the figures are those of a fresh bird's last stretch, even if its bypass n
   set_time_limit(120s)
   drawn = bypassed(each(Design.side_by_side, Design.two_pairs).vessels(), 16, each(13, 15))
   place = each(Place.sand, Place.bath, Place.polar)
-  ticks = Exam.run(drawn, place).forecast.reached
+  ticks = Exam.run(Bird(drawn.in_order(), place)).forecast.reached
 
   // Stretches begin at 20 seconds, and then each time that the bird is half as old again.
   var start = 20 * ticks_per_second

@@ -1,7 +1,7 @@
 // What will become of the bird if it's left where it is. A bird can look steady for minutes and
 // then tip over, when a bypass opens one notch more. So a copy of it is run ahead, to find out.
 import ./bird { Bird }
-import ./health { Health }
+import ./health
 import ./heat { Heat, degree }
 import ./leg
 import ./reflexes { pants_above, shivers_below }
@@ -36,7 +36,7 @@ pub type Forecast {
   pub readonly reached: Int = 0,
   pub readonly lived: ProofOnly<List<Bird>>,
   pub readonly twin: Bird,
-  is_fed: Bool,
+  pub readonly is_fed: Bool,
   last_unwell: Int,
   last_close: Int,
   snapshot: Snapshot? = none,
@@ -115,14 +115,6 @@ pub fn Forecast.has_begun_stretch(self) -> Bool {
   claim result == (@stretch_start() == @reached)
 
   (@snapshot?.tick else 0) == @reached
-}
-
-// This is quick enough to ask at every tick.
-pub fn Forecast.twin_health(self) -> Health {
-  claim result == health.of(@twin)
-
-  if @is_fed { return health.warmth(@twin) }
-  if @twin.blood.circuits.is_empty() { :no_circuit } else { :starved_toe }
 }
 
 fn Forecast.tick_twin(edit self) {
@@ -216,6 +208,8 @@ spec fn Forecast.has_settled(self) -> Bool {
 
 // The last stretch of the copy's life is the time since the latest snapshot.
 pub spec fn Forecast.stretch_start(self) -> Int { @snapshot?.tick else 0 }
+
+pub spec fn Forecast.last_stretch(self) -> [Bird] { @lived[@stretch_start()..] }
 
 // Until there's a verdict, the copy goes twelve times as fast as the bird, for under 85 seconds.
 pub spec fn Forecast.is_on_time(self) -> Bool {

@@ -5,6 +5,10 @@ import ./results { Celsius, Profile }
 
 // The ids that are ticked after a press on one, oldest first.
 pub fn toggle(ticked: [Text], id: Str) -> List<Text> {
+  claim result.has(id) != ticked.has(id)
+  claim if ticked.size <= 2 { result.size <= 2 }
+  claim if ticked.size == 2 and not ticked.has(id) { result == [ticked[1], id] }
+
   if ticked.has(id) { return ticked.filter(other => other != id) }
   if ticked.last() is some(newest) { [newest, id] } else { [id] }
 }

@@ -21,13 +21,22 @@ pub fn of(bird: Bird) -> Health {
   if feeds_every_toe(bird.blood) { warmth(bird) } else { :starved_toe }
 }
 
+// The same, for a caller that already knows whether the toes are fed, which is slow to find out.
+pub fn given_feeding(bird: Bird, is_fed: Bool) -> Health {
+  proved require is_fed == feeds_every_toe(bird.blood)
+  claim result == of(bird)
+
+  if is_fed { return warmth(bird) }
+  if bird.blood.circuits.is_empty() { :no_circuit } else { :starved_toe }
+}
+
 pub fn feeds_every_toe(blood: Circulation) -> Bool {
   claim result == every tip in leg.toes { readings.is_fed(tip, blood) }
 
   not blood.circuits.is_empty() and leg.toes.all(tip => readings.is_fed(tip, blood))
 }
 
-// The same, leaving out where the blood goes. This is quick enough to ask at every tick.
+// How the bird is, leaving out where the blood goes. This is quick enough to ask at every tick.
 pub fn warmth(bird: Bird) -> Health {
   claim (result == :well)
     == (bird.reflexes.shivering == 0

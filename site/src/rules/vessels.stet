@@ -58,12 +58,30 @@ pub fn Vessels.fit_the_leg(self) -> Bool {
 // The blood's pressures are summed in floating point, piece by piece, so the order in which the
 // pieces were drawn could tip a rounding. This has them in the leg's own order.
 pub fn Vessels.in_order(self) -> Vessels {
+  claim every border, kind in result.pieces { @pieces.get(border) == kind }
+  claim every border in leg.borders { result.pieces.get(border) == @pieces.get(border) }
+
+  Vessels.of_kinds(@kinds())
+}
+
+// What's drawn across each of the leg's borders.
+fn Vessels.kinds(self) -> List<Kind?> { leg.borders.map(border => @pieces.get(border)) }
+
+fn Vessels.of_kinds(kinds: [Kind?]) -> Vessels {
   var pieces = Map<Border, Kind>()
-  for border in leg.borders {
-    if @pieces.get(border) is some(kind) { pieces[border] = kind }
+  for k, border in leg.borders {
+    if kinds[k] is some(kind) { pieces[border] = kind }
   }
 
   Vessels { pieces }
+}
+
+pub proof fn have_one_order(first: Vessels, second: Vessels) {
+  require first == second
+  claim identical(first.in_order(), second.in_order())
+
+  prove every border: Border { first.pieces.get(border) == second.pieces.get(border) }
+  prove first.kinds() == second.kinds()
 }
 
 // Joins each cell to the next. A piece that's there already keeps its kind.

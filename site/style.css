@@ -105,7 +105,7 @@ button[aria-pressed="true"] { color: #141a30; background: var(--ink); }
 .designs span { align-self: center; font-weight: 600; text-align: center; color: #141a30; }
 .designs button { height: auto; padding: 0.45em 0; border-radius: 2em; }
 
-.record { top: 20%; right: 2.2%; display: grid; width: 30%; }
+.record { top: max(20%, 2% + 8em); right: 2.2%; display: grid; width: max(30%, 11em); }
 .record button { gap: 0.4em; height: auto; padding: 0.6em 0; border-radius: 2em; font-weight: 600; color: #141a30; background: var(--warm); }
 .record button:hover { background: #ffc894; }
 .record svg { width: 1.2em; height: 1.2em; }

@@ -87,6 +87,9 @@ test "the notebook fits a phone, even with long names" {
   set_time_limit(720s)
   tab = open_tab("/")
   tab.resize(340, 700)
+  button = tab.bounding_box(css(".record"))
+  expect not tab.bounding_boxes(css(".designs, .key, .gauge")).any(box => box.overlaps(button))
+
   record_leg(tab)
   record_vessels(tab, samples.bypassed(designs.Design.two_pairs.vessels(), 16, 14))
   expect results_of(tab, "Leg 2")[1].starts_with("Hot sand Too close to call")

@@ -189,7 +189,7 @@ pub spec fn Forecast.is_well_from(self, tick: Int) -> Bool {
   every k, then in @lived { k < tick or health.of(then) == :well }
 }
 
-pub spec fn Forecast.has_room_from(self, tick: Int) -> Bool {
+spec fn Forecast.has_room_from(self, tick: Int) -> Bool {
   every k, then in @lived { k < tick or has_room(then.heat) }
 }
 

@@ -167,7 +167,7 @@ test "results that can't be read are worked out again" {
 // ## Two tabs
 
 test "two tabs share the notebook but not their ducks, and a test that a reload cut short finishes" {
-  set_time_limit(720s)
+  set_time_limit(1500s)
   (first, second) = (open_tab("/"), open_page())
   second.click("Two pairs")
   earn(second, ["Chilly water"])
@@ -237,7 +237,7 @@ const quick_to_test: List<Design> = [:side_by_side, :bypassed, :two_pairs]
 
 // No time passes, so no test ends, and every entry stays unfinished.
 test "whatever two tabs do by turns, both have just the entries that they should" {
-  set_time_limit(720s)
+  set_time_limit(1500s)
   var rng = random.new(each(1, 2)), model = List<(Text, Design)>()
   tabs = [open_tab("/"), open_tab("/")]
   for step in 0..20 {

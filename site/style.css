@@ -110,6 +110,9 @@ button[aria-pressed="true"] { color: #141a30; background: var(--ink); }
 .record button:hover { background: #ffc894; }
 .record svg { width: 1.2em; height: 1.2em; }
 
+.paused { top: 2%; left: 2.2%; display: flex; pointer-events: none; }
+.paused span { padding: 0.3em 0.8em; border-radius: 1em; font-size: 1.15em; font-weight: 600; color: #141a30; background: var(--ink); }
+
 /* ## Thermometers */
 
 .label, .legend, .key { pointer-events: none; font-variant-numeric: tabular-nums; white-space: nowrap; }

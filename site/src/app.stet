@@ -81,6 +81,9 @@ view Page() {
         <bench.Tools/>
         <bench.Designs/>
         <cards.RecordButton/>
+        <div class="paused" role="status">
+          if lab.is_paused { <span>"Paused"</span> }
+        </div>
         if @has_gpu == false { <p class="alert" role="alert">"This page needs WebGPU."</p> }
       </div>
     </div>

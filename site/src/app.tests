@@ -1,8 +1,8 @@
 import shading { Vec2, vec2 }
 import test_tabs { BrowserTab, css, open_tab, wait }
 import ./browsing {
-  brightness, color_in_landscape, color_in_lens, colors_in_vessel, drag_through, go_to, is_gold,
-  is_gray, is_green, is_blue, is_red, is_white, look, open_page,
+  brightness, color_in_landscape, color_in_lens, colors_in_vessel, drag_through, go_to, heat_made,
+  is_gold, is_gray, is_green, is_blue, is_red, is_white, look, open_page,
 }
 import ./picture/lens
 import ./picture/looks { Look }
@@ -227,10 +227,6 @@ test "Faster makes heat four times as fast, until it's pressed again" {
   // That's 4.7 watts for 20 seconds and then for 5, though the figures are up to 0.2 seconds old.
   expect (hurried - start - 94).abs() <= 4
   expect (heat_made(tab) - hurried - 23).abs() <= 4
-}
-
-fn heat_made(tab: BrowserTab) -> Int {
-  tab.texts(css(".books b"))[0].replace(" J", "").to_int() else panic("that isn't a number")
 }
 
 test "the budget shows shivering, flapping and panting, each under its own name" {

@@ -70,6 +70,10 @@ pub fn marks(tab: BrowserTab) -> List<Text> { tab.texts(css("button:has(.passed)
 
 pub fn headline(tab: BrowserTab) -> Text { tab.texts(css(".advice strong"))[0] }
 
+pub fn heat_made(tab: BrowserTab) -> Int {
+  tab.texts(css(".books b"))[0].replace(" J", "").to_int() else panic("that isn't a number")
+}
+
 pub fn place_in(tab: BrowserTab) -> Text { tab.texts(css(".places [aria-pressed=true]"))[0] }
 
 pub fn is_touring(tab: BrowserTab) -> Bool { tab.attribute("Tour", "aria-pressed") == "true" }

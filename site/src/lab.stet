@@ -19,6 +19,13 @@ pub var is_hurrying = false
 
 const hurried_speed = 4
 
+pub live is_paused = @world.is_paused
+var paused_at: MonotonicTime? = none
+var time_paused = 0s
+
+// The time on a clock that stops for each pause.
+fn clock() -> MonotonicTime { (@paused_at else Clock.monotonic()) - @time_paused }
+
 // Figures that changed at every frame would be a blur.
 pub var readings = Readings.of(@world.bird)
 pub var note = current_note()
@@ -26,15 +33,19 @@ pub var note = current_note()
 task take_readings {
   loop {
     await sleep(200ms)
-    @readings = Readings.of(@world.bird)
-    @note = current_note()
+    read_now()
   }
+}
+
+fn read_now() {
+  @readings = Readings.of(@world.bird)
+  @note = current_note()
 }
 
 fn current_note() -> Note {
   bird = @world.bird
   advice.note(
-    @world.trouble(Clock.monotonic()),
+    @world.trouble(clock()),
     bird.place,
     bird.blood.vessels.has_bypass(),
     @passed,
@@ -54,6 +65,14 @@ pub fn return_to(earlier: MarkedLeg) { @world.return_to(earlier) }
 
 pub fn toggle_hurry() { @is_hurrying = not @is_hurrying }
 
+// The figures are read at once, so that none changes after the pause has begun.
+pub fn toggle_pause() {
+  now = Clock.monotonic()
+  if @paused_at.take() is some(since) { @time_paused += now - since } else { @paused_at = now }
+  @world.set_paused(@paused_at is not none)
+  read_now()
+}
+
 // A hidden tab gets no frames, and the world doesn't try to catch up on what it missed.
 const most_steps_at_once = 6.25
 
@@ -62,8 +81,9 @@ const most_steps_at_once = 6.25
 var steps_due = 0.25
 
 pub fn advance(seconds: F64) {
+  if @is_paused { return }
   @steps_due = min(@steps_due + seconds * F64(steps_per_second), most_steps_at_once)
-  now = Clock.monotonic()
+  now = clock()
   while @steps_due >= 1.0 {
     @world.step(if @is_hurrying { hurried_speed } else { 1 }, now)
     @steps_due -= 1.0

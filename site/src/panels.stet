@@ -31,6 +31,14 @@ pub view Heading() {
       <Icon name={icons.fast_forward}/>
       "Faster"
     </button>
+    <button
+      aria-pressed={lab.is_paused}
+      data-tip="Hold the duck still"
+      on.click={lab.toggle_pause()}
+    >
+      <Icon name={icons.pause}/>
+      "Pause"
+    </button>
   </header>
 }
 

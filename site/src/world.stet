@@ -45,6 +45,7 @@ pub type World {
   pub readonly look: Look,
   pub readonly time: F64 = 0.0,
   pub readonly mood: Mood,
+  pub readonly is_paused: Bool = false,
 }
   claim @trials.follows(@bird)
   // An unwell duck never has a check mark where it stands.
@@ -67,9 +68,16 @@ pub type World {
     }
   }
   claim every method except [step] { identical(@bird.heat, old @bird.heat) }
+  // No heat is made, moved or lost during a pause, and nothing else that's done ends it.
+  claim every method {
+    if old @is_paused { identical(@bird.heat, old @bird.heat) }
+  }
+  claim every method except [set_paused] { @is_paused == old @is_paused }
 
 // The bird has already been on the ice for twenty seconds, and sparks are well on their way.
 pub fn World.new() -> World {
+  claim not result.is_paused
+
   var bird = Bird(Design.side_by_side.vessels(), :ice)
   bird.run_for(14)
   var world = World { look: Look.of(bird.place), mood: Mood.of(bird), trials: Trials(bird), bird }
@@ -83,6 +91,7 @@ pub fn World.resume(earlier: MarkedLeg, place: Place) -> World {
   claim identical(result.bird.blood.vessels, earlier.vessels) and result.bird.place == place
   claim every other: Place { result.trials.has_earned(other) == earlier.marks.has(other) }
   claim result.trials.forecast.now == 0 and result.trials.forecast.verdict is none
+  claim not result.is_paused
 
   bird = Bird(earlier.vessels, place)
   trials = Trials(bird, earned: earlier.marks)
@@ -130,11 +139,22 @@ pub fn World.return_to(edit self, earlier: MarkedLeg) {
   @troubles = Troubles()
 }
 
+pub fn World.set_paused(edit self, is_wanted: Bool) {
+  claim identical(self, World { ..old self, is_paused: is_wanted })
+
+  @is_paused = is_wanted
+}
+
 // `speed` hurries the bird's heat along, and nothing else. `now` is the time on the clock.
 pub fn World.step(edit self, speed: Int = 1, now: MonotonicTime = MonotonicTime.distant_past()) {
   claim @bird.place == old @bird.place and identical(@bird.blood.vessels, old @bird.blood.vessels)
-  claim if speed >= 0 { @trials.forecast.now == old @trials.forecast.now + 2 * speed }
+  claim if @is_paused {
+    identical(self, old self)
+  } else if speed >= 0 {
+    @trials.forecast.now == old @trials.forecast.now + 2 * speed
+  }
 
+  if @is_paused { return }
   for _ in 0..speed * ticks_per_second / steps_per_second {
     @bird.tick()
     @trials.advance(@bird)

@@ -462,3 +462,41 @@ test "the trouble named is the worst of the last two seconds, on every journey" 
     watch.look_for(60 * steps_per_second / speed, speed)
   }
 }
+
+// ## Pausing
+
+type Deed = visit(Place) | draw(Leg) | choose(Design) | nothing
+type Deeds = List<(Deed, u8, Bool)> where it.size <= 6
+
+fn Deed.apply(self, edit world: World) {
+  match self {
+    :visit(place) => world.move_to(place)
+    :draw(drawn) => world.set_vessels(drawn.vessels())
+    :choose(design) => world.set_vessels(design.vessels())
+    :nothing => {}
+  }
+}
+
+test "a duck lives the same whether things are done to it in a pause or not" (deeds: Deeds) {
+  set_time_limit(600s)
+  earlier = MarkedLeg { vessels: Design.side_by_side.vessels(), marks: [:water] }
+  var paused = World.resume(earlier, :ice)
+  var never_paused = copy paused
+  for (deed, steps, is_hurrying) in deeds {
+    paused.set_paused(true)
+    run_for(edit paused, 1)
+    deed.apply(edit paused)
+    run_for(edit paused, 1, speed: 4)
+    paused.set_paused(false)
+    deed.apply(edit never_paused)
+
+    for _ in 0..Int(steps) {
+      paused.step(if is_hurrying { 4 } else { 1 })
+      never_paused.step(if is_hurrying { 4 } else { 1 })
+    }
+
+    expect paused.bird == never_paused.bird and paused.time == never_paused.time
+    expect paused.trials.passed() == never_paused.trials.passed()
+    expect paused.trials.verdict() == never_paused.trials.verdict()
+  }
+}

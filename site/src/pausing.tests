@@ -1,0 +1,124 @@
+// What the page does while the duck is paused, and afterward.
+import json
+import test_tabs { BrowserTab, TestColor, css, wait }
+import ./browsing { close_up, draw_line, headline, heat_made, look, marks, open_page, reload }
+import ./rules/designs { Design }
+import ./rules/place { Place }
+
+with test_tabs
+
+// A duck just after a reload, with no marks.
+fn fresh_duck(design: Design, place: Place) -> BrowserTab {
+  tab = open_page()
+  kept = json.fill(`{"leg": {"vessels": ?, "marks": []}, "place": ?}`, design.vessels(), place)
+  tab.store(:local, "warm-bird-cold-feet", kept)
+  reload(tab)
+  tab
+}
+
+// The button and the close-up have to agree.
+fn is_paused(tab: BrowserTab) -> Bool {
+  is_pressed = tab.attribute("Pause", "aria-pressed") == "true"
+  expect tab.is_visible("Paused") == is_pressed
+  is_pressed
+}
+
+fn figures(tab: BrowserTab) -> List<Text> { tab.texts(css(".label, .ledger")) }
+
+// Some pixels from all over both canvases.
+fn picture(tab: BrowserTab) -> List<TestColor> {
+  look(tab)
+  var colors = List<TestColor>()
+  for canvas in [close_up, css(".landscape")] {
+    box = tab.bounding_box(canvas)
+    for k in 0..100 {
+      (across, down) = (F64(k % 10) + 0.5, F64(k / 10) + 0.5)
+      colors.push(tab.color_at(canvas, box.width * across / 10.0, box.height * down / 10.0))
+    }
+  }
+
+  colors
+}
+
+test "a paused duck's picture, figures and wait for a mark stand still, and then go on" {
+  set_time_limit(720s)
+  tab = fresh_duck(:side_by_side, :ice)
+  wait(1.5s)
+  expect not is_paused(tab)
+  tab.click("Pause")
+  (at_first, made) = (figures(tab), heat_made(tab))
+  wait(1s)
+  before = picture(tab)
+  wait(30s)
+  expect picture(tab) == before and figures(tab) == at_first
+  expect is_paused(tab) and marks(tab).is_empty()
+
+  tab.click("Pause")
+  wait(5s)
+  expect not is_paused(tab) and marks(tab) == ["Ice"]
+  wait(5s)
+  expect (heat_made(tab) - made - 47).abs() <= 3
+  expect picture(tab) != before
+}
+
+// The figures after 30 seconds of running.
+fn run_with_pauses(pauses: Int) -> List<Text> {
+  tab = fresh_duck(:far_apart, :water)
+  for k in 0..3 {
+    wait(6s)
+    if k >= pauses { continue }
+    tab.click("Pause")
+    wait(10s)
+    tab.click("Pause")
+  }
+
+  wait(12s)
+  expect (heat_made(tab) - 195).abs() <= 5 and tab.texts(css(".label.body")) == ["Body 39.2°"]
+  shown = figures(tab)
+  tab.close()
+  shown
+}
+
+test "a duck that's paused three times ends up just as one that never was" {
+  set_time_limit(720s)
+  expect run_with_pauses(3) == run_with_pauses(0)
+}
+
+// This duck pants for a moment several times a second, so most pauses catch it well.
+test "the advice doesn't forget a trouble during a pause, or just after one" {
+  set_time_limit(720s)
+  tab = open_page()
+  for label in ["Faster", "Bypass"] { tab.click(label) }
+  draw_line(tab, [(-1, 16), (-4, 13), (-4, 0)])
+  tab.click("Hot sand")
+  wait(30s)
+  tab.click("Faster")
+
+  var caught_well = 0
+  for _ in 0..10 {
+    wait(100ms)
+    tab.click("Pause")
+    wait(3s)
+    if tab.count(css("li.panting.idle")) == 1 { caught_well += 1 }
+    expect headline(tab) == "The duck is panting."
+    tab.click("Pause")
+    expect headline(tab) == "The duck is panting."
+  }
+
+  expect caught_well > 0
+}
+
+test "a phone shows all three buttons, and the word Paused covers nothing" {
+  set_time_limit(720s)
+  tab = open_page(390, 800)
+  tab.click("Pause")
+  expect is_paused(tab) and not tab.overflows_horizontally(css("html"))
+  for label in ["Tour", "Faster", "Pause"] {
+    box = tab.bounding_box(label)
+    expect 0.0 <= box.x and box.x + box.width <= 390.0 and 0.0 <= box.y < 100.0
+  }
+
+  word = tab.bounding_box(css(".paused"))
+  expect word.width > 30.0 and word.overlaps(tab.bounding_box(close_up))
+  expect not tab.bounding_boxes(css(".label, button")).any(box => box.overlaps(word))
+}

@@ -1,7 +1,6 @@
 // The page's one world, and the readings that are taken from it.
 import ./advice { Note }
 import ./rules/place { Place }
-import ./rules/readings { Readings }
 import ./rules/vessels { Vessels }
 import ./work { Work }
 import ./world { MarkedLeg, World, steps_per_second }
@@ -19,7 +18,7 @@ pub var is_hurrying = false
 
 const hurried_speed = 4
 
-pub live is_paused = @world.is_paused
+pub live is_paused = @world.is_paused()
 var paused_at: MonotonicTime? = none
 var time_paused = 0s
 
@@ -27,7 +26,7 @@ var time_paused = 0s
 fn clock() -> MonotonicTime { (@paused_at else Clock.monotonic()) - @time_paused }
 
 // Figures that changed at every frame would be a blur.
-pub var readings = Readings.of(@world.bird)
+pub var readings = @world.figures()
 pub var note = current_note()
 
 task take_readings {
@@ -38,7 +37,7 @@ task take_readings {
 }
 
 fn read_now() {
-  @readings = Readings.of(@world.bird)
+  @readings = @world.figures()
   @note = current_note()
 }
 

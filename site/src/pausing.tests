@@ -1,7 +1,11 @@
 // What the page does while the duck is paused, and afterward.
 import json
+import shading { vec2 }
 import test_tabs { BrowserTab, TestColor, css, wait }
-import ./browsing { close_up, draw_line, headline, heat_made, look, marks, open_page, reload }
+import ./browsing {
+  close_up, color_in_landscape, color_in_lens, colors_in_vessel, drag_through, draw_line, headline,
+  heat_made, is_gold, is_gray, is_red, look, marks, open_page, reload,
+}
 import ./rules/designs { Design }
 import ./rules/place { Place }
 
@@ -121,4 +125,90 @@ test "a phone shows all three buttons, and the word Paused covers nothing" {
   word = tab.bounding_box(css(".paused"))
   expect word.width > 30.0 and word.overlaps(tab.bounding_box(close_up))
   expect not tab.bounding_boxes(css(".label, button")).any(box => box.overlaps(word))
+}
+
+// ## Changes during a pause
+
+// The owner's case has 1.4, 1.6 and 5.1, which the toes pass on their way to 1.38, 1.53 and 5.02.
+fn paused_after_a_minute_on_the_ice() -> BrowserTab {
+  tab = fresh_duck(:side_by_side, :ice)
+  wait(1m)
+  tab.click("Pause")
+  expect tab.texts(css(".toe")) == ["Toe 1.4°", "Toe 1.5°", "Toe 5.0°"] and marks(tab) == ["Ice"]
+  tab
+}
+
+test "a place that's chosen during a pause shows at once, and only warms the toes afterward" {
+  set_time_limit(720s)
+  tab = paused_after_a_minute_on_the_ice()
+  before = figures(tab)
+  tab.click("Hot sand")
+  look(tab)
+  sand = color_in_landscape(tab, vec2(-25, 24))
+  expect sand.r > sand.g > sand.b and sand.r > 200
+  wait(30s)
+  expect is_paused(tab) and figures(tab) == before and marks(tab) == ["Ice"]
+
+  tab.click("Pause")
+  wait(10s)
+  toes =
+    tab.texts(css(".toe")).filter_map(toe => toe.replace("Toe ", "").replace("°", "").to_float())
+  expect toes.size == 3 and toes.all(toe => 21.0 <= toe <= 25.0)
+}
+
+test "a bypass that's drawn during a pause shows shut, and Faster waits for the pause to end" {
+  set_time_limit(720s)
+  tab = paused_after_a_minute_on_the_ice()
+  (before, made) = (figures(tab), heat_made(tab))
+  for label in ["Faster", "Bypass"] { tab.click(label) }
+  draw_line(tab, [(-1, 16), (-4, 15), (-4, 0)])
+  look(tab)
+  wall = color_in_lens(tab, vec2(-3.46 - 0.14, 8))
+  expect wall.g > 170 and wall.g > wall.r + 20 and is_gray(color_in_lens(tab, vec2(-3.46, 8)))
+  expect marks(tab).is_empty() and figures(tab) == before
+
+  tab.click("Undo")
+  look(tab)
+  expect color_in_lens(tab, vec2(-3.46 - 0.14, 8)).g < 130
+  expect is_paused(tab) and marks(tab) == ["Ice"] and figures(tab) == before
+
+  tab.click("Pause")
+  wait(10s)
+  expect (heat_made(tab) - made - 188).abs() <= 10
+}
+
+test "a layout that's chosen during a pause gets its blood when the pause ends" {
+  set_time_limit(720s)
+  tab = paused_after_a_minute_on_the_ice()
+  before = figures(tab)
+  tab.click("Far apart")
+  look(tab)
+  expect is_gray(color_in_lens(tab, vec2(-2.6, 5))) and figures(tab) == before
+  expect is_paused(tab) and not is_gold(color_in_lens(tab, vec2(-0.43, 4.5)))
+
+  tab.click("Pause")
+  wait(2s)
+  look(tab)
+  expect colors_in_vessel(tab, vec2(-2.6, 3)).any(blood => is_red(blood) and blood.r > 230)
+}
+
+test "a path that's cut during a pause shows no blood, and Undo brings back the very same picture" {
+  set_time_limit(720s)
+  tab = paused_after_a_minute_on_the_ice()
+  (before, drawn) = (figures(tab), picture(tab))
+  budget = tab.texts(css(".label.body, .ledger"))
+  expect is_gold(color_in_lens(tab, vec2(-0.43, 4.5)))
+
+  tab.click("Erase")
+  drag_through(tab, [vec2(0, 8), vec2(0, 9)])
+  look(tab)
+  expect colors_in_vessel(tab, vec2(-0.87, 3)).any(is_gray)
+  expect not is_gold(color_in_lens(tab, vec2(-0.43, 4.5)))
+  expect tab.texts(css(".gauge .down")) == ["↓ none", "↓ none", "↓ none"]
+  expect tab.texts(css(".toe")) == ["No blood", "No blood", "No blood"]
+  expect headline(tab) == "No blood is flowing."
+  expect tab.texts(css(".label.body, .ledger")) == budget
+
+  tab.click("Undo")
+  expect picture(tab) == drawn and figures(tab) == before and is_paused(tab)
 }

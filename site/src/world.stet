@@ -7,6 +7,9 @@ import ./rules/bird { Bird }
 import ./rules/designs { Design }
 import ./rules/health { Health }
 import ./rules/place { Place }
+import ./rules/pressure { Flows }
+import ./rules/readings { Readings }
+import ./rules/still
 import ./rules/trials { Trials }
 import ./rules/troubles { Troubles, gravity }
 import ./rules/units { ticks_per_second }
@@ -36,7 +39,8 @@ pub fn MarkedLeg.add_marks_of(edit self, other: MarkedLeg) {
   @marks = Place.all.filter(place => @marks.has(place) or other.marks.has(place))
 }
 
-// `time` is the seconds that have been watched.
+// `time` is the seconds that have been watched. During a pause, `held` is the bird as it was when
+// that began, and `bird` has any new vessels or place, ready to go on.
 pub type World {
   pub readonly bird: Bird,
   pub readonly trials: Trials,
@@ -45,7 +49,7 @@ pub type World {
   pub readonly look: Look,
   pub readonly time: F64 = 0.0,
   pub readonly mood: Mood,
-  pub readonly is_paused: Bool = false,
+  pub readonly held: Bird? = none,
 }
   claim @trials.follows(@bird)
   // An unwell duck never has a check mark where it stands.
@@ -70,13 +74,13 @@ pub type World {
   claim every method except [step] { identical(@bird.heat, old @bird.heat) }
   // No heat is made, moved or lost during a pause, and nothing else that's done ends it.
   claim every method {
-    if old @is_paused { identical(@bird.heat, old @bird.heat) }
+    if old @is_paused() { identical(@bird.heat, old @bird.heat) }
   }
-  claim every method except [set_paused] { @is_paused == old @is_paused }
+  claim every method except [set_paused] { identical(@held, old @held) }
 
 // The bird has already been on the ice for twenty seconds, and sparks are well on their way.
 pub fn World.new() -> World {
-  claim not result.is_paused
+  claim not result.is_paused()
 
   var bird = Bird(Design.side_by_side.vessels(), :ice)
   bird.run_for(14)
@@ -91,7 +95,7 @@ pub fn World.resume(earlier: MarkedLeg, place: Place) -> World {
   claim identical(result.bird.blood.vessels, earlier.vessels) and result.bird.place == place
   claim every other: Place { result.trials.has_earned(other) == earlier.marks.has(other) }
   claim result.trials.forecast.now == 0 and result.trials.forecast.verdict is none
-  claim not result.is_paused
+  claim not result.is_paused()
 
   bird = Bird(earlier.vessels, place)
   trials = Trials(bird, earned: earlier.marks)
@@ -107,6 +111,9 @@ pub fn World.move_to(edit self, place: Place) {
   @bird.move_to(place)
   @trials.begin_stay(@bird)
   @troubles = Troubles()
+
+  // There are no steps for the scenery to fade in by.
+  if @is_paused() { @look = Look.of(place) }
 }
 
 // A different leg has to earn its check marks again.
@@ -139,22 +146,25 @@ pub fn World.return_to(edit self, earlier: MarkedLeg) {
   @troubles = Troubles()
 }
 
-pub fn World.set_paused(edit self, is_wanted: Bool) {
-  claim identical(self, World { ..old self, is_paused: is_wanted })
+pub fn World.is_paused(self) -> Bool { @held is not none }
 
-  @is_paused = is_wanted
+pub fn World.set_paused(edit self, is_wanted: Bool) {
+  claim @is_paused() == is_wanted and identical(self, World { ..old self, held: @held })
+
+  if is_wanted == @is_paused() { return }
+  @held = if is_wanted { @bird } else { none }
 }
 
 // `speed` hurries the bird's heat along, and nothing else. `now` is the time on the clock.
 pub fn World.step(edit self, speed: Int = 1, now: MonotonicTime = MonotonicTime.distant_past()) {
   claim @bird.place == old @bird.place and identical(@bird.blood.vessels, old @bird.blood.vessels)
-  claim if @is_paused {
+  claim if @is_paused() {
     identical(self, old self)
   } else if speed >= 0 {
     @trials.forecast.now == old @trials.forecast.now + 2 * speed
   }
 
-  if @is_paused { return }
+  if @is_paused() { return }
   for _ in 0..speed * ticks_per_second / steps_per_second {
     @bird.tick()
     @trials.advance(@bird)
@@ -180,6 +190,23 @@ pub fn World.trouble(self, now: MonotonicTime) -> Health {
   claim if @trials.passed().has(@bird.place) { result == :well }
 
   @troubles.worst(health.of(@bird), now)
+}
+
+// ## What's shown
+
+pub fn World.flows(self) -> Flows {
+  then = @held else return @bird.blood.flows()
+  still.flows(then.blood, @bird.blood)
+}
+
+pub fn World.flow_by_cell(self) -> List<Int> {
+  then = @held else return @bird.blood.flow_by_cell()
+  still.flow_by_cell(then.blood, @bird.blood)
+}
+
+pub fn World.figures(self) -> Readings {
+  then = @held else return Readings.of(@bird)
+  still.figures(then, @bird.blood)
 }
 
 pub fn World.pose(self) -> Pose { Pose(@mood, F32(@time)) }

@@ -12,12 +12,13 @@ import ./paint { coat, cover, degrees }
 pub data Crossing { at: Vec2, heading: F32, strength: F32 }
 
 // A cell gets an arrow if another stream runs down the whole of its right side, which is two walls.
-// Every other row is enough.
-pub fn find(bird: Bird) -> List<Crossing> {
+// Every other row is enough. `flows` is the blood that's shown in each cell.
+pub fn find(bird: Bird, flows: [Int]) -> List<Crossing> {
   var drops = Map<Cell, List<Int>>()
   for wall in bird.contacts.walls {
     (a, b) = (wall.border.first, wall.border.second)
     if not wall.parts_streams or grid.across_of(a) == grid.across_of(b) { continue }
+    if flows[a] == 0 or flows[b] == 0 { continue }
     (left, right) = if grid.across_of(a) < grid.across_of(b) { (a, b) } else { (b, a) }
     drops.get_or_insert(left, []).push(bird.heat.cells[left] - bird.heat.cells[right])
   }
@@ -34,9 +35,9 @@ fn crossing(left: Cell, drop: F32) -> Crossing {
   }
 }
 
-pub fn draw(edit pass: RenderPass, bird: Bird, time: F32, pixel_size: F32) {
+pub fn draw(edit pass: RenderPass, arrows: [Crossing], time: F32, pixel_size: F32) {
   pass.draw_quads(
-    gpu.Buffer.of(find(bird)),
+    gpu.Buffer.of(arrows),
     :premultiplied,
     arrow => Quad.square(arrow.at, 1.2),
     (pixel, arrow) => arrow.color_at(pixel.position_2d(), time, pixel_size),

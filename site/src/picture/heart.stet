@@ -31,8 +31,7 @@ pub fn along_trunk(cell: Cell, along: F32) -> Vec2 {
   center.mix(bend, along).mix(bend.mix(end, along), along)
 }
 
-pub fn trunks(bird: Bird, time: F64) -> List<Tube> {
-  flows = bird.blood.flow_by_cell()
+pub fn trunks(bird: Bird, flows: [Int], time: F64) -> List<Tube> {
   (leg.arteries + leg.veins).flat_map(cell => {
     celsius = degrees(
       if leg.is_artery(cell) { bird.heat.body_temperature() } else { bird.heat.cells[cell] }

@@ -42,8 +42,7 @@ pub fn phase(flow: Int, time: F64) -> F32 {
   F32(distance - distance.floor())
 }
 
-pub fn in_leg(bird: Bird, time: F64) -> List<Tube> {
-  flows = bird.blood.flows()
+pub fn in_leg(bird: Bird, flows: Flows, time: F64) -> List<Tube> {
   bird.blood.vessels.pieces.map((border, kind) => piece(bird, flows, border, kind, time))
 }
 

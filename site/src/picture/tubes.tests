@@ -1,7 +1,8 @@
 import ../rules/designs { Design }
 
 test "the arrows run down the artery and up the vein, and a shut bypass has none" {
-  tubes = in_leg(Bird(Design.bypassed.vessels(), :ice), 0.0).filter(tube => 3 < tube.from.y < 12)
+  bird = Bird(Design.bypassed.vessels(), :ice)
+  tubes = in_leg(bird, bird.blood.flows(), 0.0).filter(tube => 3 < tube.from.y < 12)
   artery = tubes.filter(tube => -1 < tube.from.x < -0.5)
   vein = tubes.filter(tube => tube.from.x == 0)
   bypass = tubes.filter(tube => tube.from.x < -3)

@@ -83,6 +83,17 @@ fn take_flow(edit left: Flows, path: [Cell]) -> Flow? {
   flow
 }
 
+// Adds the earlier circuits that are still complete in these vessels. New vessels can draw all the
+// blood away from such a path, though they haven't cut it.
+pub fn Circulation.with_uncut(self, earlier: Circulation) -> Circulation {
+  uncut = earlier.circuits.filter(circuit => @is_open_along(circuit.path))
+  Circulation { vessels: @vessels, opening: @opening, circuits: @circuits + uncut }
+}
+
+pub fn Circulation.is_open_along(self, path: [Cell]) -> Bool {
+  every k in 1..path.size { @vessels.is_open(path[k - 1], path[k], @opening) }
+}
+
 // The flow from each cell to the next, over all the circuits.
 pub fn Circulation.flows(self) -> Flows {
   claim every (from, to), flow in result {

@@ -1,0 +1,92 @@
+import ./circulation { tangle }
+import ./designs { Design }
+import ./samples { short_loop, with_line }
+import ./vessels { Vessels }
+
+fn settled(design: Design) -> Bird {
+  var bird = Bird(design.vessels(), :ice)
+  bird.run_for(5)
+  bird
+}
+
+fn cell(across: Int, row: Int) -> grid.Cell { grid.line_through([(across, row)])[0] }
+
+test "a path that's completed during a pause gets no blood, and changes no figure" {
+  (then, now) = (settled(:empty), Circulation(Design.two_pairs.vessels(), 0))
+  expect flows(then.blood, now).is_empty() and flow_by_cell(then.blood, now).all(flow => flow == 0)
+  expect figures(then, now) == Readings.of(then)
+}
+
+test "another layout leaves the figures alone, and the blood in the pieces that both have" {
+  (then, now) = (settled(:side_by_side), Circulation(Design.far_apart.vessels(), 0))
+  expect figures(then, now) == Readings.of(then)
+
+  (had, kept) = (then.blood.flows(), flows(then.blood, now))
+  expect had.all(((from, to), flow) => {
+    kept.get((from, to)) == if now.vessels.is_open(from, to, 0) { flow } else { none }
+  })
+
+  expect kept.has((cell(7, 24), cell(7, 23))) and kept.all((step, _) => had.has(step))
+}
+
+test "cutting one of two loops takes the blood from that loop and its toe alone" {
+  then = settled(:two_pairs)
+  var drawn = copy then.blood.vessels
+  drawn.erase(cell(1, 8))
+  now = Circulation(drawn, 0)
+  left = Design.two_pairs.lines()[0].cells
+  expect flows(then.blood, now).keys() == then.blood.flows().keys().filter(step => left.has(step.0))
+  expect grid.cells.all(at => (flow_by_cell(then.blood, now)[at] > 0) == left.has(at))
+
+  var expected = Readings.of(then)
+  expected.toes[0].has_blood = false
+  expect figures(then, now) == expected
+}
+
+test "a thermometer keeps its reading just where a complete path still passes it" {
+  then = settled(:side_by_side)
+  shown = figures(then, Circulation(short_loop(), 0))
+  expect shown.gauges[..2] == Readings.of(then).gauges[..2]
+  expect shown.gauges[2].down is none and shown.gauges[2].up is none
+}
+
+test "new vessels that draw all the blood away from the toes haven't cut their path" {
+  then = settled(:side_by_side)
+  var drawn = copy then.blood.vessels
+  for row in 1..=15 { drawn = with_line(drawn, :vessel, [(-1, row), (0, row)]) }
+  now = Circulation(drawn, 0)
+  expect not is_fed(leg.toes[0], now)
+  expect flows(then.blood, now) == then.blood.flows() and figures(then, now) == Readings.of(then)
+}
+
+// This doesn't use the circuits.
+fn joined_to(drawn: Vessels, ends: [grid.Cell]) -> List<grid.Cell> {
+  var reached = List<grid.Cell>(), waiting: List<grid.Cell> = ends
+  loop {
+    at = waiting.pop() else return reached
+    if reached.has(at) { continue }
+    reached.push(at)
+    waiting.extend(grid.neighbors(at).filter(next => drawn.is_open(at, next, 0)))
+  }
+}
+
+test "whatever is erased from a tangle, blood only shows between an artery and a vein" (
+  seed: u16,
+  density: u8,
+  erased: u8,
+) {
+  set_time_limit(120s)
+  var drawn = tangle(seed, density)
+  for line in Design.two_pairs.lines() { drawn.draw(line.cells, :vessel) }
+  then = Circulation(drawn, 0)
+  for k in 0..Int(erased) / 8 {
+    drawn.erase(leg.cells[(Int(seed) + 37 * k) % leg.cells.size])
+  }
+
+  (had, shown) = (then.flows(), flows(then, Circulation(drawn, 0)))
+  (supplied, drained) = (joined_to(drawn, leg.arteries), joined_to(drawn, leg.veins))
+  for (from, to), flow in shown {
+    expect drawn.is_open(from, to, 0) and supplied.has(from) and drained.has(to)
+    expect had.get((from, to)) == flow
+  }
+}

@@ -25,6 +25,15 @@ var time_paused = 0s
 // The time on a clock that stops for each pause.
 fn clock() -> MonotonicTime { (@paused_at else Clock.monotonic()) - @time_paused }
 
+// Sleeps by that clock, and never wakes during a pause.
+pub fn sleep_unpaused(time: Duration) {
+  end = clock() + time
+  while clock() < end {
+    await sleep(end - clock())
+    await until not @is_paused
+  }
+}
+
 // Figures that changed at every frame would be a blur.
 pub var readings = @world.figures()
 pub var note = current_note()

@@ -4,7 +4,7 @@ import shading { vec2 }
 import test_tabs { BrowserTab, TestColor, css, wait }
 import ./browsing {
   close_up, color_in_landscape, color_in_lens, colors_in_vessel, drag_through, draw_line, headline,
-  heat_made, is_gold, is_gray, is_red, look, marks, open_page, reload,
+  heat_made, is_gold, is_gray, is_red, is_touring, look, marks, open_page, place_in, reload,
 }
 import ./rules/designs { Design }
 import ./rules/place { Place }
@@ -211,4 +211,96 @@ test "a path that's cut during a pause shows no blood, and Undo brings back the 
 
   tab.click("Undo")
   expect picture(tab) == drawn and figures(tab) == before and is_paused(tab)
+}
+
+// ## The tour
+
+test "a pause holds the tour, and outlasts it, until the tour is started again" {
+  set_time_limit(720s)
+  tab = open_page()
+  wait(4.8s)
+  tab.click("Pause")
+  wait(1m)
+  expect is_touring(tab) and headline(tab) == "Warmth takes a shortcut."
+
+  tab.click("Pause")
+  wait(12.5s)
+  expect headline(tab) == "Warmth takes a shortcut."
+  wait(1s)
+  expect headline(tab) == "Now pull the two apart."
+
+  for label in ["Pause", "Tour"] { tab.click(label) }
+  made = heat_made(tab)
+  wait(2s)
+  expect is_paused(tab) and not is_touring(tab) and heat_made(tab) == made
+
+  tab.click("Tour")
+  wait(2s)
+  expect is_touring(tab) and not is_paused(tab) and heat_made(tab) > made
+}
+
+test "a pause holds the tour halfway through drawing a layout" {
+  set_time_limit(720s)
+  tab = open_page()
+  wait(18.4s)
+  tab.click("Pause")
+  wait(10s)
+  look(tab)
+
+  // The artery of "Far apart" is there, and its vein isn't yet.
+  (artery, vein) = (vec2(-2.6, 5), vec2(2.6, 5))
+  expect is_gray(color_in_lens(tab, artery)) and not is_gray(color_in_lens(tab, vein))
+  expect is_touring(tab) and headline(tab) == "Now pull the two apart."
+
+  // Stopping the tour finishes the layout, but only the end of the pause fills it with blood.
+  button = each("Pause", "Tour")
+  tab.click(button)
+  wait(3s)
+  look(tab)
+  if button == "Pause" {
+    expect colors_in_vessel(tab, artery).any(blood => is_red(blood) and blood.r > 230)
+  } else {
+    expect is_gray(color_in_lens(tab, artery)) and is_gray(color_in_lens(tab, vein))
+  }
+}
+
+// The pauses come at every moment round the end of a chapter, and while the next is being drawn.
+test "no chapter begins during a pause, and many pauses don't hurry the tour's pen" {
+  set_time_limit(720s)
+  (paused, never_paused) = (tour_with_pauses(1s), tour_with_pauses(0s))
+  expect paused == never_paused
+}
+
+fn tour_with_pauses(each_for: Duration) -> List<Text> {
+  tab = open_page()
+  wait(17.6s)
+  for _ in 0..40 {
+    wait(10ms)
+    if each_for == 0s { continue }
+    tab.press_in("Pause", "enter")
+    before = headline(tab)
+    wait(each_for)
+    expect headline(tab) == before
+    tab.press_in("Pause", "enter")
+  }
+
+  wait(3s)
+  shown = figures(tab) + [headline(tab)]
+  tab.close()
+  shown
+}
+
+test "the tour's button gives a student's work back during a pause, and leaves the duck paused" {
+  set_time_limit(720s)
+  tab = fresh_duck(:two_pairs, :sand)
+  tab.click("Tour")
+  wait(2s)
+  tab.click("Pause")
+  before = figures(tab)
+  tab.click("Tour")
+  wait(1s)
+  look(tab)
+  expect is_paused(tab) and place_in(tab) == "Hot sand" and figures(tab) == before
+  expect color_in_landscape(tab, vec2(-25, 24)).r > 200
+  expect is_gray(color_in_lens(tab, vec2(1.73, 8)))
 }

@@ -13,6 +13,7 @@ pub var chapter = chapters.all[0]
 var before_tour: Desk? = none
 
 pub fn start() {
+  if lab.is_paused { lab.toggle_pause() }
   @before_tour = sketch.put_away()
   sketch.load_for_tour(chapters.all[0].design)
   @is_playing = true
@@ -45,10 +46,10 @@ task play {
   }
 }
 
-// This goes by the world's clock, which stops while the page is hidden.
+// This goes by the world's clock, which stops while the page is hidden or paused.
 fn let_pass(seconds: F64) {
   end = lab.world.time + seconds
-  while lab.world.time < end { await sleep(30ms) }
+  while lab.world.time < end { await lab.sleep_unpaused(30ms) }
 }
 
 // Draws a layout as a person would, keeping any of its lines that are there already.
@@ -66,7 +67,7 @@ fn trace(design: Design) {
       drawn.draw(part, line.kind)
       lab.set_vessels(drawn)
       sketch.hover(part.last())
-      await sleep(40ms)
+      await lab.sleep_unpaused(40ms)
     }
 
     sketch.hover(none)

@@ -12,6 +12,7 @@ import ./lab
 import ./ledger
 import ./notebook
 import ./panels
+import ./pausing
 import ./picture/landscape
 import ./picture/lens
 import ./sketch
@@ -62,9 +63,12 @@ task keep_work {
 view Page() {
   var listener = shortcuts.Listener()
 
-  <main
-    on.keydown={if @listener.press(event, bench.commands) is some(chosen) { bench.run(chosen) }}
-  >
+  fn hear_key(event: KeyEvent) {
+    if @listener.press(event, bench.commands) is some(chosen) { bench.run(chosen) }
+    pausing.hear_key(event)
+  }
+
+  <main on.keydown={hear_key(event)}>
     <div class="scene">
       <canvas class="landscape" aria-hidden="true" on.mount={@wide_view = element}></canvas>
       <div class="story">

@@ -6,6 +6,7 @@ import extra/data_table { column }
 import widgets/dialog
 import ./comparison
 import ./notebook
+import ./pausing
 import ./picture/thumbnail { Thumbnail }
 import ./rules/entries { Listed }
 import ./rules/place { Place }
@@ -122,7 +123,11 @@ view Renaming(listed: Listed, on.close) {
     on.close()
   }
 
-  <dialog.Dialog aria-label="Rename {listed.entry.name}" on.close={on.close()}>
+  <dialog.Dialog
+    aria-label="Rename {listed.entry.name}"
+    on.close={on.close()}
+    on.keydown={if not event.in_text_field { pausing.hear_key(event) }}
+  >
     <form on.submit={save()}>
       <label>"Name" <input autofocus aria-invalid={@is_refused} value={edit @typed}/></label>
       if @is_refused {

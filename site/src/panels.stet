@@ -34,6 +34,7 @@ pub view Heading() {
     <button
       aria-pressed={lab.is_paused}
       data-tip="Hold the duck still"
+      data-tip-keys="P"
       on.click={lab.toggle_pause()}
     >
       <Icon name={icons.pause}/>

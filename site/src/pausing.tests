@@ -1,10 +1,11 @@
 // What the page does while the duck is paused, and afterward.
 import json
 import shading { vec2 }
-import test_tabs { BrowserTab, TestColor, css, wait }
+import test_tabs { BrowserTab, TestColor, css, open_tab, wait }
 import ./browsing {
   close_up, color_in_landscape, color_in_lens, colors_in_vessel, drag_through, draw_line, headline,
-  heat_made, is_gold, is_gray, is_red, is_touring, look, marks, open_page, place_in, reload,
+  heat_made, is_gold, is_gray, is_red, is_touring, look, marks, open_page, names, place_in,
+  record_leg, reload, results_of,
 }
 import ./rules/designs { Design }
 import ./rules/place { Place }
@@ -219,11 +220,11 @@ test "a pause holds the tour, and outlasts it, until the tour is started again" 
   set_time_limit(720s)
   tab = open_page()
   wait(4.8s)
-  tab.click("Pause")
+  tab.press("p")
   wait(1m)
   expect is_touring(tab) and headline(tab) == "Warmth takes a shortcut."
 
-  tab.click("Pause")
+  tab.press("p")
   wait(12.5s)
   expect headline(tab) == "Warmth takes a shortcut."
   wait(1s)
@@ -303,4 +304,69 @@ test "the tour's button gives a student's work back during a pause, and leaves t
   expect is_paused(tab) and place_in(tab) == "Hot sand" and figures(tab) == before
   expect color_in_landscape(tab, vec2(-25, 24)).r > 200
   expect is_gray(color_in_lens(tab, vec2(1.73, 8)))
+}
+
+// ## The key, the notebook and other tabs
+
+fn hold_p(tab: BrowserTab) {
+  tab.key_down("p")
+  for _ in 0..3 { tab.key_repeat("p") }
+  tab.key_up("p")
+}
+
+test "P pauses once however long it's held, wherever the focus is but in a name" {
+  set_time_limit(720s)
+  tab = open_tab("/")
+  tab.press("ctrl+p")
+  expect not is_paused(tab)
+  hold_p(tab)
+  expect is_paused(tab) and is_touring(tab)
+
+  record_leg(tab)
+  tab.press_in("Place to compare in", "p")
+  expect not is_paused(tab) and tab.value("Place to compare in") == "ice"
+
+  tab.click("Rename Leg 1")
+  tab.press_in("Name", "p")
+  expect tab.count(css(".paused span")) == 0
+  tab.press_in("Cancel", "p")
+  tab.click("Cancel")
+  expect is_paused(tab)
+
+  tab.click("Delete Leg 1")
+  hold_p(tab)
+  tab.press("escape")
+  expect not is_paused(tab) and names(tab) == ["Leg 1"]
+  tab.press("p")
+  expect is_paused(tab)
+}
+
+test "P leaves the pen down" {
+  set_time_limit(720s)
+  tab = open_tab("/")
+  browsing.press_keys(tab, "down left left space down p down down space ctrl+z")
+  expect is_paused(tab) and tab.is_disabled("Undo") and tab.is_enabled("Redo")
+}
+
+test "the notebook works during a pause, which neither another tab nor a reload has" {
+  set_time_limit(720s)
+  tab = fresh_duck(:side_by_side, :ice)
+  other = open_page()
+  tab.click("Pause")
+  (before, made_by_other) = (figures(tab), heat_made(other))
+  record_leg(tab)
+  expect results_of(tab, "Leg 1")[0].contains("1.68")
+
+  tab.click("Rename Leg 1")
+  tab.type("Name", "")
+  for key in ["P", "i", "p", "enter"] { tab.press_in("Name", key) }
+  expect names(tab) == ["Pip"]
+  tab.click("Load Pip")
+  wait(2s)
+  expect is_paused(tab) and figures(tab) == before
+  expect not is_paused(other) and heat_made(other) >= made_by_other + 9
+
+  reload(tab)
+  wait(2s)
+  expect not is_paused(tab) and heat_made(tab) >= 8
 }

@@ -8,7 +8,7 @@ import ./rules/designs { Design }
 import ./rules/health { Health }
 import ./rules/place { Place }
 import ./rules/pressure { Flows }
-import ./rules/readings { Readings }
+import ./rules/readings { Books, Readings }
 import ./rules/still
 import ./rules/trials { Trials }
 import ./rules/troubles { Troubles, gravity }
@@ -77,6 +77,17 @@ pub type World {
     if old @is_paused() { identical(@bird.heat, old @bird.heat) }
   }
   claim every method except [set_paused] { identical(@held, old @held) }
+  // The bird that's shown has the heat of the one that will go on.
+  claim if @held is some(then) {
+    identical(then.heat, @bird.heat) and then.making == @bird.making and then.losing == @bird.losing
+  }
+  // Nor does anything move in the picture, or the wait for a check mark get any shorter.
+  claim every method {
+    if old @is_paused() {
+      identical((@time, @sparks, @mood), old (@time, @sparks, @mood))
+        and @trials.forecast.now <= old @trials.forecast.now
+    }
+  }
 
 // The bird has already been on the ice for twenty seconds, and sparks are well on their way.
 pub fn World.new() -> World {
@@ -150,6 +161,7 @@ pub fn World.is_paused(self) -> Bool { @held is not none }
 
 pub fn World.set_paused(edit self, is_wanted: Bool) {
   claim @is_paused() == is_wanted and identical(self, World { ..old self, held: @held })
+  claim if is_wanted and not old @is_paused() { identical(@held, some(@bird)) }
 
   if is_wanted == @is_paused() { return }
   @held = if is_wanted { @bird } else { none }
@@ -195,6 +207,11 @@ pub fn World.trouble(self, now: MonotonicTime) -> Health {
 // ## What's shown
 
 pub fn World.flows(self) -> Flows {
+  claim every (from, to), _ in result {
+    @bird.blood.vessels.is_open(from, to, @bird.blood.opening)
+      or @bird.blood.vessels.is_open(to, from, @bird.blood.opening)
+  }
+
   then = @held else return @bird.blood.flows()
   still.flows(then.blood, @bird.blood)
 }
@@ -205,6 +222,9 @@ pub fn World.flow_by_cell(self) -> List<Int> {
 }
 
 pub fn World.figures(self) -> Readings {
+  claim result.books == Books.of(@bird.heat)
+  claim result.making == @bird.making and result.losing == @bird.losing
+
   then = @held else return Readings.of(@bird)
   still.figures(then, @bird.blood)
 }

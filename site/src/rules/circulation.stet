@@ -86,12 +86,22 @@ fn take_flow(edit left: Flows, path: [Cell]) -> Flow? {
 // Adds the earlier circuits that are still complete in these vessels. New vessels can draw all the
 // blood away from such a path, though they haven't cut it.
 pub fn Circulation.with_uncut(self, earlier: Circulation) -> Circulation {
+  claim identical(result.vessels, @vessels) and result.opening == @opening
+  claim every circuit in @circuits { result.circuits.has(circuit) }
+  claim every circuit in earlier.circuits {
+    if is_complete(circuit.path, @vessels, @opening) { result.circuits.has(circuit) }
+  }
+
   uncut = earlier.circuits.filter(circuit => @is_open_along(circuit.path))
   Circulation { vessels: @vessels, opening: @opening, circuits: @circuits + uncut }
 }
 
-pub fn Circulation.is_open_along(self, path: [Cell]) -> Bool {
+fn Circulation.is_open_along(self, path: [Cell]) -> Bool {
   every k in 1..path.size { @vessels.is_open(path[k - 1], path[k], @opening) }
+}
+
+pub spec fn Circulation.cuts_none_of(self, earlier: Circulation) -> Bool {
+  every circuit in earlier.circuits { is_complete(circuit.path, @vessels, @opening) }
 }
 
 // The flow from each cell to the next, over all the circuits.
@@ -114,7 +124,7 @@ pub fn Circulation.flows(self) -> Flows {
   sums
 }
 
-spec fn goes(path: [Cell], from: Cell, to: Cell) -> Bool {
+pub spec fn goes(path: [Cell], from: Cell, to: Cell) -> Bool {
   any k in 1..path.size { path[k - 1] == from and path[k] == to }
 }
 

@@ -26,7 +26,17 @@ pub data Gauge { key y: Int, down: F64?, up: F64? }
 
 const gauge_heights = [4, 8, 12]
 
+pub spec fn Gauge.has_reading(self) -> Bool { @down is not none or @up is not none }
+
+// The heart is above the leg, so blood that gets to a row has come down to it, and goes back up.
+pub fn reaches(blood: Circulation, row: Int) -> Bool {
+  blood.circuits.any(circuit => circuit.path.any(cell => grid.row_of(cell) == row))
+}
+
 pub fn Gauge.at(bird: Bird, y: Int) -> Gauge {
+  claim result.y == y
+  claim if result.has_reading() { reaches(bird.blood, y) }
+
   flows = bird.blood.flows()
   Gauge {
     y,
@@ -37,6 +47,10 @@ pub fn Gauge.at(bird: Bird, y: Int) -> Gauge {
 
 // The mean temperature of the blood that goes from one row to another.
 fn mean_passing(all: Heat, flows: Flows, from_row: Int, to_row: Int) -> F64? {
+  claim if result is not none {
+    any (from, to), _ in flows { grid.row_of(from) == from_row and grid.row_of(to) == to_row }
+  }
+
   var carried = 0, total = 0
   for (from, to), flow in flows {
     if grid.row_of(from) == from_row and grid.row_of(to) == to_row {
@@ -82,6 +96,10 @@ pub data Readings {
 pub fn Readings.of(bird: Bird) -> Readings {
   claim result.books == Books.of(bird.heat)
   claim result.making == bird.making and result.losing == bird.losing
+  claim result.toes.map(toe => toe.has_blood) == leg.toes.map(tip => is_fed(tip, bird.blood))
+  claim every gauge in result.gauges {
+    if gauge.has_reading() { reaches(bird.blood, gauge.y) }
+  }
 
   Readings {
     body: celsius(bird.heat.body_temperature()),

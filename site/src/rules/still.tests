@@ -9,7 +9,7 @@ fn settled(design: Design) -> Bird {
   bird
 }
 
-fn cell(across: Int, row: Int) -> grid.Cell { grid.line_through([(across, row)])[0] }
+fn cell(across: Int, row: Int) -> Cell { grid.line_through([(across, row)])[0] }
 
 test "a path that's completed during a pause gets no blood, and changes no figure" {
   (then, now) = (settled(:empty), Circulation(Design.two_pairs.vessels(), 0))
@@ -60,8 +60,8 @@ test "new vessels that draw all the blood away from the toes haven't cut their p
 }
 
 // This doesn't use the circuits.
-fn joined_to(drawn: Vessels, ends: [grid.Cell]) -> List<grid.Cell> {
-  var reached = List<grid.Cell>(), waiting: List<grid.Cell> = ends
+fn joined_to(drawn: Vessels, ends: [Cell]) -> List<Cell> {
+  var reached = List<Cell>(), waiting: List<Cell> = ends
   loop {
     at = waiting.pop() else return reached
     if reached.has(at) { continue }

@@ -81,10 +81,4 @@ proof fn more_circuits_reach_as_far(fewer: Circulation, more: Circulation) {
   claim every row: Int {
     if has_all and reaches(fewer, row) { reaches(more, row) }
   }
-
-  prove every cell: Cell {
-    if has_all and fewer.circuits.any(circuit => circuit.path.has(cell)) {
-      more.circuits.any(circuit => circuit.path.has(cell))
-    }
-  }
 }

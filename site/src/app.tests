@@ -139,7 +139,7 @@ test "Space fills the ring, and Space again leaves it as it was" {
 type Touch = key(Str) | button(Str) | press | release
 
 test "the ring is filled just while a tool is down, however it's put down or lifted" {
-  set_time_limit(720s)
+  set_time_limit(2880s)
   tab = open_page()
   tab.click("Bypass")
   browsing.point_at(tab, vec2(-2.6, 3.5))

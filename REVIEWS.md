@@ -30,3 +30,30 @@ I saw each of these. They follow README.md or could be wanted, but each can cost
 6. **An eraser that starts off the leg does nothing.** A drag from a little left of the skin, straight across both vessels, erases nothing. The same drag from the edge of the leg cuts both. Should it start erasing when it reaches the leg?
 
 I also saw the two limits on check marks that the owner has already accepted. "Side by side" with the bypass (-1, 14), (-4, 12), (-4, 0) earns the bath's mark from the ice, and pants there after the sand. The leg `slow_to_tip` in world.tests shows the bath's mark, and later pants and loses it.
+
+## 2027-01-09, a second look (d030fbf)
+
+I looked where the review above didn't, in the built site and by `stet eval`. It was Chromium again, with a software GPU and emulated touch, and no real phone.
+
+- **Drawing:** 200 shaky loops round the toes, letting go outside the close-up, a right click or a second finger during a stroke, a touch that's cancelled, and mending cuts.
+- **Undo and Redo:** 260 random strokes, keys, layouts, places and tours, each checked against a separate list of the legs. All matched.
+- **The thermometers and Compare:** hand-drawn legs, all five places, a third tick, deleting a ticked entry, and a name of 30 wide letters on a phone.
+- **The tour:** two whole laps, with and without Faster. The figures at the end of each chapter bore out its words, and memory didn't grow from lap to lap.
+- **The browser:** losing the GPU, having none, going Back to the page, a frozen tab while another records, a server that's gone, Tab order, Caps Lock and high contrast.
+
+I found one bug, in the thermometers. Nothing panicked, and no work was lost.
+
+### Bug: a vessel that runs level across the leg can throw a thermometer and the graph off by 15 °C
+
+- **Input:** on the ice, choose "Far apart", and erase the vein from (3, 7) up to (3, 0). Draw it again from (3, 8), straight to the left at the height of the middle thermometer's dotted line, and then up column -1 to the middle vein. The level part goes (3, 7), (2, 8), (1, 7), (0, 8), (-1, 7). Let the duck settle.
+- **Right answer:** about ↓ 34°, 30° and 28° at rows 4, 8 and 12. The artery is the only vessel that's seen to go down, and it cools steadily. With the level part half a cell higher, the page reads just that, and the body and toes are the same to 0.1 °C.
+- **What it did:** ↓ 34°, **17°** and 28°, with no warning. That says that the blood going down loses 17 degrees and then gains 11, on its way to the ice.
+- **The same with an artery, and in the notebook.** Take the one vessel (-2, 0), (-3, 0), (-3, 7), (-2, 8), (-1, 7), (0, 8), (1, 7), (1, 13), (-1, 17), round the foot as in "Side by side" to (6, 16), and then (3, 14), (3, 0), (4, 0). On the ice, its blood coming up is 16.4, **30.0** and 14.7 °C at rows 7, 8 and 9, where row 8 should be between the other two. Drawn by mouse, it gave the same spike on the thermometer and in the graph's figures. It happens at row 12 too, and these are the figures that a student writes up.
+
+### For the owner to decide
+
+1. **If the network drops before the first recording, an entry says "Testing" with no reason given.** Open the page, stop the server, and press "Record this leg". The duck runs on, but 90 seconds later the entry has no results. It finishes when the server answers again. Should the page say that it's waiting for the network?
+2. **A cut that's mended with the bypass tool gets advice that misleads.** In "Side by side" on the ice, erase (0, 7) to (0, 9), and draw a bypass from (0, 6) to (0, 10). The loop is unbroken, but the advice is "No blood is flowing. Drag from a red artery…". Drawing over that part with Vessel leaves it a bypass, and lays a new vessel beside it. Should the advice say that a shut bypass is in the way?
+3. **A straight mend comes out crooked if it overlaps the cut ends.** Make the same cut, and drag a vessel straight down from (0, 5) to (0, 11). The pen swerves into column 1 round each end, leaves two gray stubs, and takes the vein away from the artery there. Should a stroke that runs along a vessel follow it?
+4. **On a phone, a swipe on the close-up never scrolls.** At 390 × 844 the close-up fills half the screen, and the notebook is below it. A swipe up the scenery does nothing. One that starts on the foot drew 30 pieces and cleared the marks, which takes an Undo to mend. Should a swipe that starts off the leg scroll? That would clash with question 6 above.
+5. **In high contrast (forced colors), the color scale is blank,** and the key's three kinds of spark are all black, though the picture keeps its colors. Should those two keep theirs too?

@@ -8,6 +8,7 @@ import ./browsing {
 }
 import ./rules/designs { Design }
 import ./rules/leg
+import ./rules/samples
 import ./rules/vessels { Vessels }
 
 with test_tabs
@@ -162,6 +163,29 @@ test "results that can't be read are worked out again" {
   tab.store_file("notebook-results/a", `{"outcomes":[]}`.bytes)
   tab.reload()
   expect results_of(tab, "Mine") == side_by_side
+}
+
+// Results as the page kept them when blood was counted each time that it crossed a row.
+fn store_with_old_graph(tab: BrowserTab, id: Str) {
+  spiked = List.filled(15, "30.0").join(",")
+  outcome =
+    `{"finding":"panting","leg_loss":9.99,"body":42.0,"coldest_toe":-0.1,"down":[#],"up":[#]}`
+  outcomes = List.filled(5, outcome.replace("#", spiked)).join(",")
+  tab.store_file("notebook-results/{id}", "\{\"outcomes\":[{outcomes}]}".bytes)
+}
+
+test "an entry with an old graph keeps its name and its place, and is tested again" {
+  set_time_limit(720s)
+  tab = open_tab("/")
+  store_tested(tab, 1)
+  tab.store_file("notebook/a", entry_text("Pip", samples.level_artery(), 0).bytes)
+  store_with_old_graph(tab, "a")
+  tab.reload()
+  tab.click("Compare Pip")
+  rows = css(".comparison tbody tr")
+  expect becomes_true(30s, () => tab.texts(rows).get(7) == "8 38.2 15.6")
+  expect tab.texts(rows)[6].ends_with(" 16.4") and tab.texts(rows)[8].ends_with(" 14.7")
+  expect names(tab) == ["Pip", "Leg 3"]
 }
 
 // ## Two tabs

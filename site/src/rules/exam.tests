@@ -26,6 +26,16 @@ test "vessels far apart only suit the bath, and their blood comes home cold" {
   expect (found[0].down[11], found[0].up[11]) is (some(down), some(up)) and down - up > 20.0
 }
 
+test "a vessel that runs level puts no spike in the graph" {
+  set_time_limit(120s)
+  vein = outcome(samples.level_vein(), :ice)
+  expect vein.finding == :shivering and vein.leg_loss == 4.95
+  expect vein.down[6..9] == [33.4, 32.5, 31.7]
+
+  artery = outcome(samples.level_artery(), :ice)
+  expect artery.up[6..9] == [16.4, 15.6, 14.7] and artery.down[7] == 38.2
+}
+
 test "the worst trouble is named, and there's no reading where no blood passes" {
   set_time_limit(120s)
   for found in everywhere(Vessels {}) {

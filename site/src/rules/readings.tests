@@ -1,5 +1,6 @@
 import ./designs { Design }
 import ./place { Place }
+import ./samples
 import ./vessels { Vessels }
 
 fn settled(design: Design) -> Readings {
@@ -31,6 +32,15 @@ test "a gauge gives more weight to the vessel that carries more" {
   ) else panic("that's two")
   expect short > long + 5.0
   expect ((Gauge.at(bird, 4).up else 0.0) - (3.0 * short + long) / 4.0).abs() < 0.01
+}
+
+test "a vein that runs level with a gauge doesn't count as blood going down" {
+  set_time_limit(120s)
+  var bird = Bird(samples.level_vein(), :ice)
+  bird.run_for(120)
+  gauges = Readings.of(bird).gauges
+  expect gauges.map(gauge => gauge.down?.to_fixed(0)) == ["36", "32", "30"]
+  expect gauges.map(gauge => gauge.up?.to_fixed(0)) == ["16", "12", "10"]
 }
 
 test "the body and each toe have a thermometer of their own" {

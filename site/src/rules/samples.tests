@@ -27,3 +27,27 @@ pub fn runner_up() -> Vessels {
 pub fn short_loop() -> Vessels {
   with_line(Vessels {}, :vessel, [(-2, 0), (-1, 0), (-1, 8), (0, 8), (0, 0)])
 }
+
+// One vessel, which goes round the toes as "Side by side" and "Far apart" do.
+fn round_the_foot(down: List<(Int, Int)>, up: List<(Int, Int)>) -> Vessels {
+  foot: List<(Int, Int)> = [
+    (0, 19), (7, 24), (7, 20), (13, 22), (15, 21), (11, 18), (14, 18), (17, 17), (17, 16), (6, 16),
+  ]
+
+  with_line(Vessels {}, :vessel, down + foot + up)
+}
+
+// Each of these has a vessel that runs level across the leg, and so zigzags between rows 7 and 8.
+pub fn level_vein() -> Vessels {
+  round_the_foot(
+    [(-2, 0), (-3, 0), (-3, 17)],
+    [(3, 14), (3, 7), (2, 8), (1, 7), (0, 8), (-1, 7), (-1, 1), (0, 1), (0, 0)],
+  )
+}
+
+pub fn level_artery() -> Vessels {
+  round_the_foot(
+    [(-2, 0), (-3, 0), (-3, 7), (-2, 8), (-1, 7), (0, 8), (1, 7), (1, 13), (-1, 17)],
+    [(3, 14), (3, 0), (4, 0)],
+  )
+}

@@ -85,7 +85,7 @@ test "blood flows in any tangle that has a way back" (seed: u16, density: u8, op
 
 // A way from the right artery to the right vein that wanders all over the leg. It's found by
 // walking at random, and backing out of each dead end.
-fn wandering(seed: u16) -> List<Cell> {
+pub fn wandering(seed: u16) -> List<Cell> {
   [artery, first] = grid.line_through([(2, 0), (2, 1)]) else panic("that's two cells")
   [last, vein] = grid.line_through([(4, 1), (4, 0)]) else panic("that's two cells")
   var path: List<Cell> = [first], seen = Set.of([first]), rng = random.new(seed)

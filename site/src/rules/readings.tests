@@ -1,3 +1,4 @@
+import ./circulation { tangle, wandering }
 import ./designs { Design }
 import ./place { Place }
 import ./samples
@@ -83,3 +84,55 @@ test "the books are in joules" {
 }
 
 expect figure(-1.26, 1) == "−1.3" and figure(-0.04, 1) == "0.0" and figure(40.6, 0) == "41"
+
+// ## Against a plain model
+
+// Blood that's going down has never been as low before, and blood that's coming up never will be
+// again. So each way has all the blood that gets to the row, and none of it twice.
+fn expect_each_drop_once(bird: Bird) {
+  for y in 1..=15 {
+    var down = List<(Cell, Int)>(), up = List<(Cell, Int)>(), arriving = 0
+    for circuit in bird.blood.circuits {
+      rows = circuit.path.map(grid.row_of)
+      if rows.has(y) { arriving += circuit.flow }
+      for k in 1..rows.size {
+        leaving = (circuit.path[k - 1], Int(circuit.flow))
+        if rows[k] == y and rows[..k].all(row => row < y) { down.push(leaving) }
+        if rows[k - 1] == y and rows[k..].all(row => row < y) { up.push(leaving) }
+      }
+    }
+
+    gauge = Gauge.at(bird, y)
+    for (reading, streams) in [(gauge.down, down), (gauge.up, up)] {
+      expect streams.sum(stream => stream.1) == arriving and (reading is none) == (arriving == 0)
+      carried = streams.sum(((cell, flow)) => celsius(bird.heat.cells[cell]) * F64(flow))
+      expect ((reading else continue) - carried / F64(arriving)).abs() < 0.001
+    }
+  }
+}
+
+test "blood counts once each way at every height, however it wanders or branches" (
+  seed: u16,
+  density: u8,
+) {
+  set_time_limit(120s)
+  var drawn = tangle(seed, density / 2)
+  drawn.draw(wandering(seed), :vessel)
+  var bird = Bird(drawn, :ice)
+  bird.run_for(1)
+  expect_each_drop_once(bird)
+}
+
+// So their readings are the same whichever crossing is counted.
+test "a ready-made layout's blood crosses each height just once each way" {
+  blood = Circulation(Design.all[each(0..5)].vessels(), each(0, 8))
+  for circuit in blood.circuits {
+    rows = circuit.path.map(grid.row_of)
+    for y in 1..=15 {
+      expect List
+          .filled_by(rows.size - 1, k => rows[k] + rows[k + 1])
+          .count(sum => sum == 2 * y - 1)
+        == 2
+    }
+  }
+}

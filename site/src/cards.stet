@@ -78,7 +78,7 @@ view Card(listed: Listed) {
       <h3>{@name}</h3>
       if notebook.best_id == listed.id { <span class="best">"Best"</span> }
       <span class="testing" role="status">
-        if listed.results is none { "Testing" }
+        if listed.needs_test() { "Testing" }
       </span>
     </div>
     <div class="compare">

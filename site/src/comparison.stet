@@ -30,7 +30,7 @@ pub view Comparison() {
       <p class="hint">"Tick one or two entries to see them here."</p>
     }
     for listed in @compared {
-      if listed.results is none {
+      if listed.needs_test() {
         <p class="hint">"“{listed.entry.name}” is still being tested."</p>
       }
     }

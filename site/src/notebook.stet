@@ -77,7 +77,7 @@ pub fn delete(id: Str) {
 
 // ## Testing
 
-live next_to_test = @all.first_where(listed => listed.results is none)
+live next_to_test = @all.first_where(listed => listed.needs_test())
 
 // Every tab tests what's unfinished, since any other may close. They all get the same results.
 task test_entries {
@@ -86,7 +86,7 @@ task test_entries {
 
   next = copy (@next_to_test else return)
   outcomes = await all_of(Place.all, place => await test_in(next.entry.vessels, place))
-  @tested.set(next.id, Results { outcomes })
+  @tested.set(next.id, Results { outcomes, edition: results.graph_edition })
 }
 
 // The work is done on another core. A worker's script can fail to load, as when the network is

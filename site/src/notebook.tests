@@ -24,13 +24,18 @@ fn entry_text(name: Str, drawn: Vessels, position: Int) -> Text {
   json.fill(`{"name": ?, "vessels": ?, "position": ?}`, name, drawn, position)
 }
 
-// An entry with made-up results, which the page then has no need to test.
-fn store_tested(tab: BrowserTab, k: Int) {
-  gaps = List.filled(15, "null").join(",")
+// Made-up results. The first edition's don't say which they are.
+fn store_results(tab: BrowserTab, id: Str, edition: Str = "") {
+  readings = List.filled(15, "30.0").join(",")
   outcome =
     `{"finding":"panting","leg_loss":9.99,"body":42.0,"coldest_toe":-0.1,"down":[#],"up":[#]}`
-  outcomes = List.filled(5, outcome.replace("#", gaps)).join(",")
-  tab.store_file("notebook-results/{k}", "\{\"outcomes\":[{outcomes}]}".bytes)
+  outcomes = List.filled(5, outcome.replace("#", readings)).join(",")
+  tab.store_file("notebook-results/{id}", "\{\"outcomes\":[{outcomes}]{edition}}".bytes)
+}
+
+// An entry that the page has no need to test.
+fn store_tested(tab: BrowserTab, k: Int) {
+  store_results(tab, "{k}", edition: `,"edition":2`)
   tab.store_file("notebook/{k}", entry_text("Leg {k + 2}", one_piece(k), k).bytes)
 }
 
@@ -165,27 +170,26 @@ test "results that can't be read are worked out again" {
   expect results_of(tab, "Mine") == side_by_side
 }
 
-// Results as the page kept them when blood was counted each time that it crossed a row.
-fn store_with_old_graph(tab: BrowserTab, id: Str) {
-  spiked = List.filled(15, "30.0").join(",")
-  outcome =
-    `{"finding":"panting","leg_loss":9.99,"body":42.0,"coldest_toe":-0.1,"down":[#],"up":[#]}`
-  outcomes = List.filled(5, outcome.replace("#", spiked)).join(",")
-  tab.store_file("notebook-results/{id}", "\{\"outcomes\":[{outcomes}]}".bytes)
-}
-
 test "an entry with an old graph keeps its name and its place, and is tested again" {
   set_time_limit(720s)
   tab = open_tab("/")
   store_tested(tab, 1)
   tab.store_file("notebook/a", entry_text("Pip", samples.level_artery(), 0).bytes)
-  store_with_old_graph(tab, "a")
+  store_results(tab, "a")
   tab.reload()
   tab.click("Compare Pip")
+
+  // Until then it has its table, and no graph.
   rows = css(".comparison tbody tr")
+  expect tab.texts(css(".entry .testing")).has("Testing") and tab.count(rows) == 0
+  expect tab.count(css(".entry table")) == 2 and tab.is_visible("“Pip” is still being tested.")
+
   expect becomes_true(30s, () => tab.texts(rows).get(7) == "8 38.2 15.6")
   expect tab.texts(rows)[6].ends_with(" 16.4") and tab.texts(rows)[8].ends_with(" 14.7")
   expect names(tab) == ["Pip", "Leg 3"]
+
+  tab.reload()
+  expect results_of(tab, "Pip").size == 5 and not tab.has_text(css(".notebook"), "Testing")
 }
 
 // ## Two tabs

@@ -20,6 +20,9 @@ Entry is Json
 // tested.
 pub data Listed { key id: Text, entry: Entry, results: Results? = none }
 
+// Results from an earlier edition still have the right verdicts and figures, but not the graph.
+pub fn Listed.needs_test(self) -> Bool { (@results?.edition else 0) < results.graph_edition }
+
 // Two tabs can take one position at the same moment, and the ids then give both the same order.
 pub fn list(kept: Map<Text, Entry>, tested: Map<Text, Results>) -> List<Listed> {
   // Every entry that fits the leg is listed as it's kept, with its own results, and nothing else

@@ -25,6 +25,7 @@ pub data Line { label: Text, direction: Direction, is_second: Bool, readings: Pr
 pub fn lines(compared: [Listed], place: Place) -> List<Line> {
   var found = List<Line>()
   for k, listed in compared {
+    if listed.needs_test() { continue }
     outcome = (listed.results else continue).at(place)
     for direction in Direction.all {
       found.push(Line {

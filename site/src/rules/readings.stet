@@ -4,7 +4,6 @@ import ./circulation { Circulation }
 import ./grid { Cell }
 import ./heat { Heat, Losses }
 import ./leg
-import ./pressure { Flows }
 import ./units { celsius, joule }
 
 // The heat's totals, in whole joules.
@@ -33,33 +32,31 @@ pub fn reaches(blood: Circulation, row: Int) -> Bool {
   blood.circuits.any(circuit => circuit.path.any(cell => grid.row_of(cell) == row))
 }
 
+// A vessel that runs level zigzags between two rows, so a circuit can pass a height many times. It
+// counts as going down where it first does, and as coming up where it last does.
 pub fn Gauge.at(bird: Bird, y: Int) -> Gauge {
+  require y > 0
   claim result.y == y
   claim if result.has_reading() { reaches(bird.blood, y) }
 
-  flows = bird.blood.flows()
-  Gauge {
-    y,
-    down: mean_passing(bird.heat, flows, y - 1, y),
-    up: mean_passing(bird.heat, flows, y, y - 1),
+  var down = List<Stream>(), up = List<Stream>()
+  for circuit in bird.blood.circuits {
+    first = circuit.path.find_where(cell => grid.row_of(cell) == y) else continue
+    last = circuit.path.last_where(cell => grid.row_of(cell) == y) else continue
+    down.push(Stream { leaving: circuit.path[first - 1], flow: circuit.flow })
+    up.push(Stream { leaving: last, flow: circuit.flow })
   }
+
+  Gauge { y, down: mean_of(down, bird.heat), up: mean_of(up, bird.heat) }
 }
 
-// The mean temperature of the blood that goes from one row to another.
-fn mean_passing(all: Heat, flows: Flows, from_row: Int, to_row: Int) -> F64? {
-  claim if result is not none {
-    any (from, to), _ in flows { grid.row_of(from) == from_row and grid.row_of(to) == to_row }
-  }
+// Blood has the temperature of the cell that it's leaving.
+data Stream { leaving: Cell, flow: Int }
 
-  var carried = 0, total = 0
-  for (from, to), flow in flows {
-    if grid.row_of(from) == from_row and grid.row_of(to) == to_row {
-      carried += all.cells[from] * flow
-      total += flow
-    }
-  }
-
-  if total > 0 { celsius(carried / total) } else { none }
+fn mean_of(streams: [Stream], all: Heat) -> F64? {
+  if streams.is_empty() { return none }
+  carried = streams.sum(stream => all.cells[stream.leaving] * stream.flow)
+  celsius(carried / streams.sum(stream => stream.flow))
 }
 
 pub data Toe { celsius: F64, has_blood: Bool }

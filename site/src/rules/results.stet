@@ -31,8 +31,11 @@ pub data Outcome {
   up: Profile,
 }
 
+// This goes up whenever the blood is read in a new way, so that browsers test their entries again.
+pub const graph_edition = 2
+
 // There's an outcome for each place, in the places' order.
-pub data Results { outcomes: List<Outcome> } where outcomes.size == 5
+pub data Results { outcomes: List<Outcome>, edition: Int = 1 } where outcomes.size == 5
 
 Results is Json
 

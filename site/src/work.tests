@@ -114,6 +114,35 @@ test "a tour that's stopped in another way leaves its own leg, which the next on
   expect kept_in(tab).leg.vessels == five_mark_leg()
 }
 
+test "a drawing outlasts a tour that's stopped by a place, and the mark that the tour's leg earns" {
+  set_time_limit(720s)
+  tab = open_page()
+  tab.store(:local, storage_key, text_of(five_mark_leg(), Place.all, :ice))
+  reload(tab)
+  tab.click("Tour")
+  wait(2s)
+  tab.click("Chilly water")
+  wait(30s)
+  expect place_in(tab) == "Chilly water" and marks(tab).has("Chilly water")
+  expect not marks(tab).has("Hot sand")
+
+  reload(tab)
+  expect place_in(tab) == "Ice" and marks(tab) == all_five
+  expect kept_in(tab).leg.vessels == five_mark_leg()
+}
+
+test "a drawing outlasts a tour that's stopped by a tool, until a layout changes the vessels" {
+  set_time_limit(720s)
+  tab = open_with(text_of(five_mark_leg(), Place.all, :ice))
+  for label in ["Tour", "Erase", "Side by side"] { tab.click(label) }
+  tab.reload()
+  expect marks(tab) == all_five and kept_in(tab).leg.vessels == five_mark_leg()
+
+  for label in ["Tour", "Erase", "Far apart"] { tab.click(label) }
+  tab.reload()
+  expect marks(tab).is_empty() and kept_in(tab).leg.vessels == Design.far_apart.vessels()
+}
+
 test "nothing is kept of a first visit's tour, which plays from its start after a reload" {
   set_time_limit(720s)
   tab = open_page()

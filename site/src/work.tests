@@ -327,3 +327,60 @@ test "whatever is done, the page has and keeps just the vessels, place and marks
     expect tab.is_enabled("Redo") == (model.at < model.legs.size - 1)
   }
 }
+
+// ## With the tour
+
+// `kept` has the student's own leg and place, as they last were. `before_tour` is set while the
+// tour plays, and has what its button brings back.
+data Touring {
+  shown: Model,
+  kept: (Plain, Place),
+  is_own: Bool = true,
+  before_tour: (Model, Bool)? = none,
+}
+
+// Time stands still, so the tour stays at its first chapter.
+fn Touring.press_tour(edit self, tab: BrowserTab) {
+  tab.click("Tour")
+  if @before_tour.take() is some(before) {
+    (@shown, @is_own) = before
+    return
+  }
+
+  @before_tour = (@shown, @is_own)
+  (@is_own, @shown.place) = (false, :ice)
+  @shown.change(drawn => drawn = Design.side_by_side.vessels())
+}
+
+fn Touring.do(edit self, deed: Deed, tab: BrowserTab, pick: Int) {
+  before = copy @shown.legs[@shown.at].drawn
+  @shown.do(deed, tab, pick)
+  @before_tour = none
+  if deed == :reload { @shown = Model { legs: [@kept.0], place: @kept.1 } }
+  if deed == :reload or @shown.legs[@shown.at].drawn != before { @is_own = true }
+  if @is_own { @kept = (@shown.legs[@shown.at], @shown.place) }
+}
+
+const deeds_on_tour: List<Deed> = [
+  :choose, :draw, :erase, :undo, :undo, :redo, :visit, :visit, :reload,
+]
+
+test "however tours start and stop, what's kept is the last leg that was the student's own" {
+  set_time_limit(720s)
+  var rng = random.new(each(1, 2, 3))
+  first = Plain { drawn: five_mark_leg(), earned: [:ice, :bath] }
+  var model = Touring { shown: Model { legs: [first], place: :sand }, kept: (first, :sand) }
+  tab = open_with(text_of(first.drawn, first.earned, :sand))
+  for _ in 0..60 {
+    if rng.below(5) < 2 {
+      model.press_tour(tab)
+    } else {
+      model.do(deeds_on_tour[rng.below(deeds_on_tour.size)], tab, rng.below(5))
+    }
+
+    (own, place) = model.kept
+    expect Work.read(text_of(own.drawn, own.earned, place)) == kept_in(tab)
+    expect place_in(tab) == model.shown.place.title
+    expect is_touring(tab) == (model.before_tour is not none)
+  }
+}

@@ -16,8 +16,6 @@ import ./pausing
 import ./picture/landscape
 import ./picture/lens
 import ./sketch
-import ./tour
-import ./work
 
 // Nothing can undo a deletion, so the student is always asked.
 claim before notebook.delete(_) { dialog.confirm returned true }
@@ -50,14 +48,6 @@ task play {
     lens.draw(near, lab.world, sketch.cursor, sketch.is_down)
     if landscape.Layout.measure() is some(layout) { landscape.draw(far, lab.world, layout) }
   }
-}
-
-// A tab only writes when its own work changes, so the one that changed last is kept.
-task keep_work {
-  run while not tour.is_playing
-  restart on lab.work_so_far
-
-  work.keep(lab.work_so_far)
 }
 
 view Page() {

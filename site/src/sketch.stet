@@ -1,6 +1,7 @@
 // The pen in the person's hand: which tool it is, where it is, and what it has done.
 import shading { Vec2 }
 import extra/undo
+import ./keeping
 import ./lab
 import ./rules/designs { Design }
 import ./rules/grid { Cell }
@@ -70,7 +71,7 @@ fn show_stroke() {
   @cursor = held.tip()
   drawn = held.vessels()
   if lab.vessels() == held.before and drawn != held.before { note_leaving() }
-  lab.set_vessels(drawn)
+  keeping.by_hand(() => lab.set_vessels(drawn))
 }
 
 // A stroke that wavers can come back to the leg that it began with, and then leave it again.
@@ -111,13 +112,14 @@ pub fn press_or_lift() {
 pub fn load(drawn: Vessels) {
   take_over()
   if drawn != lab.vessels() { @history.record(lab.marked_leg()) }
-  lab.set_vessels(drawn)
+  keeping.by_hand(() => lab.set_vessels(drawn))
 }
 
 // The tour would clear a leg's marks later on, even if it began with the same vessels.
 pub fn load_for_tour(design: Design) {
   take_over()
   before = lab.marked_leg()
+  keeping.set_tours_leg(true)
   lab.set_vessels(design.vessels())
   if is_worth_a_step(before) { @history.record(before) }
 }
@@ -129,21 +131,23 @@ pub fn go_forward() { travel((edit past, edit shown) => past.redo(edit shown)) }
 fn travel(step: fn(edit undo.History<MarkedLeg>, edit MarkedLeg) -> Bool) {
   take_over()
   var shown = lab.marked_leg()
-  if step(edit @history, edit shown) { lab.return_to(shown) }
+  if step(edit @history, edit shown) { keeping.by_hand(() => lab.return_to(shown)) }
 }
 
 // ## While the tour plays
 
-// All of a person's work, with the steps that they can undo and redo.
-pub type Desk { leg: MarkedLeg, place: Place, history: undo.History<MarkedLeg> }
+// All of a person's work, with the steps that they can undo and redo. Its leg may be one that an
+// earlier tour left.
+pub type Desk { leg: MarkedLeg, place: Place, history: undo.History<MarkedLeg>, is_tours_leg: Bool }
 
 pub fn put_away() -> Desk {
   take_over()
-  Desk { leg: lab.marked_leg(), place: lab.place, history: @history }
+  Desk { leg: lab.marked_leg(), place: lab.place, history: @history, is_tours_leg: keeping.is_tours_leg }
 }
 
 pub fn bring_back(desk: Desk) {
   lab.move_to(desk.place)
   lab.return_to(desk.leg)
   @history = desk.history
+  keeping.set_tours_leg(desk.is_tours_leg)
 }

@@ -105,13 +105,17 @@ test "a tour that's stopped in another way leaves its own leg, which the next on
   set_time_limit(720s)
   tab = open_with(text_of(five_mark_leg(), Place.all, :polar))
   for label in ["Tour", each("Erase", "Ice")] { tab.click(label) }
-  left = Work.read(text_of(Design.side_by_side.vessels(), [], :ice))
-  expect left == kept_in(tab)
+  own = Work.read(text_of(five_mark_leg(), Place.all, :polar))
+  expect own == kept_in(tab) and place_in(tab) == "Ice" and marks(tab).is_empty()
 
   for label in ["Tour", "Tour"] { tab.click(label) }
-  expect left == kept_in(tab)
+  expect own == kept_in(tab) and place_in(tab) == "Ice" and marks(tab).is_empty()
   tab.click("Undo")
-  expect kept_in(tab).leg.vessels == five_mark_leg()
+  expect Work.read(text_of(five_mark_leg(), Place.all, :ice)) == kept_in(tab)
+
+  // That's the tour's leg, though it's now the student who has put it there.
+  tab.click("Redo")
+  expect Work.read(text_of(Design.side_by_side.vessels(), [], :ice)) == kept_in(tab)
 }
 
 test "a drawing outlasts a tour that's stopped by a place, and the mark that the tour's leg earns" {

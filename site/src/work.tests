@@ -244,6 +244,37 @@ test "a tab that's left running doesn't write over another's work" {
   expect kept_in(running).leg.vessels == Design.far_apart.vessels()
 }
 
+test "a mark that a paused tab earns later doesn't replace the leg that another made meanwhile" {
+  set_time_limit(720s)
+  first = open_page()
+  for label in ["Pause", "Faster", "No vessels", "Side by side"] { first.click(label) }
+  second = open_tab("/")
+  for label in ["Two pairs", "Hot sand"] { second.click(label) }
+  first.click("Pause")
+  expect becomes_true(30s, () => marks(first) == ["Ice"])
+  second.reload()
+  expect place_in(second) == "Hot sand"
+  expect kept_in(second).leg.vessels == Design.two_pairs.vessels()
+
+  first.click("Chilly water")
+  expect becomes_true(30s, () => marks(first) == ["Ice", "Chilly water"])
+  reload(first)
+  expect place_in(first) == "Chilly water" and marks(first) == ["Ice", "Chilly water"]
+  expect kept_in(first).leg.vessels == Design.side_by_side.vessels()
+}
+
+test "a tab's tour doesn't replace the leg that another made while it played" {
+  set_time_limit(720s)
+  first = open_tab("/")
+  if each(false, true) {
+    for label in ["Two pairs", "Tour"] { first.click(label) }
+  }
+
+  open_tab("/").click("Far apart")
+  first.click(each("Tour", "Erase"))
+  expect not is_touring(first) and kept_in(first).leg.vessels == Design.far_apart.vessels()
+}
+
 test "a leg with every piece that fits is kept, and opens again" {
   set_time_limit(720s)
   full = Vessels { pieces: Map.of(leg.borders, border => (border, :vessel)) }

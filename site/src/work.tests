@@ -419,3 +419,82 @@ test "however tours start and stop, what's kept is the last leg that was the stu
     expect is_touring(tab) == (model.before_tour is not none)
   }
 }
+
+// ## With two tabs, as time passes
+
+// `last` is what the tab last kept, or opened with.
+data Seat { tab: BrowserTab, drawn: Vessels, place: Place, last: Work }
+
+fn Seat.open(tab: BrowserTab) -> Seat {
+  last = kept_in(tab)
+  Seat { tab, drawn: last.leg.vessels, place: last.place, last }
+}
+
+fn Seat.expect_kept(edit self) {
+  @last = kept_in(@tab)
+  expect @last.leg.vessels == @drawn and @last.place == @place
+  expect marks(@tab).all(title => @last.leg.marks.any(place => place.title == title))
+}
+
+// Marks come quickly to these legs in these places.
+fn Seat.change(edit self, pick: Int) {
+  if pick < 2 {
+    design = if @drawn == Design.two_pairs.vessels() { Design.side_by_side } else { :two_pairs }
+    @tab.click(design.title)
+    @drawn = design.vessels()
+  } else {
+    @place = if @place == :ice { :water } else { :ice }
+    @tab.click(@place.title)
+  }
+
+  @expect_kept()
+}
+
+test "time only changes what's kept if it's the work of the tab whose mark came or went" {
+  set_time_limit(1500s)
+  var rng = random.new(1)
+  running = open_page()
+  running.store(:local, storage_key, text_of(Design.two_pairs.vessels(), [], :ice))
+  reload(running)
+  running.click("Faster")
+  var first = Seat.open(running), second = Seat.open(open_tab("/"))
+  var marks_kept = 0, marks_not_kept = 0
+  for _ in 0..10 {
+    if rng.below(4) > 0 { first.change(rng.below(3)) }
+    for _ in 0..rng.below(3) {
+      if rng.below(3) > 0 {
+        second.change(rng.below(3))
+      } else {
+        second.tab.reload()
+        second = Seat.open(second.tab)
+      }
+    }
+
+    (held, had) = (kept_in(running), marks(running))
+    wait(3s)
+    news = if marks(running) == had { 0 } else { 1 }
+    if held == first.last {
+      first.expect_kept()
+      marks_kept += news
+    } else {
+      expect kept_in(running) == held
+      marks_not_kept += news
+    }
+  }
+
+  expect marks_kept > 0 and marks_not_kept > 0
+}
+
+// This leg could never have earned the sand's mark, so it soon loses it.
+test "a mark that goes by itself is only kept if the browser still has what the tab opened with" {
+  set_time_limit(720s)
+  tab = open_page()
+  tab.store(:local, storage_key, text_of(Design.side_by_side.vessels(), [:sand], :sand))
+  reload(tab)
+  tab.click("Faster")
+  newer = each(none, some(text_of(five_mark_leg(), [:ice], :polar)))
+  if newer is some(text) { tab.store(:local, storage_key, text) }
+  expect becomes_true(30s, () => headline(tab) == "The duck is panting.")
+  wait(3s)
+  expect Work.read(newer else text_of(Design.side_by_side.vessels(), [], :sand)) == kept_in(tab)
+}

@@ -8,17 +8,27 @@ pub var is_tours_leg = false
 
 pub fn set_tours_leg(is_so: Bool) { @is_tours_leg = is_so }
 
-// Makes a change that the student asked for. Once they change the vessels, the leg is theirs.
+// What this tab last kept, or else opened with.
+var last_kept = lab.resumed
+
+// Makes a change that the student asked for, and keeps it whatever another tab has kept. Once they
+// change the vessels, the leg is theirs.
 pub fn by_hand(change: fn()) {
-  before = lab.vessels()
+  before = copy lab.work_so_far
   change()
-  if lab.vessels() != before { @is_tours_leg = false }
+  if lab.vessels() != before.leg.vessels { @is_tours_leg = false }
+  if lab.work_so_far != before { keep() }
 }
 
-// A tab only writes when its own work changes, so the one that changed last is kept.
-task keep_work {
-  run while not tour.is_playing and not @is_tours_leg
+// Any other change, such as a mark that comes or goes, never replaces another tab's work.
+task keep_other_changes {
+  run while not tour.is_playing
   restart on lab.work_so_far
 
-  work.keep(lab.work_so_far)
+  if @last_kept != lab.work_so_far and work.load() == @last_kept { keep() }
+}
+
+fn keep() {
+  if @is_tours_leg { return }
+  if work.keep(lab.work_so_far) { @last_kept = lab.work_so_far }
 }

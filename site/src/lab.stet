@@ -5,8 +5,8 @@ import ./rules/vessels { Vessels }
 import ./work { Work }
 import ./world { MarkedLeg, World, steps_per_second }
 
-// What the browser had kept when the page opened. It's never read again, so no other tab can change
-// this one's leg.
+// What the browser had kept when the page opened. Nothing that's kept later is ever shown, so no
+// other tab can change this one's leg.
 pub var resumed = work.load()
 
 pub var world = if @resumed is some(kept) { World.resume(kept.leg, kept.place) } else { World() }

@@ -1,5 +1,6 @@
 // The controls and readings around the picture.
 import icons { Icon }
+import ./keeping
 import ./lab
 import ./rules/place { Place }
 import ./tour
@@ -51,7 +52,7 @@ pub view Advice() {
 
 fn visit(place: Place) {
   tour.stop()
-  lab.move_to(place)
+  keeping.by_hand(() => lab.move_to(place))
 }
 
 pub view Places() {

@@ -29,5 +29,5 @@ const storage_key = "warm-bird-cold-feet"
 
 pub fn load() -> Work? { Work.read(try Storage.get(:local, storage_key)) }
 
-// If the browser refuses, the page goes on without it.
-pub fn keep(done: Work) { _ = Storage.set(:local, storage_key, done.text()) }
+// Returns false if the browser refuses.
+pub fn keep(done: Work) -> Bool { Storage.set(:local, storage_key, done.text()) }

@@ -39,12 +39,13 @@ fn expect_five_marks_in_the_polar_night(tab: BrowserTab) {
   expect marks(tab)[..4] == all_five[..4]
   expect tab.texts(css(".books")) == ["Heat made 0 J = stored 0 J + lost 0 J"]
 
-  // The page has now written down the leg that it opened with.
-  expect kept_in(tab).leg.vessels == five_mark_leg()
-
   tab.click("Faster")
   wait(90s / 4)
   expect marks(tab) == all_five and headline(tab) == "One leg for all seasons!"
+
+  // A change of place makes the page write down the leg that it opened with.
+  for label in ["Ice", "Polar night"] { tab.click(label) }
+  expect kept_in(tab).leg.vessels == five_mark_leg()
 }
 
 test "a leg, its place and its marks outlast a reload, and so they do if the tour is playing" {

@@ -1,7 +1,7 @@
 // What the page does while the duck is paused, and afterward.
 import json
-import shading { vec2 }
-import test_tabs { BrowserTab, TestColor, css, open_tab, wait }
+import shading { Vec2, vec2 }
+import test_tabs { BrowserTab, TestColor, becomes_true, css, open_tab, wait }
 import ./browsing {
   close_up, color_in_landscape, color_in_lens, colors_in_vessel, drag_through, draw_line, headline,
   heat_made, is_gold, is_gray, is_red, is_touring, look, marks, open_page, names, place_in,
@@ -212,6 +212,83 @@ test "a path that's cut during a pause shows no blood, and Undo brings back the 
 
   tab.click("Undo")
   expect picture(tab) == drawn and figures(tab) == before and is_paused(tab)
+}
+
+const changed = "The vessels have changed. End the pause to see what they do."
+
+fn advice_in(tab: BrowserTab) -> Text { tab.texts(css(".advice"))[0] }
+
+// Each of these is in a vessel of "Side by side": below the heart, in the shank and in the foot.
+const along_the_loop = [vec2(-1.73, -1.5), vec2(-0.87, 3), vec2(0, 12), vec2(6.06, 21.5)]
+
+fn is_gray_at(tab: BrowserTab, at: Vec2) -> Bool { colors_in_vessel(tab, at).any(is_gray) }
+
+// `budget` has the body, the watts and the totals.
+fn expect_no_blood_in_changed_leg(tab: BrowserTab, budget: [Text]) {
+  look(tab)
+  expect tab.texts(css(".gauge .down")) == ["↓ none", "↓ none", "↓ none"]
+  expect tab.texts(css(".gauge .up")) == ["↑ none", "↑ none", "↑ none"]
+  expect tab.texts(css(".toe")) == ["No blood", "No blood", "No blood"]
+  expect is_gray_at(tab, along_the_loop[0]) and is_gray_at(tab, along_the_loop[3])
+  expect advice_in(tab) == changed and marks(tab).is_empty()
+  expect tab.texts(css(".label.body, .ledger")) == budget
+}
+
+test "a path that's new, or mended another way, has no blood until the pause ends" {
+  set_time_limit(720s)
+  tab = paused_after_a_minute_on_the_ice()
+  (before, budget) = (figures(tab), tab.texts(css(".label.body, .ledger")))
+  tab.click("Far apart")
+  expect_no_blood_in_changed_leg(tab, budget)
+
+  tab.click("Undo")
+  expect figures(tab) == before and marks(tab) == ["Ice"]
+  expect headline(tab) == "This leg works here."
+
+  tab.click("Erase")
+  draw_line(tab, [(0, 7), (0, 9)])
+  tab.click("Vessel")
+  draw_line(tab, [(0, 6), (1, 6), (1, 9), (0, 10)])
+  expect_no_blood_in_changed_leg(tab, budget)
+  expect along_the_loop.all(at => is_gray_at(tab, at))
+
+  tab.click("Pause")
+  wait(1s)
+  look(tab)
+  expect not along_the_loop.any(at => is_gray_at(tab, at))
+  expect not figures(tab).any(shown => shown.contains("none") or shown == "No blood")
+}
+
+test "a leg that's mended during a pause has its mark hidden, and not lost" {
+  set_time_limit(720s)
+  tab = fresh_duck(:side_by_side, :ice)
+  browsing.earn(tab, ["Ice"])
+  tab.click("Erase")
+  draw_line(tab, [(-1, 8), (0, 8)])
+  wait(500ms)
+  tab.click("Pause")
+  budget = tab.texts(css(".label.body, .ledger"))
+  tab.click("Undo")
+  expect_no_blood_in_changed_leg(tab, budget)
+
+  tab.click("Hot sand")
+  expect marks(tab) == ["Ice"] and advice_in(tab) == changed
+  for label in ["Ice", "Pause"] { tab.click(label) }
+  expect becomes_true(20s, () => marks(tab) == ["Ice"])
+}
+
+test "taking a shut bypass away during a pause leaves the blood and the figures alone" {
+  set_time_limit(720s)
+  tab = fresh_duck(:bypassed, :ice)
+  tab.click("Faster")
+  wait(15s)
+  tab.click("Pause")
+  before = figures(tab)
+  tab.click("Side by side")
+  look(tab)
+  expect figures(tab) == before and advice_in(tab) == changed
+  expect not along_the_loop.any(at => is_gray_at(tab, at))
+  expect is_gold(color_in_lens(tab, vec2(-0.43, 4.5)))
 }
 
 // ## The tour

@@ -1,4 +1,7 @@
+import random
+import ./rules/circulation { tangle }
 import ./rules/grid
+import ./rules/leg
 import ./rules/readings
 import ./rules/units { celsius }
 import ./rules/vessels { Kind }
@@ -498,5 +501,65 @@ test "a duck lives the same whether things are done to it in a pause or not" (de
     expect paused.bird == never_paused.bird and paused.time == never_paused.time
     expect paused.trials.passed() == never_paused.trials.passed()
     expect paused.trials.verdict() == never_paused.trials.verdict()
+  }
+}
+
+// The steps that had blood and are still open, less any that nothing leads to or on from, until
+// none of those is left. This doesn't use the circuits.
+fn on_whole_paths(had: Flows, drawn: Vessels) -> Flows {
+  var left = copy had
+  left.retain(((from, to), _) => drawn.is_open(from, to, 0))
+  loop {
+    steps = left.keys()
+    (starts, ends) = (Set.of(steps.map(step => step.0)), Set.of(steps.map(step => step.1)))
+    left.retain(((from, to), _) => {
+      (leg.is_artery(from) or ends.has(from)) and (leg.is_vein(to) or starts.has(to))
+    })
+
+    if left.size == steps.size { return left }
+  }
+}
+
+// A thermometer reads somewhere among the streams that pass it, and nothing if there are none.
+fn expect_among(reading: F64?, world: World, shown: Flows, rows: (Int, Int)) {
+  passing = shown.keys().filter(((from, to)) => (grid.row_of(from), grid.row_of(to)) == rows)
+  streams = passing.map(step => celsius(world.bird.heat.cells[step.0]))
+  expect (reading is none) == streams.is_empty()
+  read = reading else return
+  expect streams.any(stream => stream <= read) and streams.any(stream => stream >= read)
+}
+
+test "whatever is drawn or erased in a pause, blood shows on just the whole paths that had it" (
+  seed: u16,
+  density: u8,
+  design: Design,
+) {
+  set_time_limit(600s)
+  var rng = random.new(seed), drawn = tangle(seed, density / 2)
+  for line in design.lines() { drawn.draw(line.cells, :vessel) }
+  var world = World.resume(MarkedLeg { vessels: drawn, marks: [] }, :ice)
+  for _ in 0..10 { world.step() }
+  had = world.flows()
+  world.set_paused(true)
+
+  for _ in 0..6 {
+    if not had.is_empty() { drawn.erase(had.keys()[rng.below(had.size)].0) }
+    for border, kind in tangle(u16(rng.below(60_000)), 20).pieces {
+      drawn.draw([border.first, border.second], kind)
+    }
+
+    world.set_vessels(drawn)
+    expected = on_whole_paths(had, drawn)
+    expect world.flows() == expected
+
+    wet = Set.of(expected.keys().flat_map(((from, to)) => [from, to]))
+    (by_cell, figures) = (world.flow_by_cell(), world.figures())
+    expect grid.cells.all(cell => (by_cell[cell] > 0) == wet.has(cell))
+    expect figures.toes.map(toe => toe.has_blood)
+      == leg.toes.map(tip => leg.cells.any(at => wet.has(at) and grid.steps_between(at, tip) <= 3))
+    for gauge in figures.gauges {
+      expect_among(gauge.down, world, expected, (gauge.y - 1, gauge.y))
+      expect_among(gauge.up, world, expected, (gauge.y, gauge.y - 1))
+    }
   }
 }

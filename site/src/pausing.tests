@@ -181,10 +181,11 @@ test "a bypass that's drawn during a pause shows shut, and Faster waits for the 
 test "a layout that's chosen during a pause gets its blood when the pause ends" {
   set_time_limit(720s)
   tab = paused_after_a_minute_on_the_ice()
-  before = figures(tab)
+  budget = tab.texts(css(".label.body, .ledger"))
   tab.click("Far apart")
   look(tab)
-  expect is_gray(color_in_lens(tab, vec2(-2.6, 5))) and figures(tab) == before
+  expect is_gray(color_in_lens(tab, vec2(-2.6, 5)))
+  expect tab.texts(css(".label.body, .ledger")) == budget
   expect is_paused(tab) and not is_gold(color_in_lens(tab, vec2(-0.43, 4.5)))
 
   tab.click("Pause")

@@ -142,7 +142,12 @@ pub type Desk { leg: MarkedLeg, place: Place, history: undo.History<MarkedLeg>, 
 
 pub fn put_away() -> Desk {
   take_over()
-  Desk { leg: lab.marked_leg(), place: lab.place, history: @history, is_tours_leg: keeping.is_tours_leg }
+  Desk {
+    leg: lab.marked_leg(),
+    place: lab.place,
+    history: @history,
+    is_tours_leg: keeping.is_tours_leg,
+  }
 }
 
 pub fn bring_back(desk: Desk) {

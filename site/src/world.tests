@@ -67,11 +67,11 @@ fn crossing_at(row: Int) -> Vessels {
 fn is_well(bird: Bird) -> Bool {
   bird.reflexes.shivering == 0
     and bird.reflexes.panting == 0
-    and readings.toes(bird).all(toe => toe.has_blood and toe.celsius >= 0.0)
+    and readings.toes(bird.heat, bird.blood).all(toe => toe.has_blood and toe.celsius >= 0.0)
 }
 
 fn coldest_toe(bird: Bird) -> F64 {
-  readings.toes(bird).map(toe => toe.celsius).min() else panic("a duck has toes")
+  readings.toes(bird.heat, bird.blood).map(toe => toe.celsius).min() else panic("a duck has toes")
 }
 
 // What was seen in one place, in seconds of the bird's time since it arrived.

@@ -29,6 +29,11 @@ spec fn is_complete(path: [Cell], drawn: Vessels, opening: Opening) -> Bool {
   leads_from_heart(path, drawn, opening) and leg.is_vein(path[path.size - 1])
 }
 
+// Blood flows along each step of the path, and the same way.
+pub spec fn keeps_to(path: [Cell], flows: Flows) -> Bool {
+  every k in 1..path.size { flows.has((path[k - 1], path[k])) }
+}
+
 // Circuits can share vessels, and their flows add up there.
 pub type Circulation {
   pub readonly vessels: Vessels,
@@ -45,7 +50,7 @@ pub fn Circulation.new(drawn: Vessels, opening: Opening) -> Circulation {
   var left = pressure.flows(drawn, opening), circuits = List<Circuit>()
   for artery in leg.arteries {
     loop {
-      path = follow_most_flow(drawn, opening, left, artery)
+      path = follow_most_flow(drawn, opening, left, [artery])
       flow = take_flow(edit left, path) else break
       if leg.is_vein(path[path.size - 1]) { circuits.push(Circuit { path, flow }) }
     }
@@ -54,12 +59,12 @@ pub fn Circulation.new(drawn: Vessels, opening: Opening) -> Circulation {
   Circulation { vessels: drawn, opening, circuits }
 }
 
-// Goes downstream from an artery until it comes to a vein or can go no farther.
-fn follow_most_flow(drawn: Vessels, opening: Opening, left: Flows, artery: Cell) -> List<Cell> {
-  require leg.is_artery(artery)
-  claim leads_from_heart(result, drawn, opening)
+// Carries a path on downstream, until it comes to a vein or can go no farther.
+fn follow_most_flow(drawn: Vessels, opening: Opening, left: Flows, start: [Cell]) -> List<Cell> {
+  proved require leads_from_heart(start, drawn, opening) and keeps_to(start, left)
+  claim leads_from_heart(result, drawn, opening) and keeps_to(result, left)
 
-  var path: List<Cell> = [artery]
+  var path: List<Cell> = start
   loop {
     at = path[path.size - 1]
     ways = grid.neighbors(at).filter(next => {
@@ -71,11 +76,16 @@ fn follow_most_flow(drawn: Vessels, opening: Opening, left: Flows, artery: Cell)
   }
 }
 
-// Takes out of `left` as much as can flow along the whole path.
+// As much as can flow along the whole path.
+fn least_flow(flows: Flows, path: [Cell]) -> Flow? {
+  Flow.of(min(try List.filled_by(path.size - 1, k => flows[(path[k], path[k + 1])]).min(), whole))
+}
+
+// Takes that much out of `left`.
 fn take_flow(edit left: Flows, path: [Cell]) -> Flow? {
-  steps = List.filled_by(path.size - 1, k => (path[k], path[k + 1]))
-  flow = try Flow.of(min(try steps.map(step => left[step]).min(), whole))
-  for step in steps {
+  flow = try least_flow(left, path)
+  for k in 1..path.size {
+    step = (path[k - 1], path[k])
     left[step] -= flow
     if left[step] == 0 { _ = left.swap_remove(step) }
   }
@@ -83,17 +93,75 @@ fn take_flow(edit left: Flows, path: [Cell]) -> Flow? {
   flow
 }
 
-// Adds the earlier circuits that are still complete in these vessels. New vessels can draw all the
-// blood away from such a path, though they haven't cut it.
-pub fn Circulation.with_uncut(self, earlier: Circulation) -> Circulation {
-  claim identical(result.vessels, @vessels) and result.opening == @opening
-  claim every circuit in @circuits { result.circuits.has(circuit) }
-  claim every circuit in earlier.circuits {
-    if is_complete(circuit.path, @vessels, @opening) { result.circuits.has(circuit) }
+// What's left of this blood in the vessels that there are `now`. That's each whole path along which
+// it was flowing, and which is still unbroken.
+pub fn Circulation.left_in(self, now: Circulation) -> Circulation {
+  claim identical(result.vessels, now.vessels) and result.opening == now.opening
+  claim every circuit in result.circuits { keeps_to(circuit.path, @flows()) }
+  claim every circuit in @circuits {
+    if is_complete(circuit.path, now.vessels, now.opening) { result.circuits.has(circuit) }
   }
 
-  uncut = earlier.circuits.filter(circuit => @is_open_along(circuit.path))
-  Circulation { vessels: @vessels, opening: @opening, circuits: @circuits + uncut }
+  claim if now.cuts_none_of(self) { result.circuits == @circuits }
+
+  uncut = @circuits.filter(circuit => now.is_open_along(circuit.path))
+  var left = Circulation { ..now, circuits: uncut }
+  if uncut.size == @circuits.size { return left }
+
+  // Where streams meet and part again, a whole path can begin as one circuit and end as another.
+  unbroken = now.unbroken_part_of(@flows())
+  var covered = Set.of(left.flows().keys())
+  for (from, to), _ in unbroken {
+    if covered.has((from, to)) { continue }
+    circuit = now.circuit_through(unbroken, from, to) else panic("blood never flows in a ring")
+    for k in 1..circuit.path.size { _ = covered.add((circuit.path[k - 1], circuit.path[k])) }
+    left.circuits.push(circuit)
+  }
+
+  left
+}
+
+// The steps that are open, and that open steps lead to from an artery, and on from to a vein.
+fn Circulation.unbroken_part_of(self, take flows: Flows) -> Flows {
+  claim every step, _ in result { (old flows).has(step) }
+
+  flows.retain(((from, to), _) => @vessels.is_open(from, to, @opening))
+  supplied = spread_from(leg.arteries, (at, next) => flows.has((at, next)))
+  drained = spread_from(leg.veins, (at, next) => flows.has((next, at)))
+  flows.retain(((from, to), _) => supplied.has(from) and drained.has(to))
+  flows
+}
+
+fn spread_from(ends: [Cell], can_step: fn(Cell, Cell) -> Bool) -> Set<Cell> {
+  var reached = Set<Cell>(), waiting: List<Cell> = ends
+  loop {
+    at = waiting.pop() else return reached
+    if reached.add(at) {
+      waiting.extend(grid.neighbors(at).filter(next => can_step(at, next)))
+    }
+  }
+}
+
+// Follows the most flow up from one step to an artery, and down from it to a vein.
+fn Circulation.circuit_through(self, flows: Flows, from: Cell, to: Cell) -> Circuit? {
+  claim if result is some(found) {
+    is_complete(found.path, @vessels, @opening) and keeps_to(found.path, flows)
+  }
+
+  if not (flows.has((from, to)) and @vessels.is_open(from, to, @opening)) { return none }
+  var start: List<Cell> = [from, to]
+  while not leg.is_artery(start[0]) {
+    at = start[0]
+    ways = grid.neighbors(at).filter(before => {
+      flows.has((before, at)) and @vessels.is_open(before, at, @opening) and not start.has(before)
+    })
+
+    start.insert(0, try ways.max_by(before => flows[(before, at)]))
+  }
+
+  path = follow_most_flow(@vessels, @opening, flows, start)
+  if not leg.is_vein(path[path.size - 1]) { return none }
+  Circuit { flow: try least_flow(flows, path), path }
 }
 
 fn Circulation.is_open_along(self, path: [Cell]) -> Bool {

@@ -63,7 +63,8 @@ fn Exam.outcome(self) -> Outcome {
   claim is_nearest(result.body.units, 10 * birds.sum(body_of), birds.size * degree)
   claim is_nearest(result.coldest_toe.units, 10 * @stretch.coldest_toe, degree)
 
-  gauges = List.filled_by(last_row, k => Gauge.at(@forecast.twin, k + 1))
+  twin = @forecast.twin
+  gauges = List.filled_by(last_row, k => Gauge.at(twin.heat, twin.blood.circuits, k + 1))
   Outcome {
     finding: finding(@stretch.worst, @forecast.verdict == :too_close),
     leg_loss: Watts.units(nearest(100 * @stretch.leg_loss, @stretch.ticks * watt)),

@@ -1,6 +1,6 @@
 // The figures that the page shows.
 import ./bird { Bird, Making }
-import ./circulation { Circulation }
+import ./circulation { Circuit, Circulation }
 import ./grid { Cell }
 import ./heat { Heat, Losses }
 import ./leg
@@ -25,29 +25,31 @@ pub data Gauge { key y: Int, down: F64?, up: F64? }
 
 const gauge_heights = [4, 8, 12]
 
-pub spec fn Gauge.has_reading(self) -> Bool { @down is not none or @up is not none }
+// It has both readings where blood gets to its row, and neither anywhere else.
+pub spec fn Gauge.reads_just(self, circuits: [Circuit]) -> Bool {
+  (@down is not none) == reaches(circuits, @y) and (@up is not none) == reaches(circuits, @y)
+}
 
 // The heart is above the leg, so blood that gets to a row has come down to it, and goes back up.
-pub fn reaches(blood: Circulation, row: Int) -> Bool {
-  blood.circuits.any(circuit => circuit.path.any(cell => grid.row_of(cell) == row))
+pub spec fn reaches(circuits: [Circuit], row: Int) -> Bool {
+  circuits.any(circuit => circuit.path.any(cell => grid.row_of(cell) == row))
 }
 
 // A vessel that runs level zigzags between two rows, so a circuit can pass a height many times. It
 // counts as going down where it first does, and as coming up where it last does.
-pub fn Gauge.at(bird: Bird, y: Int) -> Gauge {
+pub fn Gauge.at(all: Heat, circuits: [Circuit], y: Int) -> Gauge {
   require y > 0
-  claim result.y == y
-  claim if result.has_reading() { reaches(bird.blood, y) }
+  claim result.y == y and result.reads_just(circuits)
 
   var down = List<Stream>(), up = List<Stream>()
-  for circuit in bird.blood.circuits {
+  for circuit in circuits {
     first = circuit.path.find_where(cell => grid.row_of(cell) == y) else continue
     last = circuit.path.last_where(cell => grid.row_of(cell) == y) else continue
     down.push(Stream { leaving: circuit.path[first - 1], flow: circuit.flow })
     up.push(Stream { leaving: last, flow: circuit.flow })
   }
 
-  Gauge { y, down: mean_of(down, bird.heat), up: mean_of(up, bird.heat) }
+  Gauge { y, down: mean_of(down, all), up: mean_of(up, all) }
 }
 
 // Blood has the temperature of the cell that it's leaving.
@@ -73,11 +75,8 @@ pub fn is_fed(tip: Cell, blood: Circulation) -> Bool {
   leg.cells.any(cell => flows[cell] > 0 and grid.steps_between(cell, tip) <= feeding_reach)
 }
 
-pub fn toes(bird: Bird) -> List<Toe> {
-  leg.toes.map(tip => Toe {
-    celsius: celsius(bird.heat.cells[tip]),
-    has_blood: is_fed(tip, bird.blood),
-  })
+pub fn toes(all: Heat, blood: Circulation) -> List<Toe> {
+  leg.toes.map(tip => Toe { celsius: celsius(all.cells[tip]), has_blood: is_fed(tip, blood) })
 }
 
 // `making` and `losing` are heat in each tick.
@@ -90,18 +89,19 @@ pub data Readings {
   losing: Losses,
 }
 
-pub fn Readings.of(bird: Bird) -> Readings {
+pub fn Readings.of(bird: Bird) -> Readings { Readings.with_blood(bird, bird.blood) }
+
+// The toes and the gauges go by this blood, in place of the bird's own.
+pub fn Readings.with_blood(bird: Bird, blood: Circulation) -> Readings {
   claim result.books == Books.of(bird.heat)
   claim result.making == bird.making and result.losing == bird.losing
-  claim result.toes.map(toe => toe.has_blood) == leg.toes.map(tip => is_fed(tip, bird.blood))
-  claim every gauge in result.gauges {
-    if gauge.has_reading() { reaches(bird.blood, gauge.y) }
-  }
+  claim result.toes.map(toe => toe.has_blood) == leg.toes.map(tip => is_fed(tip, blood))
+  claim every gauge in result.gauges { gauge.reads_just(blood.circuits) }
 
   Readings {
     body: celsius(bird.heat.body_temperature()),
-    toes: toes(bird),
-    gauges: gauge_heights.map(y => Gauge.at(bird, y)),
+    toes: toes(bird.heat, blood),
+    gauges: gauge_heights.map(y => Gauge.at(bird.heat, blood.circuits, y)),
     books: Books.of(bird.heat),
     making: bird.making,
     losing: bird.losing,

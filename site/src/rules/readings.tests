@@ -32,7 +32,9 @@ test "a gauge gives more weight to the vessel that carries more" {
     across => celsius(bird.heat.cells[grid.cell_at(across, 4) else panic("off the grid")])
   ) else panic("that's two")
   expect short > long + 5.0
-  expect ((Gauge.at(bird, 4).up else 0.0) - (3.0 * short + long) / 4.0).abs() < 0.01
+  expect (
+    (Gauge.at(bird.heat, bird.blood.circuits, 4).up else 0.0) - (3.0 * short + long) / 4.0
+  ).abs() < 0.01
 }
 
 test "a vein that runs level with a gauge doesn't count as blood going down" {
@@ -57,7 +59,7 @@ test "a loop that goes to only some toes feeds only those" {
   (line, fed) = each((0, [false, true, true]), (1, [true, false, false]))
   var drawn = Vessels {}
   drawn.draw(Design.two_pairs.lines()[line].cells, :vessel)
-  expect toes(Bird(drawn, :ice)).map(toe => toe.has_blood) == fed
+  expect Readings.of(Bird(drawn, :ice)).toes.map(toe => toe.has_blood) == fed
 }
 
 test "far apart, the blood comes back cold" {
@@ -73,7 +75,8 @@ test "with no vessels, there's no blood to measure, and none in the toes" {
 
 test "every other design feeds all three toes" {
   design = each(Design.far_apart, Design.side_by_side, Design.bypassed, Design.two_pairs)
-  expect toes(Bird(design.vessels(), :ice)).map(toe => toe.has_blood) == [true, true, true]
+  expect Readings.of(Bird(design.vessels(), :ice)).toes.map(toe => toe.has_blood)
+    == [true, true, true]
 }
 
 test "the books are in joules" {
@@ -102,7 +105,7 @@ fn expect_each_drop_once(bird: Bird) {
       }
     }
 
-    gauge = Gauge.at(bird, y)
+    gauge = Gauge.at(bird.heat, bird.blood.circuits, y)
     for (reading, streams) in [(gauge.down, down), (gauge.up, up)] {
       expect streams.sum(stream => stream.1) == arriving and (reading is none) == (arriving == 0)
       carried = streams.sum(((cell, flow)) => celsius(bird.heat.cells[cell]) * F64(flow))

@@ -1,6 +1,7 @@
 import ./circulation { tangle }
 import ./designs { Design }
 import ./samples { short_loop, with_line }
+import ./units { celsius }
 import ./vessels { Vessels }
 
 fn settled(design: Design) -> Bird {
@@ -17,16 +18,15 @@ test "a path that's completed during a pause gets no blood, and changes no figur
   expect figures(then, now) == Readings.of(then)
 }
 
-test "another layout leaves the figures alone, and the blood in the pieces that both have" {
-  (then, now) = (settled(:side_by_side), Circulation(Design.far_apart.vessels(), 0))
-  expect figures(then, now) == Readings.of(then)
+test "another layout has no blood, even in the pieces that both have" {
+  then = settled(:side_by_side)
+  now = Circulation(each(Design.far_apart.vessels(), short_loop()), 0)
+  expect flows(then.blood, now).is_empty() and flow_by_cell(then.blood, now).all(flow => flow == 0)
 
-  (had, kept) = (then.blood.flows(), flows(then.blood, now))
-  expect had.all(((from, to), flow) => {
-    kept.get((from, to)) == if now.vessels.is_open(from, to, 0) { flow } else { none }
-  })
-
-  expect kept.has((cell(7, 24), cell(7, 23))) and kept.all((step, _) => had.has(step))
+  var expected = Readings.of(then)
+  for edit toe in expected.toes { toe.has_blood = false }
+  for edit gauge in expected.gauges { (gauge.down, gauge.up) = (none, none) }
+  expect figures(then, now) == expected
 }
 
 test "cutting one of two loops takes the blood from that loop and its toe alone" {
@@ -40,14 +40,35 @@ test "cutting one of two loops takes the blood from that loop and its toe alone"
 
   var expected = Readings.of(then)
   expected.toes[0].has_blood = false
-  expect figures(then, now) == expected
+  for edit gauge in expected.gauges {
+    gauge.down = celsius(then.heat.cells[cell(-1, gauge.y - 1)])
+    gauge.up = celsius(then.heat.cells[cell(0, gauge.y)])
+  }
+
+  expect figures(then, now) == expected and expected.gauges != Readings.of(then).gauges
 }
 
-test "a thermometer keeps its reading just where a complete path still passes it" {
-  then = settled(:side_by_side)
+test "a thermometer keeps its reading just where an unbroken path still passes it" {
+  var then = Bird(with_line(Design.side_by_side.vessels(), :vessel, [(-1, 8), (0, 8)]), :ice)
+  then.run_for(5)
   shown = figures(then, Circulation(short_loop(), 0))
   expect shown.gauges[..2] == Readings.of(then).gauges[..2]
   expect shown.gauges[2].down is none and shown.gauges[2].up is none
+}
+
+// The artery parts and meets again, and so does the vein. However the blood is split into circuits,
+// some pair of cuts breaks them all, and still leaves a whole path.
+test "a path that's unbroken keeps its blood, whichever way it goes at each fork" {
+  var drawn = with_line(Vessels {}, :vessel, [(-2, 0), (-2, 12), (2, 12), (2, 6), (0, 1), (0, 0)])
+  drawn = with_line(drawn, :vessel, [(-2, 3), (-3, 3), (-3, 6), (-2, 7)])
+  drawn = with_line(drawn, :vessel, [(2, 11), (3, 10), (3, 7), (2, 7)])
+  then = Circulation(drawn, 0)
+  (artery, vein) = (each(-2, -3), each(2, 3))
+  for cut in [cell(artery, 5), cell(vein, 9)] { drawn.erase(cut) }
+
+  shown = flow_by_cell(then, Circulation(drawn, 0))
+  expect shown[cell(-5 - artery, 5)] > 0 and shown[cell(5 - vein, 9)] > 0
+  expect shown[cell(artery, 4)] == 0 and shown[cell(vein, 8)] == 0
 }
 
 test "new vessels that draw all the blood away from the toes haven't cut their path" {

@@ -11,7 +11,7 @@ pub var resumed = work.load()
 
 pub var world = if @resumed is some(kept) { World.resume(kept.leg, kept.place) } else { World() }
 pub live place = @world.bird.place
-pub live passed = @world.trials.passed()
+pub live passed = @world.passed()
 pub live work_so_far = Work { leg: @world.marked_leg(), place: @place }
 
 pub var is_hurrying = false
@@ -45,12 +45,22 @@ task take_readings {
   }
 }
 
+// A paused duck's figures only change with its leg or place, and mustn't lag behind the picture.
+task follow_changes_in_pause {
+  run while @is_paused
+  restart on @work_so_far
+
+  read_now()
+}
+
 fn read_now() {
   @readings = @world.figures()
   @note = current_note()
 }
 
 fn current_note() -> Note {
+  if @world.has_untried_vessels() { return advice.untried }
+
   bird = @world.bird
   advice.note(
     @world.trouble(clock()),

@@ -208,7 +208,7 @@ test "a path that's cut during a pause shows no blood, and Undo brings back the 
   expect not is_gold(color_in_lens(tab, vec2(-0.43, 4.5)))
   expect tab.texts(css(".gauge .down")) == ["↓ none", "↓ none", "↓ none"]
   expect tab.texts(css(".toe")) == ["No blood", "No blood", "No blood"]
-  expect headline(tab) == "No blood is flowing."
+  expect headline(tab) == "The vessels have changed."
   expect tab.texts(css(".label.body, .ledger")) == budget
 
   tab.click("Undo")
@@ -375,11 +375,11 @@ test "the tour's button gives a student's work back during a pause, and leaves t
   tab.click("Tour")
   wait(2s)
   tab.click("Pause")
-  before = figures(tab)
+  budget = tab.texts(css(".label.body, .ledger"))
   tab.click("Tour")
   wait(1s)
-  look(tab)
-  expect is_paused(tab) and place_in(tab) == "Hot sand" and figures(tab) == before
+  expect_no_blood_in_changed_leg(tab, budget)
+  expect is_paused(tab) and place_in(tab) == "Hot sand"
   expect color_in_landscape(tab, vec2(-25, 24)).r > 200
   expect is_gray(color_in_lens(tab, vec2(1.73, 8)))
 }

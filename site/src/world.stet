@@ -206,11 +206,28 @@ pub fn World.trouble(self, now: MonotonicTime) -> Health {
 
 // ## What's shown
 
-pub fn World.flows(self) -> Flows {
-  claim every (from, to), _ in result {
-    @bird.blood.vessels.is_open(from, to, @bird.blood.opening)
-      or @bird.blood.vessels.is_open(to, from, @bird.blood.opening)
+// Whether the vessels differ from those that the pause began with.
+pub fn World.has_untried_vessels(self) -> Bool {
+  @held is some(then) and then.blood.vessels != @bird.blood.vessels
+}
+
+// The places that show a check mark. The one where the duck stands is hidden while its figures are
+// those of other vessels.
+pub fn World.passed(self) -> List<Place> {
+  spec shown = (@held else @bird).blood.vessels
+  claim every place: Place {
+    result.has(place)
+      == (@trials.passed().has(place) and (place != @bird.place or shown == @bird.blood.vessels))
   }
+
+  @trials.passed().filter(place => place != @bird.place or not @has_untried_vessels())
+}
+
+pub fn World.flows(self) -> Flows {
+  claim every (from, to), _ in result { @bird.blood.vessels.is_open(from, to, @bird.blood.opening) }
+
+  // A pause adds no blood, and turns none round.
+  claim every step, flow in result { (@held else @bird).blood.flows().get(step) == flow }
 
   then = @held else return @bird.blood.flows()
   still.flows(then.blood, @bird.blood)

@@ -1,5 +1,6 @@
 // Where things are, in windows of many sizes.
 import test_tabs { BrowserTab, css, open_tab, wait }
+import ./browsing
 
 with test_tabs
 
@@ -44,4 +45,23 @@ test "nothing is covered on a phone, upright or sideways" {
   (layout, place) = each(("Side by side", "Ice"), ("No vessels", "Polar night"))
   tab = paused_with(layout, place)
   for (width, height) in phones { expect_nothing_covered(tab, width, height) }
+}
+
+// The close-up's size goes by the width in some windows and by the height in others, so each side
+// walks through the small sizes, beside one that's as short as it can be and one that's long.
+fn many_windows() -> List<(Int, Int)> {
+  var sizes: List<(Int, Int)> = [(1920, 1080), (2560, 1440), (3840, 2160), (1440, 2560)]
+  for width in 320..700 by 23 { sizes.extend([(width, max(width, 568)), (width, 1100)]) }
+  for height in 331..667 by 23 { sizes.extend([(667, height), (1400, height)]) }
+  for width in 700..1300 by 150 { sizes.extend([(width, width - 1), (width, width)]) }
+  sizes
+}
+
+test "nothing is covered in any window from a small phone's to a large monitor's" {
+  set_time_limit(1500s)
+  (layout, place) = each(("No vessels", "Polar night"), ("Side by side", "Chilly water"))
+  tab = paused_with(layout, place)
+  browsing.record_leg(tab)
+  tab.click("Compare Leg 1")
+  for (width, height) in many_windows() { expect_nothing_covered(tab, width, height) }
 }

@@ -32,7 +32,7 @@ body { margin: 0; color: var(--ink); background: #0d1426; }
 .story { position: relative; display: flex; flex-direction: column; gap: 0.6rem; }
 .perch { flex: 1; min-height: 9rem; }
 
-header { display: flex; align-items: center; gap: 0.35rem; }
+header { display: flex; flex-wrap: wrap; align-items: center; gap: 0.35rem; }
 header button { gap: 0.35rem; padding-inline: 0.7rem; border-radius: 2rem; }
 
 h1 {
@@ -48,13 +48,13 @@ button { border: 0; color: var(--ink); background: var(--glass); }
 button:hover { background: rgb(44 58 100 / 0.9); }
 button[aria-pressed="true"] { color: #141a30; background: var(--ink); }
 
-.places { display: flex; flex-wrap: wrap; gap: 0.35rem; }
+.places { display: flex; flex-wrap: wrap; gap: 0.6rem 0.35rem; }
 .places button { position: relative; flex: auto; gap: 0.35rem; padding-inline: 0.55rem; border-radius: 2rem; }
 
 .passed {
   position: absolute;
-  top: -0.45rem;
-  right: -0.15rem;
+  top: -0.55rem;
+  right: 0;
   display: grid;
   padding: 0.15rem;
   border-radius: 50%;
@@ -76,7 +76,9 @@ button[aria-pressed="true"] { color: #141a30; background: var(--ink); }
 
 /* ## The close-up, which has the same shape as the camera in picture/lens.stet */
 
-.lens { position: relative; aspect-ratio: 32 / 38; align-self: center; height: min(100dvh - 2rem, 61vw); container-type: inline-size; }
+/* What lies over it needs 300 pixels, so a low window scrolls rather than shrink it further. */
+.bench { position: relative; align-self: center; width: max(min(100dvh - 2rem, 61vw) * 32 / 38, 300px); container-type: inline-size; }
+.lens { position: relative; aspect-ratio: 32 / 38; }
 
 .lens canvas {
   position: absolute;
@@ -92,16 +94,16 @@ button[aria-pressed="true"] { color: #141a30; background: var(--ink); }
 
 .lens .alert { position: absolute; inset: 40% 10% auto; }
 
-/* Everything that lies over the close-up is sized to match it. */
-.lens > div { position: absolute; font-size: max(2.1cqw, 10px); }
+/* Everything that lies over the close-up is sized to match it, but has 10 pixels if there's room. */
+.lens > div, .key { position: absolute; font-size: max(2.1cqw, min(10px, 100cqw / 30)); }
 .lens button { min-height: 0; font-size: inherit; }
 
-.tools { top: 30%; left: 2.2%; display: grid; gap: 0.35em; width: 11%; }
+.tools { top: min(30%, 100% - 27.5em); left: 2.2%; display: grid; gap: 0.35em; width: max(11%, 4.2em); }
 .tools button { flex-direction: column; gap: 0.1em; height: auto; padding: 0.5em 0; border-radius: 0.8em; }
 .tools button:disabled { opacity: 0.55; }
 .tools svg { width: 1.35em; height: 1.35em; }
 
-.designs { top: 2%; right: 2.2%; display: grid; grid-template-columns: 1fr 1fr; gap: 0.35em; width: 39%; }
+.designs { top: 2%; right: 2.2%; display: grid; grid-template-columns: 1fr 1fr; gap: 0.35em; width: max(39%, 14.8em); }
 .designs span { align-self: center; font-weight: 600; text-align: center; color: #141a30; }
 .designs button { height: auto; padding: 0.45em 0; border-radius: 2em; }
 
@@ -126,7 +128,7 @@ button[aria-pressed="true"] { color: #141a30; background: var(--ink); }
 .down { color: #ffb4a6; }
 .up { color: #a9d3ff; }
 
-.legend { bottom: 2%; left: 2.2%; width: 27%; padding: 0.5em 0.7em 0.3em; border-radius: 0.8em; background: var(--glass); }
+.legend { bottom: 2%; left: 2.2%; width: max(27%, 10.8em); padding: 0.5em 0.7em 0.3em; border-radius: 0.8em; background: var(--glass); }
 .legend p { margin: 0 0 0.3em; }
 
 .key { top: 32%; right: 2.2%; padding: 0.5em 0.7em; border-radius: 0.8em; background: var(--glass); }
@@ -135,6 +137,15 @@ button[aria-pressed="true"] { color: #141a30; background: var(--ink); }
 @container (max-width: 470px) {
   .gauge::before { width: 0.4em; }
   .gauge span { min-width: 3.4em; padding-inline: 0.3em; }
+}
+
+/* The key has no room beside the thermometers, and goes below the close-up. */
+@container (max-width: 400px) {
+  .key { position: static; display: flex; flex-wrap: wrap; justify-content: center; gap: 0 1.2em; margin-top: 0.8em; }
+  .key p { font-size: 1em; }
+  .paused span { padding-inline: 0.6em; font-size: 1em; }
+  .record { top: max(20%, 2% + 7.8em); }
+  .record button { padding-block: 0.45em; }
 }
 
 /* These are the colors of the sparks in picture/sparks.stet. */
@@ -283,7 +294,7 @@ dialog button.danger { background: #b3263a; }
   .story { display: contents; }
   .story > * { position: relative; }
   .perch { flex: none; height: 17vh; }
-  .lens { width: min(100%, 62vh); height: auto; }
+  .bench { width: min(100%, 62vh); }
   .ledger { order: 1; }
   .notebook { padding-inline: 0.7rem; }
 }

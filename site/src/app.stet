@@ -68,17 +68,20 @@ view Page() {
         <div class="perch" role="img" aria-label="A duck that stands on one leg"></div>
         <ledger.Ledger/>
       </div>
-      <div class="lens">
-        <bench.Cutaway on.ready={@close_up = value}/>
-        <gauges.Thermometers/>
-        <gauges.Legend/>
-        <bench.Tools/>
-        <bench.Designs/>
-        <cards.RecordButton/>
-        <div class="paused" role="status">
-          if lab.is_paused { <span>"Paused"</span> }
+      <div class="bench">
+        <div class="lens">
+          <bench.Cutaway on.ready={@close_up = value}/>
+          <gauges.Thermometers/>
+          <gauges.Legend/>
+          <bench.Tools/>
+          <bench.Designs/>
+          <cards.RecordButton/>
+          <div class="paused" role="status">
+            if lab.is_paused { <span>"Paused"</span> }
+          </div>
+          if @has_gpu == false { <p class="alert" role="alert">"This page needs WebGPU."</p> }
         </div>
-        if @has_gpu == false { <p class="alert" role="alert">"This page needs WebGPU."</p> }
+        <gauges.Key/>
       </div>
     </div>
     <cards.Notebook/>

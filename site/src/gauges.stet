@@ -50,6 +50,9 @@ pub view Legend() {
     <div class="scale"></div>
     <div class="ticks"><span>"0°"</span><span>"20°"</span><span>"40 °C"</span></div>
   </div>
+}
+
+pub view Key() {
   <div class="key">
     <p class="down">"↓ blood going down"</p>
     <p class="up">"↑ blood coming up"</p>

@@ -7,8 +7,10 @@ import ./rules/trials
 pub data Note { title: Text, body: Text }
 
 // This is for vessels that have changed during a pause.
-pub const untried =
-  Note { title: "The vessels have changed.", body: "End the pause to see what they do." }
+pub const untried = Note {
+  title: "The vessels have changed.",
+  body: "End the pause to see what they do.",
+}
 
 pub fn note(
   health: Health,

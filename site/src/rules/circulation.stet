@@ -104,12 +104,13 @@ pub fn Circulation.left_in(self, now: Circulation) -> Circulation {
 
   claim if now.cuts_none_of(self) { result.circuits == @circuits }
 
+  had = @flows()
   uncut = @circuits.filter(circuit => now.is_open_along(circuit.path))
   var left = Circulation { ..now, circuits: uncut }
   if uncut.size == @circuits.size { return left }
 
   // Where streams meet and part again, a whole path can begin as one circuit and end as another.
-  unbroken = now.unbroken_part_of(@flows())
+  unbroken = now.unbroken_part_of(had)
   var covered = Set.of(left.flows().keys())
   for (from, to), _ in unbroken {
     if covered.has((from, to)) { continue }
@@ -151,6 +152,9 @@ fn Circulation.circuit_through(self, flows: Flows, from: Cell, to: Cell) -> Circ
   if not (flows.has((from, to)) and @vessels.is_open(from, to, @opening)) { return none }
   var start: List<Cell> = [from, to]
   while not leg.is_artery(start[0]) {
+    invariant start.size > 0 and never_repeats(start) and keeps_to(start, flows)
+    invariant @is_open_along(start)
+
     at = start[0]
     ways = grid.neighbors(at).filter(before => {
       flows.has((before, at)) and @vessels.is_open(before, at, @opening) and not start.has(before)

@@ -42,7 +42,9 @@ pub fn Gauge.at(all: Heat, circuits: [Circuit], y: Int) -> Gauge {
   claim result.y == y and result.reads_just(circuits)
 
   var down = List<Stream>(), up = List<Stream>()
-  for circuit in circuits {
+  for k, circuit in circuits {
+    invariant up.size == down.size and down.is_empty() != reaches(circuits[..k], y)
+
     first = circuit.path.find_where(cell => grid.row_of(cell) == y) else continue
     last = circuit.path.last_where(cell => grid.row_of(cell) == y) else continue
     down.push(Stream { leaving: circuit.path[first - 1], flow: circuit.flow })

@@ -22,6 +22,8 @@ pub fn flows(then: Circulation, now: Circulation) -> Flows {
   left = then.left_in(now).flows()
   var kept = then.flows()
   kept.retain((step, _) => left.has(step))
+  prove every step, _ in left { then.flows().has(step) }
+  prove every step, _ in left { kept.has(step) }
   kept
 }
 
@@ -42,9 +44,12 @@ pub fn flow_by_cell(then: Circulation, now: Circulation) -> List<Int> {
 
 pub fn figures(then: Bird, now: Circulation) -> Readings {
   spec left = then.blood.left_in(now)
-  claim identical(result.body, Readings.of(then).body) and result.books == Books.of(then.heat)
+  claim result.books == Books.of(then.heat)
   claim result.making == then.making and result.losing == then.losing
-  claim if now.cuts_none_of(then.blood) { identical(result, Readings.of(then)) }
+  claim if Readings.of(then) returns had {
+    identical(result.body, had.body) and if now.cuts_none_of(then.blood) { identical(result, had) }
+  }
+
   claim result.toes.map(toe => toe.has_blood) == leg.toes.map(tip => is_fed(tip, left))
   claim every gauge in result.gauges { gauge.reads_just(left.circuits) }
 

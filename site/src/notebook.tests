@@ -7,17 +7,12 @@ import ./browsing {
   record_leg, rename_entry, results_of,
 }
 import ./rules/designs { Design }
-import ./rules/leg
-import ./rules/samples
+import ./rules/samples { one_piece }
 import ./rules/vessels { Vessels }
 
 with test_tabs
 
 fn pointed_at(tab: BrowserTab) -> List<Text> { tab.texts(css(".entry[aria-current=true] h3")) }
-
-fn one_piece(k: Int) -> Vessels {
-  Vessels { pieces: Map.of([leg.borders[k]], it => (it, :vessel)) }
-}
 
 // This is spelled out, since it's what browsers hold.
 fn entry_text(name: Str, drawn: Vessels, position: Int) -> Text {

@@ -8,6 +8,7 @@ import ./browsing {
 import ./rules/designs { Design }
 import ./rules/grid
 import ./rules/leg
+import ./rules/samples { winner }
 import ./rules/vessels { Vessels }
 
 with test_tabs
@@ -22,12 +23,6 @@ fn open_with(text: Str) -> BrowserTab {
   tab.store(:local, storage_key, text)
   tab.visit("/")
   tab
-}
-
-fn five_mark_leg() -> Vessels {
-  var drawn = Design.two_pairs.vessels()
-  drawn.draw(grid.line_through([(-1, 16), (-4, 15), (-4, 0)]), :bypass)
-  drawn
 }
 
 fn text_of(drawn: Vessels, earned: [Place], place: Place) -> Text {
@@ -45,7 +40,7 @@ fn expect_five_marks_in_the_polar_night(tab: BrowserTab) {
 
   // A change of place makes the page write down the leg that it opened with.
   for label in ["Ice", "Polar night"] { tab.click(label) }
-  expect kept_in(tab).leg.vessels == five_mark_leg()
+  expect kept_in(tab).leg.vessels == winner()
 }
 
 test "a leg, its place and its marks outlast a reload, and so they do if the tour is playing" {
@@ -77,7 +72,7 @@ test "the tour's button brings back the leg, its marks, its place and its step t
 
   tab.click("Tour")
   expect place_in(tab) == "Polar night" and marks(tab)[..4] == all_five[..4]
-  expect kept_in(tab).leg.vessels == five_mark_leg() and tab.is_disabled("Redo")
+  expect kept_in(tab).leg.vessels == winner() and tab.is_disabled("Redo")
   tab.click("Undo")
   expect kept_in(tab).leg.vessels == Design.two_pairs.vessels() and tab.is_disabled("Undo")
 
@@ -88,7 +83,7 @@ test "the tour's button brings back the leg, its marks, its place and its step t
 
 test "the tour's button brings back what could be redone, and a stroke that was in hand" {
   set_time_limit(720s)
-  tab = open_with(text_of(five_mark_leg(), [:ice], :sand))
+  tab = open_with(text_of(winner(), [:ice], :sand))
   for label in ["Far apart", "Undo", "Tour", "Tour"] { tab.click(label) }
   expect marks(tab) == ["Ice"] and place_in(tab) == "Hot sand" and tab.is_disabled("Undo")
   tab.click("Redo")
@@ -104,15 +99,15 @@ test "the tour's button brings back what could be redone, and a stroke that was 
 
 test "a tour that's stopped in another way leaves its own leg, which the next one gives back" {
   set_time_limit(720s)
-  tab = open_with(text_of(five_mark_leg(), Place.all, :polar))
+  tab = open_with(text_of(winner(), Place.all, :polar))
   for label in ["Tour", each("Erase", "Ice")] { tab.click(label) }
-  own = Work.read(text_of(five_mark_leg(), Place.all, :polar))
+  own = Work.read(text_of(winner(), Place.all, :polar))
   expect own == kept_in(tab) and place_in(tab) == "Ice" and marks(tab).is_empty()
 
   for label in ["Tour", "Tour"] { tab.click(label) }
   expect own == kept_in(tab) and place_in(tab) == "Ice" and marks(tab).is_empty()
   tab.click("Undo")
-  expect Work.read(text_of(five_mark_leg(), Place.all, :ice)) == kept_in(tab)
+  expect Work.read(text_of(winner(), Place.all, :ice)) == kept_in(tab)
 
   // That's the tour's leg, though it's now the student who has put it there.
   tab.click("Redo")
@@ -122,7 +117,7 @@ test "a tour that's stopped in another way leaves its own leg, which the next on
 test "a drawing outlasts a tour that's stopped by a place, and the mark that the tour's leg earns" {
   set_time_limit(720s)
   tab = open_page()
-  tab.store(:local, storage_key, text_of(five_mark_leg(), Place.all, :ice))
+  tab.store(:local, storage_key, text_of(winner(), Place.all, :ice))
   reload(tab)
   tab.click("Tour")
   wait(2s)
@@ -133,15 +128,15 @@ test "a drawing outlasts a tour that's stopped by a place, and the mark that the
 
   reload(tab)
   expect place_in(tab) == "Ice" and marks(tab) == all_five
-  expect kept_in(tab).leg.vessels == five_mark_leg()
+  expect kept_in(tab).leg.vessels == winner()
 }
 
 test "a drawing outlasts a tour that's stopped by a tool, until a layout changes the vessels" {
   set_time_limit(720s)
-  tab = open_with(text_of(five_mark_leg(), Place.all, :ice))
+  tab = open_with(text_of(winner(), Place.all, :ice))
   for label in ["Tour", "Erase", "Side by side"] { tab.click(label) }
   tab.reload()
-  expect marks(tab) == all_five and kept_in(tab).leg.vessels == five_mark_leg()
+  expect marks(tab) == all_five and kept_in(tab).leg.vessels == winner()
 
   for label in ["Tour", "Erase", "Far apart"] { tab.click(label) }
   tab.reload()
@@ -220,7 +215,7 @@ test "the page works, and says nothing, when the browser refuses to keep anythin
 
 test "two tabs leave each other alone, and the one that changed last is kept whole" {
   set_time_limit(720s)
-  first = open_with(text_of(five_mark_leg(), Place.all, :ice))
+  first = open_with(text_of(winner(), Place.all, :ice))
   second = open_tab("/")
   second.click("No vessels")
   wait(1s)
@@ -233,7 +228,7 @@ test "two tabs leave each other alone, and the one that changed last is kept who
   // None of this changes the second tab's vessels, place or marks.
   for label in ["Faster", "Erase", "Ice", "No vessels"] { second.click(label) }
   second.close()
-  expect Work.read(text_of(five_mark_leg(), Place.all, :sand)) == kept_in(first)
+  expect Work.read(text_of(winner(), Place.all, :sand)) == kept_in(first)
 }
 
 test "a tab that's left running doesn't write over another's work" {
@@ -326,7 +321,7 @@ fn Model.do(edit self, deed: Deed, tab: BrowserTab, pick: Int) {
     :erase => {
       tab.click("Erase")
       draw_line(tab, [(pick - 2, 4)])
-      @change(drawn => drawn.erase(grid.line_through([(pick - 2, 4)])[0]))
+      @change(drawn => drawn.erase(samples.cell(pick - 2, 4)))
     }
     :undo => {
       press_keys(tab, "ctrl+z")
@@ -351,8 +346,8 @@ test "whatever is done, the page has and keeps just the vessels, place and marks
   set_time_limit(720s)
   var rng = random.new(each(1, 2, 3))
   earned: List<Place> = [:ice, :bath, :polar]
-  var model = Model { legs: [Plain { drawn: five_mark_leg(), earned }] }
-  tab = open_with(text_of(five_mark_leg(), earned, :ice))
+  var model = Model { legs: [Plain { drawn: winner(), earned }] }
+  tab = open_with(text_of(winner(), earned, :ice))
   for _ in 0..60 {
     model.do(deeds[rng.below(deeds.size)], tab, rng.below(5))
     (shown, kept) = (model.legs[model.at], kept_in(tab))
@@ -404,7 +399,7 @@ const deeds_on_tour: List<Deed> = [
 test "however tours start and stop, what's kept is the last leg that was the student's own" {
   set_time_limit(720s)
   var rng = random.new(each(1, 2, 3))
-  first = Plain { drawn: five_mark_leg(), earned: [:ice, :bath] }
+  first = Plain { drawn: winner(), earned: [:ice, :bath] }
   var model = Touring { shown: Model { legs: [first], place: :sand }, kept: (first, :sand) }
   tab = open_with(text_of(first.drawn, first.earned, :sand))
   for _ in 0..60 {
@@ -493,7 +488,7 @@ test "a mark that goes by itself is only kept if the browser still has what the 
   tab.store(:local, storage_key, text_of(Design.side_by_side.vessels(), [:sand], :sand))
   reload(tab)
   tab.click("Faster")
-  newer = each(none, some(text_of(five_mark_leg(), [:ice], :polar)))
+  newer = each(none, some(text_of(winner(), [:ice], :polar)))
   if newer is some(text) { tab.store(:local, storage_key, text) }
   expect becomes_true(30s, () => headline(tab) == "The duck is panting.")
   wait(3s)

@@ -1,8 +1,8 @@
 import random
-import ./rules/circulation { tangle }
 import ./rules/grid
 import ./rules/leg
 import ./rules/readings
+import ./rules/samples { bypassed, crossing_at, tangle, winner, with_line }
 import ./rules/units { celsius }
 import ./rules/vessels { Kind }
 
@@ -47,21 +47,6 @@ test "hurrying changes no verdict or mark, nor the tick at which it comes" {
 }
 
 // ## Check marks
-
-fn with_line(design: Design, kind: Kind, corners: [(Int, Int)]) -> Vessels {
-  var drawn = design.vessels()
-  drawn.draw(grid.line_through(corners), kind)
-  drawn
-}
-
-// The vein comes up the front of the leg, and crosses to the artery's side at this row. The higher
-// that is, the warmer the toes are, and the colder the body.
-fn crossing_at(row: Int) -> Vessels {
-  with_line(:empty, :vessel, [
-    (-2, 0), (-1, 0), (-1, 18), (0, 19), (7, 24), (7, 20), (13, 22), (15, 21), (11, 18), (14, 18),
-    (17, 17), (17, 16), (6, 16), (3, 15), (3, row), (0, row - 1), (0, 0),
-  ])
-}
 
 // This doesn't use `health`, which the marks go by.
 fn is_well(bird: Bird) -> Bool {
@@ -110,7 +95,7 @@ test "a leg that's good in four places gets no fifth mark before it pants on the
   set_time_limit(120s)
   speed = each(1, 4)
   var world = World()
-  world.set_vessels(with_line(:two_pairs, :bypass, [(-1, 15), (-4, 12), (-4, 0)]))
+  world.set_vessels(bypassed(Design.two_pairs.vessels(), 15, 12))
   for place in [Place.water, :bath, :polar, :ice] {
     expect stay(edit world, place, 300, speed).earned_mark()
   }
@@ -123,7 +108,7 @@ test "a leg that's good in four places gets no fifth mark before it pants on the
 
 test "a bypass that only puts off the panting gets no mark" {
   set_time_limit(120s)
-  var world = after_a_minute(with_line(:side_by_side, :bypass, [(-1, 14), (-4, 12), (-4, 0)]), :ice)
+  var world = after_a_minute(bypassed(Design.side_by_side.vessels(), 14, 12), :ice)
   expect stay(edit world, :sand, 300).first_marked is none
   expect world.bird.reflexes.panting > 0
 }
@@ -146,13 +131,13 @@ test "one leg earns each of the five marks, from every other place" {
   set_time_limit(600s)
   (from, to) = (Place.all[each(0..5)], Place.all[each(0..5)])
   if from == to { return }
-  var world = after_a_minute(with_line(:two_pairs, :bypass, [(-1, 16), (-4, 15), (-4, 0)]), from)
+  var world = after_a_minute(winner(), from)
   expect stay(edit world, to, 300).earned_mark()
 }
 
 test "most marks show within 20 seconds of arriving" {
   set_time_limit(120s)
-  drawn = with_line(:two_pairs, :bypass, [(-1, 16), (-4, 15), (-4, 0)])
+  drawn = winner()
   var journeys = 0, quick = 0
   for from in Place.all {
     settled = after_a_minute(drawn, from)
@@ -254,7 +239,7 @@ test "a mark that was hidden when its leg was left comes back with it" {
 // shut it.
 test "a mark is lost if the duck comes back in a state that it can't get out of" {
   set_time_limit(120s)
-  var world = after_a_minute(with_line(:side_by_side, :bypass, [(-1, 14), (-4, 12), (-4, 0)]), :ice)
+  var world = after_a_minute(bypassed(Design.side_by_side.vessels(), 14, 12), :ice)
   expect stay(edit world, :bath, 90).earned_mark()
   _ = stay(edit world, :sand, 120)
   seen = stay(edit world, :bath, 60)
@@ -265,7 +250,7 @@ test "a mark is lost if the duck comes back in a state that it can't get out of"
 
 test "a leg that's returned to loses the mark where the duck stands, if this visit fails" {
   set_time_limit(120s)
-  var world = after_a_minute(with_line(:side_by_side, :bypass, [(-1, 14), (-4, 12), (-4, 0)]), :ice)
+  var world = after_a_minute(bypassed(Design.side_by_side.vessels(), 14, 12), :ice)
   expect stay(edit world, :bath, 90).earned_mark()
   left = world.marked_leg()
   world.set_vessels(Design.side_by_side.vessels())
@@ -280,7 +265,7 @@ test "a leg that's returned to loses the mark where the duck stands, if this vis
 test "a fresh duck with a leg that had all five marks keeps them, wherever it stands" {
   set_time_limit(120s)
   place = Place.all[each(0..5)]
-  drawn = with_line(:two_pairs, :bypass, [(-1, 16), (-4, 15), (-4, 0)])
+  drawn = winner()
   var world = World.resume(MarkedLeg { vessels: drawn, marks: Place.all }, place)
   expect world.bird == Bird(drawn, place)
   seen = stay(edit world, place, 180)
@@ -309,8 +294,8 @@ fn slow_to_tip() -> Vessels {
     (:vessel, [(7, 20), (8, 20), (8, 21)]),
   ]
 
-  var drawn = with_line(:side_by_side, :bypass, [(-1, 11), (-4, 13), (-4, 0)])
-  for (kind, corners) in loops { drawn.draw(grid.line_through(corners), kind) }
+  var drawn = bypassed(Design.side_by_side.vessels(), 11, 13)
+  for (kind, corners) in loops { drawn = with_line(drawn, kind, corners) }
   drawn
 }
 
@@ -337,9 +322,8 @@ type Leg = bypassed(Pairs, Row, Row) | shunted(Pairs, Row) | crossing(Row)
 
 fn Leg.vessels(self) -> Vessels {
   match self {
-    :bypassed(pairs, from, to) =>
-      with_line(pairs.design(), :bypass, [(-1, from), (-4, to), (-4, 0)])
-    :shunted(pairs, row) => with_line(pairs.design(), :bypass, [(-1, row), (0, row)])
+    :bypassed(pairs, from, to) => bypassed(pairs.design().vessels(), from, to)
+    :shunted(pairs, row) => with_line(pairs.design().vessels(), :bypass, [(-1, row), (0, row)])
     :crossing(row) => crossing_at(row)
   }
 }

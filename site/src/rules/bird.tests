@@ -1,6 +1,6 @@
 import ./designs { Design }
 import ./grid
-import ./circulation { tangle }
+import ./samples { tangle }
 import ./units { celsius, watts }
 
 fn settled(design: Design, place: Place) -> Bird {
@@ -10,7 +10,7 @@ fn settled(design: Design, place: Place) -> Bird {
 }
 
 fn temperature_at(bird: Bird, across: Int, row: Int) -> F64 {
-  celsius(bird.heat.cells[grid.cell_at(across, row) else panic("off the grid")])
+  celsius(bird.heat.cells[samples.cell(across, row)])
 }
 
 test "on ice, vessels side by side lose under a third of what vessels far apart do" {

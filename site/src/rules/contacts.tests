@@ -1,18 +1,12 @@
+import ./samples { cell, with_line }
 import ./vessels { Kind, Opening, Vessels }
-
-fn cell(across: Int, row: Int) -> Cell { grid.cell_at(across, row) else panic("off the grid") }
-
-fn with_line(take drawn: Vessels, corners: [(Int, Int)], kind: Kind = :vessel) -> Vessels {
-  drawn.draw(grid.line_through(corners), kind)
-  drawn
-}
 
 // This goes down column 3, and back up column 4, which is just under the skin.
 fn hairpin(kind: Kind) -> Vessels {
-  with_line(Vessels {}, [(2, 0), (3, 0), (3, 10), (4, 10), (4, 1)], kind)
+  with_line(Vessels {}, kind, [(2, 0), (3, 0), (3, 10), (4, 10), (4, 1)])
 }
 
-fn closed_hairpin(kind: Kind) -> Vessels { with_line(hairpin(kind), [(4, 1), (4, 0)], kind) }
+fn closed_hairpin(kind: Kind) -> Vessels { with_line(hairpin(kind), kind, [(4, 1), (4, 0)]) }
 
 fn wall_between(drawn: Vessels, opening: Opening, a: Cell, b: Cell) -> (Rate, Bool) {
   walls = Contacts(Circulation(drawn, opening), :ice).walls
@@ -38,7 +32,7 @@ test "a trickle is a stream, and a bypass that's shut isn't" {
 }
 
 test "a bypass between two streams is a wall until it opens" {
-  drawn = with_line(closed_hairpin(:vessel), [(3, 5), (4, 5)], :bypass)
+  drawn = with_line(closed_hairpin(:vessel), :bypass, [(3, 5), (4, 5)])
   expect wall_between(drawn, 0, cell(3, 5), cell(4, 5)) == thin
   expect wall_between(drawn, 1, cell(3, 5), cell(4, 5)) == fleshy
 }

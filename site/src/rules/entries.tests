@@ -1,11 +1,7 @@
 import ./designs { Design }
 import ./grid
-import ./leg
 import ./place
-
-fn one_piece(k: Int) -> Vessels {
-  Vessels { pieces: Map.of([leg.borders[k]], it => (it, :vessel)) }
-}
+import ./samples { one_piece }
 
 fn named(names: [Text]) -> List<Listed> {
   List.filled_by(names.size, k => Listed {

@@ -4,14 +4,9 @@ import ../shapes
 import ./bird { Bird }
 import ./health
 import ./designs { Design }
+import ./samples { cell, with_line }
 
-fn cell(across: Int, row: Int) -> Cell { grid.cell_at(across, row) else panic("off the grid") }
-
-fn line(corners: [(Int, Int)]) -> Vessels {
-  var drawn = Vessels {}
-  drawn.draw(grid.line_through(corners), :vessel)
-  drawn
-}
+fn line(corners: [(Int, Int)]) -> Vessels { with_line(Vessels {}, :vessel, corners) }
 
 test "a shaky hand can draw a vein right beside an artery, without joining it" (seed: u16) {
   var rng = random.new(seed)

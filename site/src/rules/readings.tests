@@ -1,7 +1,6 @@
-import ./circulation { tangle, wandering }
 import ./designs { Design }
 import ./place { Place }
-import ./samples
+import ./samples { tangle, wandering, with_line }
 import ./vessels { Vessels }
 
 fn settled(design: Design) -> Readings {
@@ -14,8 +13,8 @@ test "a gauge reads the cells that the blood is leaving, and the blood going up 
   var bird = Bird(Design.side_by_side.vessels(), :ice)
   bird.run_for(30)
   for gauge in Readings.of(bird).gauges {
-    artery = bird.heat.cells[grid.cell_at(-1, gauge.y - 1) else panic("off the grid")]
-    vein = bird.heat.cells[grid.cell_at(0, gauge.y) else panic("off the grid")]
+    artery = bird.heat.cells[samples.cell(-1, gauge.y - 1)]
+    vein = bird.heat.cells[samples.cell(0, gauge.y)]
     expect gauge.down == celsius(artery) and gauge.up == celsius(vein)
     expect artery > vein
   }
@@ -23,14 +22,11 @@ test "a gauge reads the cells that the blood is leaving, and the blood going up 
 
 // From the fork, one way back has 10 pieces and the other has 30.
 test "a gauge gives more weight to the vessel that carries more" {
-  var drawn = Vessels {}
-  drawn.draw(grid.line_through([(2, 0), (2, 18), (0, 18), (0, 0)]), :vessel)
-  drawn.draw(grid.line_through([(2, 8), (4, 8), (4, 0)]), :vessel)
-  var bird = Bird(drawn, :ice)
+  hairpin = with_line(Vessels {}, :vessel, [(2, 0), (2, 18), (0, 18), (0, 0)])
+  var bird = Bird(with_line(hairpin, :vessel, [(2, 8), (4, 8), (4, 0)]), :ice)
   bird.run_for(10)
-  [short, long] = [4, 0].map(
-    across => celsius(bird.heat.cells[grid.cell_at(across, 4) else panic("off the grid")])
-  ) else panic("that's two")
+  [short, long] =
+    [4, 0].map(across => celsius(bird.heat.cells[samples.cell(across, 4)])) else panic("that's two")
   expect short > long + 5.0
   expect (
     (Gauge.at(bird.heat, bird.blood.circuits, 4).up else 0.0) - (3.0 * short + long) / 4.0

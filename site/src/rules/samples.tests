@@ -1,7 +1,11 @@
 // Legs that several files' tests use. A corner is a column, from the leg's middle, and a row.
+import random
 import ./designs { Design }
-import ./grid
+import ./grid { Cell }
+import ./leg
 import ./vessels { Kind, Vessels }
+
+pub fn cell(across: Int, row: Int) -> Cell { grid.cell_at(across, row) else panic("off the grid") }
 
 pub fn with_line(take drawn: Vessels, kind: Kind, corners: [(Int, Int)]) -> Vessels {
   drawn.draw(grid.line_through(corners), kind)
@@ -19,7 +23,7 @@ pub fn winner() -> Vessels { bypassed(Design.two_pairs.vessels(), 16, 15) }
 // So does this, but its second vein leaves the artery sooner, and so it loses more on the ice.
 pub fn runner_up() -> Vessels {
   var drawn = winner()
-  for cell in grid.line_through([(2, 3), (2, 2), (4, 1)]) { drawn.erase(cell) }
+  for at in grid.line_through([(2, 3), (2, 2), (4, 1)]) { drawn.erase(at) }
   with_line(drawn, :vessel, [(2, 15), (2, 4), (4, 3), (4, 0)])
 }
 
@@ -50,4 +54,48 @@ pub fn level_artery() -> Vessels {
     [(-2, 0), (-3, 0), (-3, 7), (-2, 8), (-1, 7), (0, 8), (1, 7), (1, 13), (-1, 17)],
     [(3, 14), (3, 0), (4, 0)],
   )
+}
+
+// The vein comes up the front of the leg, and crosses to the artery's side at this row. The higher
+// that is, the warmer the toes are, and the colder the body.
+pub fn crossing_at(row: Int) -> Vessels {
+  round_the_foot([(-2, 0), (-1, 0), (-1, 18)], [(3, 15), (3, row), (0, row - 1), (0, 0)])
+}
+
+// Each `k` gives a different leg.
+pub fn one_piece(k: Int) -> Vessels {
+  Vessels { pieces: Map.of([leg.borders[k]], it => (it, :vessel)) }
+}
+
+// ## At random
+
+// Each piece in the leg is drawn with a chance of so many in 255.
+pub fn tangle(seed: u16, density: u8) -> Vessels {
+  var drawn = Vessels {}, rng = random.new(seed)
+  for border in leg.borders {
+    kind: Kind = if rng.chance(0.3) { :bypass } else { :vessel }
+    if rng.below(255) < density { drawn.draw([border.first, border.second], kind) }
+  }
+
+  drawn
+}
+
+// A way from the right artery to the right vein that wanders all over the leg. It's found by
+// walking at random, and backing out of each dead end.
+pub fn wandering(seed: u16) -> List<Cell> {
+  [artery, first] = grid.line_through([(2, 0), (2, 1)]) else panic("that's two cells")
+  [last, vein] = grid.line_through([(4, 1), (4, 0)]) else panic("that's two cells")
+  var path: List<Cell> = [first], seen = Set.of([first]), rng = random.new(seed)
+  loop {
+    ways = leg.neighbors(path[path.size - 1]).filter(next => grid.row_of(next) > 0)
+    fresh = ways.filter(next => next != last and not seen.has(next))
+    if not fresh.is_empty() {
+      path.push(fresh[rng.below(fresh.size)])
+      _ = seen.add(path[path.size - 1])
+    } else if ways.has(last) {
+      return [artery] + path + [last, vein]
+    } else {
+      _ = path.pop()
+    }
+  }
 }

@@ -1,6 +1,5 @@
-import ./circulation { tangle }
 import ./designs { Design }
-import ./samples { short_loop, with_line }
+import ./samples { cell, short_loop, tangle, with_line }
 import ./units { celsius }
 import ./vessels { Vessels }
 
@@ -9,8 +8,6 @@ fn settled(design: Design) -> Bird {
   bird.run_for(5)
   bird
 }
-
-fn cell(across: Int, row: Int) -> Cell { grid.line_through([(across, row)])[0] }
 
 test "a path that's completed during a pause gets no blood, and changes no figure" {
   (then, now) = (settled(:empty), Circulation(Design.two_pairs.vessels(), 0))

@@ -1,6 +1,6 @@
 import ./designs { Design }
-import ./grid
 import ./health
+import ./samples { winner, with_line }
 import ./units { ticks_per_second }
 import ./vessels { Vessels }
 
@@ -37,15 +37,10 @@ test "each design passes in just the places that suit it, whichever way round th
   expect passes(design.vessels(), Place.all.reversed()) == suited_to(design)
 }
 
-test "the challenge can be won" {
-  var drawn = Design.two_pairs.vessels()
-  drawn.draw(grid.line_through([(-1, 16), (-4, 15), (-4, 0)]), :bypass)
-  expect passes(drawn, Place.all).size == 5
-}
+test "the challenge can be won" { expect passes(winner(), Place.all).size == 5 }
 
 test "a loop that leaves out the foot doesn't pass" {
-  var drawn = Vessels {}
-  drawn.draw(grid.line_through([(2, 0), (1, 0), (1, 15), (0, 15), (0, 0)]), :vessel)
+  drawn = with_line(Vessels {}, :vessel, [(2, 0), (1, 0), (1, 15), (0, 15), (0, 0)])
   expect health.of(Bird(drawn, :water)) == :starved_toe
   expect passes(drawn, [:water]).is_empty()
 }

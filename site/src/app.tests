@@ -1,14 +1,16 @@
 import shading { Vec2, vec2 }
 import test_tabs { BrowserTab, css, open_tab, wait }
 import ./browsing {
-  brightness, color_in_landscape, color_in_lens, colors_in_vessel, drag_through, go_to, heat_made,
-  is_gold, is_gray, is_green, is_blue, is_red, is_white, look, open_page,
+  brightness, close_up, color_in_landscape, color_in_lens, drag_through, go_to, has_warm_blood_at,
+  headline, heat_made, is_blue, is_gold, is_gray, is_gray_at, is_green, is_red, is_white, look,
+  open_page, point_at, press_keys, shown_marks,
 }
 import ./picture/lens
 import ./picture/looks { Look }
 import ./picture/weather
 import ./rules/designs { Design }
 import ./rules/grid
+import ./rules/samples
 import ./world { World }
 
 with test_tabs
@@ -83,7 +85,7 @@ test "a vessel that's drawn stays gray until it gets back to the heart" {
   drag_through(tab, [vec2(3.46, 9), vec2(3.46, -1)])
   wait(2s)
   look(tab)
-  expect colors_in_vessel(tab, vec2(1.73, 2)).any(blood => is_red(blood) and blood.r > 230)
+  expect has_warm_blood_at(tab, vec2(1.73, 2))
 }
 
 test "erasing a piece stops the blood, and Undo starts it again" {
@@ -93,30 +95,30 @@ test "erasing a piece stops the blood, and Undo starts it again" {
   tab.press("e")
   drag_through(tab, [vec2(0, 8), vec2(0, 9)])
   look(tab)
-  expect colors_in_vessel(tab, vec2(-0.87, 3)).any(is_gray)
+  expect is_gray_at(tab, vec2(-0.87, 3))
 
   tab.click("Undo")
   look(tab)
-  expect not colors_in_vessel(tab, vec2(-0.87, 3)).any(is_gray)
+  expect not is_gray_at(tab, vec2(-0.87, 3))
   expect tab.is_disabled("Undo") and tab.is_enabled("Redo")
 }
 
 test "the keyboard can draw, and a ring shows where its pen is" {
   set_time_limit(720s)
   tab = open_page()
-  for key in "down left left space down down".split(' ') { tab.press_in(browsing.close_up, key) }
+  for key in "down left left space down down".split(' ') { tab.press_in(close_up, key) }
 
   // A mouse that's nudged meanwhile doesn't drag the pen with it.
-  browsing.point_at(tab, vec2(8, 20))
-  for key in ["down", "down", "space"] { tab.press_in(browsing.close_up, key) }
+  point_at(tab, vec2(8, 20))
+  for key in ["down", "down", "space"] { tab.press_in(close_up, key) }
   look(tab)
   expect is_gray(color_in_lens(tab, vec2(-3.46, 2)))
   expect color_in_lens(tab, vec2(-3.46, 4.72)).g > 150
 }
 
 // Which places on the way out from a cell's center, to just past the ring, are white.
-fn ring_shape(tab: BrowserTab, cell: (Int, Int)) -> List<Bool> {
-  center = grid.center(grid.line_through([cell])[0])
+fn ring_shape(tab: BrowserTab, across: Int, row: Int) -> List<Bool> {
+  center = grid.center(samples.cell(across, row))
   look(tab)
   [F32(0), 0.2, 0.72, 1.0].map(down => is_white(color_in_lens(tab, center + vec2(0, down))))
 }
@@ -128,12 +130,12 @@ test "Space fills the ring, and Space again leaves it as it was" {
   set_time_limit(720s)
   tool = each("v", "e")
   tab = open_page()
-  browsing.press_keys(tab, "{tool} down left down down down")
-  expect ring_shape(tab, (-3, 3)) == hollow_ring
-  tab.press_in(browsing.close_up, "space")
-  expect ring_shape(tab, (-3, 3)) == filled_ring
-  tab.press_in(browsing.close_up, "space")
-  expect ring_shape(tab, (-3, 3)) == hollow_ring
+  press_keys(tab, "{tool} down left down down down")
+  expect ring_shape(tab, -3, 3) == hollow_ring
+  tab.press_in(close_up, "space")
+  expect ring_shape(tab, -3, 3) == filled_ring
+  tab.press_in(close_up, "space")
+  expect ring_shape(tab, -3, 3) == hollow_ring
 }
 
 type Touch = key(Str) | button(Str) | press | release
@@ -142,7 +144,7 @@ test "the ring is filled just while a tool is down, however it's put down or lif
   set_time_limit(2880s)
   tab = open_page()
   tab.click("Bypass")
-  browsing.point_at(tab, vec2(-2.6, 3.5))
+  point_at(tab, vec2(-2.6, 3.5))
   touches: List<(Touch, Bool)> = [
     (:press, true),
     (:release, false),
@@ -160,13 +162,13 @@ test "the ring is filled just while a tool is down, however it's put down or lif
 
   for (touch, is_down) in touches {
     match touch {
-      :key(key) => tab.press_in(browsing.close_up, key)
+      :key(key) => tab.press_in(close_up, key)
       :button(label) => tab.press_in(label, "enter")
       :press => tab.pointer_down()
       :release => tab.pointer_up()
     }
 
-    expect ring_shape(tab, (-3, 3)) == if is_down { filled_ring } else { hollow_ring }
+    expect ring_shape(tab, -3, 3) == if is_down { filled_ring } else { hollow_ring }
   }
 }
 
@@ -254,7 +256,7 @@ test "a check mark stays when the duck moves, and goes when the vessels change" 
   wait(3s)
   tab.click("Hot sand")
   wait(1s)
-  expect tab.texts(css("button:has(.passed)")) == ["Ice"]
+  expect shown_marks(tab) == ["Ice"]
   expect tab.attribute("Ice", "aria-description") == "passed"
 
   tab.press("b")
@@ -267,7 +269,7 @@ test "a check mark stays when the duck moves, and goes when the vessels change" 
 
   tab.press("ctrl+z")
   wait(400ms)
-  expect tab.is_disabled("Undo") and tab.texts(css("button:has(.passed)")) == ["Ice"]
+  expect tab.is_disabled("Undo") and shown_marks(tab) == ["Ice"]
   tab.click("Redo")
   expect tab.is_enabled("Undo") and tab.is_disabled("Redo")
 }
@@ -277,7 +279,7 @@ test "on hot sand the duck pants, until a bypass opens and earns a check mark" {
   tab = open_page()
   tab.click("Faster")
   go_to(tab, "Hot sand", 8s)
-  expect tab.texts(css(".advice strong")) == ["The duck is panting."]
+  expect headline(tab) == "The duck is panting."
 
   // This is the lower half of the bill, which only shows here while it hangs open.
   expect is_red(color_in_landscape(tab, vec2(43.5, -51.2)))
@@ -286,9 +288,9 @@ test "on hot sand the duck pants, until a bypass opens and earns a check mark" {
   drag_through(tab, [vec2(-0.87, 16.5), vec2(-3.46, 15), vec2(-3.46, -1)])
   wait(12s)
   look(tab)
-  expect tab.texts(css(".advice strong")) == ["This leg works here."]
-  expect tab.texts(css("button:has(.passed)")) == ["Hot sand"]
-  expect colors_in_vessel(tab, vec2(-3.46, 10)).any(blood => is_red(blood) and blood.r > 230)
+  expect headline(tab) == "This leg works here."
+  expect shown_marks(tab) == ["Hot sand"]
+  expect has_warm_blood_at(tab, vec2(-3.46, 10))
 }
 
 // Gives "Two pairs" a bypass from the artery to the skin, and takes the duck to the sand.
@@ -304,20 +306,20 @@ test "a poor bypass gets a warning in place of a check mark, and then the duck p
   set_time_limit(720s)
   tab = try_bypass_on_sand(vec2(-0.87, 15.5), vec2(-3.46, 12))
   wait(8s)
-  expect tab.texts(css(".advice strong")) == ["The duck's comfort won't last."]
+  expect headline(tab) == "The duck's comfort won't last."
   for _ in 0..16 {
     wait(500ms)
-    expect not tab.texts(css("button:has(.passed)")).has("Hot sand")
+    expect not shown_marks(tab).has("Hot sand")
   }
 
-  expect tab.texts(css(".advice strong")) == ["The duck is panting."]
+  expect headline(tab) == "The duck is panting."
 }
 
 test "a bypass that only just keeps the duck from panting is too close to call" {
   set_time_limit(720s)
   tab = try_bypass_on_sand(vec2(-0.87, 16.5), vec2(-3.46, 14))
   wait(22s)
-  expect tab.texts(css(".advice strong")) == ["It's too close to call."]
+  expect headline(tab) == "It's too close to call."
   expect tab.attribute("Hot sand", "aria-description") == "not passed yet"
 }
 
@@ -333,7 +335,7 @@ test "a shut bypass is green, and toes that freeze are white with frost" {
 
   go_to(tab, "Polar night", 8s)
   expect color_in_lens(tab, vec2(17, 17)).r > 150
-  expect tab.texts(css(".advice strong")) == ["Its toes are freezing!"]
+  expect headline(tab) == "Its toes are freezing!"
 }
 
 test "at bath time the wing beats above the duck's back" {
@@ -375,23 +377,23 @@ test "snow falls past the close-up" {
 test "the tour plays until a person takes over, and Undo gets their drawing back from it" {
   set_time_limit(720s)
   tab = open_page()
-  expect tab.texts(css(".advice strong")) == ["Warmth takes a shortcut."]
+  expect headline(tab) == "Warmth takes a shortcut."
   wait(24s)
-  expect tab.texts(css(".advice strong")) == ["Now pull the two apart."]
+  expect headline(tab) == "Now pull the two apart."
   look(tab)
-  expect colors_in_vessel(tab, vec2(-2.6, 5)).any(blood => is_red(blood) and blood.r > 230)
+  expect has_warm_blood_at(tab, vec2(-2.6, 5))
 
   tab.click("No vessels")
   wait(20s)
-  expect tab.texts(css(".advice strong")) == ["No blood is flowing."]
+  expect headline(tab) == "No blood is flowing."
   expect tab.attribute("Ice", "aria-pressed") == "true"
 
   tab.click("Tour")
   wait(1s)
-  expect tab.texts(css(".advice strong")) == ["Warmth takes a shortcut."]
+  expect headline(tab) == "Warmth takes a shortcut."
   tab.click("Undo")
   wait(1s)
-  expect tab.texts(css(".advice strong")) == ["No blood is flowing."]
+  expect headline(tab) == "No blood is flowing."
 }
 
 test "everything fits a small window, and a phone's width" {
@@ -399,12 +401,12 @@ test "everything fits a small window, and a phone's width" {
   tab = open_page()
   budget = tab.bounding_box(css(".ledger"))
   expect budget.y + budget.height <= 520.0
-  expect not budget.overlaps(tab.bounding_box(browsing.close_up))
+  expect not budget.overlaps(tab.bounding_box(close_up))
 
   tab.resize(390, 800)
   look(tab)
   expect not tab.overflows_horizontally(css("html"))
-  expect tab.bounding_box(browsing.close_up).width > 360.0
+  expect tab.bounding_box(close_up).width > 360.0
   expect not tab.bounding_boxes(css(".gauge"))
     .any(box => box.overlaps(tab.bounding_box(css(".key"))))
   expect is_red(color_in_lens(tab, vec2(-2.6, 0.5)))
@@ -421,7 +423,7 @@ test "a cold duck hunches down, and its lost warmth sinks into the ice" {
   tab.click("Far apart")
   wait(12s)
   look(tab)
-  expect tab.texts(css(".advice strong")) == ["The duck is shivering."]
+  expect headline(tab) == "The duck is shivering."
   expect not is_green(color_in_landscape(tab, crown))
 
   // The world is the same on every run, so a copy of it says where to look.

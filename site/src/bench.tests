@@ -1,7 +1,7 @@
 // These pages have no GPU, so time stands still in them, and the advice says where the blood goes.
 import shading { vec2 }
 import test_tabs { BrowserTab, css, open_tab, wait }
-import ./browsing { drag_through, press_keys }
+import ./browsing { drag_through, headline, hold, press_keys }
 
 with test_tabs
 
@@ -9,7 +9,7 @@ const no_blood = "No blood is flowing."
 
 fn advice(tab: BrowserTab) -> Text {
   wait(200ms)
-  tab.texts(css(".advice strong"))[0]
+  headline(tab)
 }
 
 test "Undo takes back a stroke while the keyboard's pen is still down" {
@@ -79,12 +79,6 @@ test "a key that picks a tool or works the pen does no more for being held" {
   for key in keys.split(' ') { hold(tab, key, repeats) }
   press_keys(tab, "right")
   expect (advice(tab) == no_blood) == is_erasing
-}
-
-fn hold(tab: BrowserTab, key: Str, repeats: Int) {
-  tab.key_down(key)
-  for _ in 0..repeats { tab.key_repeat(key) }
-  tab.key_up(key)
 }
 
 // With Shift, the first step to the right goes up where it would have gone down, so the vein is

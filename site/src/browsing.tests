@@ -1,4 +1,5 @@
-// Helpers for the tests that open the page.
+// Helpers for the tests that open the page. One from `open_page` or `fresh_duck` has a GPU, so its
+// duck lives. One from `open_tab` or `open_with` has none, so time stands still in it.
 import json
 import page
 import shading { Vec2 }
@@ -6,6 +7,7 @@ import test_tabs { BrowserTab, TestColor, becomes_true, css, open_blank_tab, wai
 import ./picture/landscape
 import ./picture/lens
 import ./rules/grid
+import ./rules/place { Place }
 import ./rules/vessels { Vessels }
 import ./work { Work }
 
@@ -66,9 +68,12 @@ pub fn draw_line(tab: BrowserTab, corners: [(Int, Int)]) {
   drag_through(tab, grid.line_through(corners).map(grid.center))
 }
 
-pub fn marks(tab: BrowserTab) -> List<Text> { tab.texts(css("button:has(.passed)")) }
+pub fn shown_marks(tab: BrowserTab) -> List<Text> { tab.texts(css("button:has(.passed)")) }
 
-pub fn headline(tab: BrowserTab) -> Text { tab.texts(css(".advice strong"))[0] }
+pub fn headline(tab: BrowserTab) -> Text {
+  [title] = tab.texts(css(".advice strong")) else panic("there isn't just one headline")
+  title
+}
 
 pub fn heat_made(tab: BrowserTab) -> Int {
   tab.texts(css(".books b"))[0].replace(" J", "").to_int() else panic("that isn't a number")
@@ -85,7 +90,7 @@ pub fn earn(tab: BrowserTab, places: [Text]) {
   tab.click("Faster")
   for place in places {
     tab.click(place)
-    expect becomes_true(30s, () => marks(tab).has(place))
+    expect becomes_true(30s, () => shown_marks(tab).has(place))
   }
 
   tab.click("Faster")
@@ -97,12 +102,20 @@ pub fn earn_all_five(tab: BrowserTab) {
   draw_line(tab, [(-1, 16), (-4, 15), (-4, 0)])
   tab.click("Vessel")
   earn(tab, all_five.reversed())
-  expect marks(tab) == all_five
+  expect shown_marks(tab) == all_five
 }
 
 pub fn press_keys(tab: BrowserTab, keys: Str) {
   for key in keys.split(' ') { tab.press_in(close_up, key) }
 }
+
+pub fn hold(tab: BrowserTab, key: Str, repeats: Int) {
+  tab.key_down(key)
+  for _ in 0..repeats { tab.key_repeat(key) }
+  tab.key_up(key)
+}
+
+// ## The picture
 
 pub fn color_in_lens(tab: BrowserTab, at: Vec2) -> TestColor {
   (x, y) = pixel_of(tab, at)
@@ -113,6 +126,12 @@ pub fn color_in_lens(tab: BrowserTab, at: Vec2) -> TestColor {
 pub fn colors_in_vessel(tab: BrowserTab, at: Vec2) -> List<TestColor> {
   List.filled_by(3, k => color_in_lens(tab, at + shading.vec2(0, F32(k) * 0.6)))
 }
+
+pub fn has_warm_blood_at(tab: BrowserTab, at: Vec2) -> Bool {
+  colors_in_vessel(tab, at).any(blood => is_red(blood) and blood.r > 230)
+}
+
+pub fn is_gray_at(tab: BrowserTab, at: Vec2) -> Bool { colors_in_vessel(tab, at).any(is_gray) }
 
 fn rect_of(tab: BrowserTab, selector: Str) -> page.Rect {
   box = tab.bounding_box(css(selector))
@@ -147,6 +166,37 @@ pub fn is_gray(color: TestColor) -> Bool {
 
 pub fn brightness(color: TestColor) -> Int { max(color.r, max(color.g, color.b)) }
 
+// ## What the browser keeps
+// The key and the text are spelled out, since they're what browsers already hold.
+
+const work_key = "warm-bird-cold-feet"
+
+pub fn work_text(drawn: Vessels, marks: [Place], place: Place) -> Text {
+  json.fill(`{"leg": {"vessels": ?, "marks": ?}, "place": ?}`, drawn, marks, place)
+}
+
+pub fn plant(tab: BrowserTab, text: Str) { tab.store(:local, work_key, text) }
+
+pub fn kept_in(tab: BrowserTab) -> Work {
+  Work.read(tab.stored(:local, work_key) else panic("nothing is kept"))
+    else panic("what's kept can't be read")
+}
+
+pub fn open_with(text: Str) -> BrowserTab {
+  tab = open_blank_tab()
+  plant(tab, text)
+  tab.visit("/")
+  tab
+}
+
+// A duck just after a reload.
+pub fn fresh_duck(drawn: Vessels, place: Place, marks: [Place] = []) -> BrowserTab {
+  tab = open_page()
+  plant(tab, work_text(drawn, marks, place))
+  reload(tab)
+  tab
+}
+
 // ## The notebook
 
 pub fn names(tab: BrowserTab) -> List<Text> { tab.texts(css(".entry h3")) }
@@ -155,6 +205,13 @@ pub fn record_leg(tab: BrowserTab) { tab.click("Record this leg") }
 
 pub fn record_layout(tab: BrowserTab, layout: Str) {
   tab.click(layout)
+  record_leg(tab)
+}
+
+// The page is reloaded with these vessels, which is quicker than drawing them.
+pub fn record_vessels(tab: BrowserTab, drawn: Vessels) {
+  plant(tab, work_text(drawn, [], :ice))
+  tab.reload()
   record_leg(tab)
 }
 
@@ -174,23 +231,4 @@ pub fn rename_entry(tab: BrowserTab, name: Str, typed: Str) {
 pub fn delete_entry(tab: BrowserTab, name: Str) {
   tab.click("Delete {name}")
   tab.click(css("dialog button", text: "Delete"))
-}
-
-const work_key = "warm-bird-cold-feet"
-
-// This goes by what the browser keeps, so it's the duck of the tab that changed last.
-pub fn duck_has(tab: BrowserTab) -> Vessels {
-  Work.read(tab.stored(:local, work_key) else panic("nothing is kept"))?.leg.vessels
-    else panic("what's kept can't be read")
-}
-
-// The page is reloaded with these vessels, which is quicker than drawing them.
-pub fn record_vessels(tab: BrowserTab, drawn: Vessels) {
-  tab.store(
-    :local,
-    work_key,
-    json.fill(`{"leg": {"vessels": ?, "marks": []}, "place": "ice"}`, drawn),
-  )
-  tab.reload()
-  record_leg(tab)
 }

@@ -1,8 +1,8 @@
 // What a student does with an entry.
 import test_tabs { BrowserTab, becomes_true, css, open_tab, wait }
 import ./browsing {
-  delete_entry, draw_line, duck_has, is_touring, marks, names, open_page, record_layout, record_leg,
-  record_vessels, rename_entry, results_of,
+  close_up, delete_entry, draw_line, headline, is_touring, kept_in, names, open_page, record_layout,
+  record_leg, record_vessels, rename_entry, results_of, shown_marks,
 }
 import ./rules/samples { runner_up, winner }
 import ./rules/vessels { Vessels }
@@ -71,15 +71,16 @@ test "Load stops the tour and clears the marks, unless the duck has those vessel
   tab = open_tab("/")
   record_leg(tab)
   tab.click("Load Leg 1")
-  expect marks(tab) == ["Ice"] and tab.is_disabled("Undo")
+  expect shown_marks(tab) == ["Ice"] and tab.is_disabled("Undo")
 
   for label in ["No vessels", "Load Leg 1"] { tab.click(label) }
-  expect marks(tab).is_empty() and duck_has(tab) == designs.Design.side_by_side.vessels()
+  expect shown_marks(tab).is_empty()
+    and kept_in(tab).leg.vessels == designs.Design.side_by_side.vessels()
   tab.click("Undo")
-  expect duck_has(tab) == Vessels {}
+  expect kept_in(tab).leg.vessels == Vessels {}
 
   for label in ["Tour", "Load Leg 1"] { tab.click(label) }
-  expect not is_touring(tab) and tab.is_focused(browsing.close_up)
+  expect not is_touring(tab) and tab.is_focused(close_up)
 }
 
 test "Best goes to the leg that loses least of those that always stay well, and a tie stays put" {
@@ -117,7 +118,7 @@ test "results don't depend on the duck or on Faster, and give the duck no mark" 
   first = results_of(tab, "Leg 1")
   wait(1s)
   expect first[3].starts_with("Bath time Stays well")
-  expect marks(tab).is_empty() and browsing.headline(tab) == "The duck is panting."
+  expect shown_marks(tab).is_empty() and headline(tab) == "The duck is panting."
 
   delete_entry(tab, "Leg 1")
   expect names(tab).is_empty()
@@ -132,7 +133,7 @@ test "a duck's heat and marks are the same whether or not its leg is being teste
     tab = open_page()
     tab.click(label)
     wait(3s)
-    shown = tab.texts(css(".label")) + tab.texts(css(".ledger")) + marks(tab)
+    shown = tab.texts(css(".label")) + tab.texts(css(".ledger")) + shown_marks(tab)
     for area_key in tab.stored_keys(:local) { tab.store(:local, area_key, none) }
     tab.close()
     shown

@@ -1,5 +1,7 @@
 import test_tabs { BrowserTab, css, open_tab }
-import ./browsing { delete_entry, place_in, record_layout, record_leg, record_vessels, results_of }
+import ./browsing {
+  delete_entry, place_in, record_layout, record_leg, record_vessels, rename_entry, results_of,
+}
 import ./rules/samples
 import ./rules/designs
 
@@ -93,7 +95,7 @@ test "the notebook fits a phone, even with long names" {
   record_leg(tab)
   record_vessels(tab, samples.bypassed(designs.Design.two_pairs.vessels(), 16, 14))
   expect results_of(tab, "Leg 2")[1].starts_with("Hot sand Too close to call")
-  browsing.rename_entry(tab, "Leg 1", "W".repeat(30))
+  rename_entry(tab, "Leg 1", "W".repeat(30))
   for name in [Text("Leg 2"), "W".repeat(30)] { tab.tap("Compare {name}") }
   for part in ["html", ".entry", ".figures", ".comparison"] {
     expect not tab.overflows_horizontally(css(part))

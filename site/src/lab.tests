@@ -1,6 +1,6 @@
 // What the page says and shows as time goes by.
 import test_tabs { BrowserTab, wait }
-import ./browsing { draw_line, headline, marks, open_page }
+import ./browsing { draw_line, headline, open_page, shown_marks }
 
 with test_tabs
 
@@ -51,12 +51,12 @@ test "a mark goes in the very moment that the vessels change, or a panting duck 
   tab = open_page()
   for label in ["Faster", "Hot sand"] { tab.click(label) }
   wait(8s)
-  expect headline(tab) == "The duck is panting." and marks(tab) == ["Ice"]
+  expect headline(tab) == "The duck is panting." and shown_marks(tab) == ["Ice"]
   tab.click("Ice")
-  expect marks(tab).is_empty()
+  expect shown_marks(tab).is_empty()
 
   tab.click("Hot sand")
-  expect marks(tab) == ["Ice"]
+  expect shown_marks(tab) == ["Ice"]
   tab.click("Two pairs")
-  expect marks(tab).is_empty()
+  expect shown_marks(tab).is_empty()
 }

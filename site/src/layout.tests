@@ -1,6 +1,6 @@
 // Where things are, in windows of many sizes.
 import test_tabs { BrowserTab, css, open_tab, wait }
-import ./browsing
+import ./browsing { record_leg }
 
 with test_tabs
 
@@ -61,7 +61,7 @@ test "nothing is covered in any window from a small phone's to a large monitor's
   set_time_limit(1500s)
   (layout, place) = each(("No vessels", "Polar night"), ("Side by side", "Chilly water"))
   tab = paused_with(layout, place)
-  browsing.record_leg(tab)
+  record_leg(tab)
   tab.click("Compare Leg 1")
   for (width, height) in many_windows() { expect_nothing_covered(tab, width, height) }
 }

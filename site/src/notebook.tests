@@ -1,10 +1,10 @@
 // A page from `open_tab` has no GPU, so its duck stands still, though its notebook works.
 import json
 import random
-import test_tabs { BrowserTab, becomes_true, css, open_blank_tab, open_tab, role, wait }
+import test_tabs { BrowserTab, becomes_true, css, open_tab, wait }
 import ./browsing {
-  delete_entry, duck_has, earn, is_touring, marks, names, open_page, press_keys, record_layout,
-  record_leg, rename_entry, results_of,
+  delete_entry, earn, headline, is_touring, kept_in, names, open_page, press_keys, record_layout,
+  record_leg, rename_entry, results_of, shown_marks,
 }
 import ./rules/designs { Design }
 import ./rules/samples { one_piece }
@@ -73,7 +73,7 @@ test "recording lifts the pen, and Undo and Redo leave the notebook alone" {
 test "recording during the tour finishes the layout that it was drawing" {
   set_time_limit(720s)
   tab = open_page()
-  expect becomes_true(20s, () => browsing.headline(tab) == "Now pull the two apart.")
+  expect becomes_true(20s, () => headline(tab) == "Now pull the two apart.")
   record_leg(tab)
   record_layout(tab, "Far apart")
   expect names(tab) == ["Leg 1"] and not is_touring(tab)
@@ -206,11 +206,13 @@ test "two tabs share the notebook but not their ducks, and a test that a reload 
     expect results_of(tab, "Leg 2")[4].starts_with("Polar night Stays well")
   }
 
-  expect marks(second) == ["Chilly water"]
+  expect shown_marks(second) == ["Chilly water"]
   second.click("Load Leg 1")
-  expect duck_has(second) == Design.far_apart.vessels() and marks(second).is_empty()
+  expect kept_in(second).leg.vessels == Design.far_apart.vessels()
+    and shown_marks(second).is_empty()
   second.click("Undo")
-  expect duck_has(second) == Design.two_pairs.vessels() and marks(second) == ["Chilly water"]
+  expect kept_in(second).leg.vessels == Design.two_pairs.vessels()
+    and shown_marks(second) == ["Chilly water"]
   expect names(first) == ["Leg 1", "Leg 2"] and names(second) == names(first)
 }
 

@@ -1,25 +1,14 @@
 // What the page does while the duck is paused, and afterward.
-import json
 import shading { Vec2, vec2 }
 import test_tabs { BrowserTab, TestColor, becomes_true, css, open_tab, wait }
 import ./browsing {
-  close_up, color_in_landscape, color_in_lens, colors_in_vessel, drag_through, draw_line, headline,
-  heat_made, is_gold, is_gray, is_red, is_touring, look, marks, open_page, names, place_in,
-  record_leg, reload, results_of,
+  close_up, color_in_landscape, color_in_lens, drag_through, draw_line, earn, fresh_duck,
+  has_warm_blood_at, headline, heat_made, hold, is_gold, is_gray, is_gray_at, is_touring, look,
+  names, open_page, place_in, press_keys, record_leg, reload, results_of, shown_marks,
 }
 import ./rules/designs { Design }
-import ./rules/place { Place }
 
 with test_tabs
-
-// A duck just after a reload, with no marks.
-fn fresh_duck(design: Design, place: Place) -> BrowserTab {
-  tab = open_page()
-  kept = json.fill(`{"leg": {"vessels": ?, "marks": []}, "place": ?}`, design.vessels(), place)
-  tab.store(:local, "warm-bird-cold-feet", kept)
-  reload(tab)
-  tab
-}
 
 // The button and the close-up have to agree.
 fn is_paused(tab: BrowserTab) -> Bool {
@@ -47,7 +36,7 @@ fn picture(tab: BrowserTab) -> List<TestColor> {
 
 test "a paused duck's picture, figures and wait for a mark stand still, and then go on" {
   set_time_limit(720s)
-  tab = fresh_duck(:side_by_side, :ice)
+  tab = fresh_duck(Design.side_by_side.vessels(), :ice)
   wait(1.5s)
   expect not is_paused(tab)
   tab.click("Pause")
@@ -56,11 +45,11 @@ test "a paused duck's picture, figures and wait for a mark stand still, and then
   before = picture(tab)
   wait(30s)
   expect picture(tab) == before and figures(tab) == at_first
-  expect is_paused(tab) and marks(tab).is_empty()
+  expect is_paused(tab) and shown_marks(tab).is_empty()
 
   tab.click("Pause")
   wait(5s)
-  expect not is_paused(tab) and marks(tab) == ["Ice"]
+  expect not is_paused(tab) and shown_marks(tab) == ["Ice"]
   wait(5s)
   expect (heat_made(tab) - made - 47).abs() <= 3
   expect picture(tab) != before
@@ -68,7 +57,7 @@ test "a paused duck's picture, figures and wait for a mark stand still, and then
 
 // The figures after 30 seconds of running.
 fn run_with_pauses(pauses: Int) -> List<Text> {
-  tab = fresh_duck(:far_apart, :water)
+  tab = fresh_duck(Design.far_apart.vessels(), :water)
   for k in 0..3 {
     wait(6s)
     if k >= pauses { continue }
@@ -132,10 +121,11 @@ test "a phone shows all three buttons, and the word Paused covers nothing" {
 
 // The owner's case has 1.4, 1.6 and 5.1, which the toes pass on their way to 1.38, 1.53 and 5.02.
 fn paused_after_a_minute_on_the_ice() -> BrowserTab {
-  tab = fresh_duck(:side_by_side, :ice)
+  tab = fresh_duck(Design.side_by_side.vessels(), :ice)
   wait(1m)
   tab.click("Pause")
-  expect tab.texts(css(".toe")) == ["Toe 1.4°", "Toe 1.5°", "Toe 5.0°"] and marks(tab) == ["Ice"]
+  expect tab.texts(css(".toe")) == ["Toe 1.4°", "Toe 1.5°", "Toe 5.0°"]
+    and shown_marks(tab) == ["Ice"]
   tab
 }
 
@@ -148,7 +138,7 @@ test "a place that's chosen during a pause shows at once, and only warms the toe
   sand = color_in_landscape(tab, vec2(-25, 24))
   expect sand.r > sand.g > sand.b and sand.r > 200
   wait(30s)
-  expect is_paused(tab) and figures(tab) == before and marks(tab) == ["Ice"]
+  expect is_paused(tab) and figures(tab) == before and shown_marks(tab) == ["Ice"]
 
   tab.click("Pause")
   wait(10s)
@@ -166,12 +156,12 @@ test "a bypass that's drawn during a pause shows shut, and Faster waits for the 
   look(tab)
   wall = color_in_lens(tab, vec2(-3.46 - 0.14, 8))
   expect wall.g > 170 and wall.g > wall.r + 20 and is_gray(color_in_lens(tab, vec2(-3.46, 8)))
-  expect marks(tab).is_empty() and figures(tab) == before
+  expect shown_marks(tab).is_empty() and figures(tab) == before
 
   tab.click("Undo")
   look(tab)
   expect color_in_lens(tab, vec2(-3.46 - 0.14, 8)).g < 130
-  expect is_paused(tab) and marks(tab) == ["Ice"] and figures(tab) == before
+  expect is_paused(tab) and shown_marks(tab) == ["Ice"] and figures(tab) == before
 
   tab.click("Pause")
   wait(10s)
@@ -191,7 +181,7 @@ test "a layout that's chosen during a pause gets its blood when the pause ends" 
   tab.click("Pause")
   wait(2s)
   look(tab)
-  expect colors_in_vessel(tab, vec2(-2.6, 3)).any(blood => is_red(blood) and blood.r > 230)
+  expect has_warm_blood_at(tab, vec2(-2.6, 3))
 }
 
 test "a path that's cut during a pause shows no blood, and Undo brings back the very same picture" {
@@ -204,7 +194,7 @@ test "a path that's cut during a pause shows no blood, and Undo brings back the 
   tab.click("Erase")
   drag_through(tab, [vec2(0, 8), vec2(0, 9)])
   look(tab)
-  expect colors_in_vessel(tab, vec2(-0.87, 3)).any(is_gray)
+  expect is_gray_at(tab, vec2(-0.87, 3))
   expect not is_gold(color_in_lens(tab, vec2(-0.43, 4.5)))
   expect tab.texts(css(".gauge .down")) == ["↓ none", "↓ none", "↓ none"]
   expect tab.texts(css(".toe")) == ["No blood", "No blood", "No blood"]
@@ -222,8 +212,6 @@ fn advice_in(tab: BrowserTab) -> Text { tab.texts(css(".advice"))[0] }
 // Each of these is in a vessel of "Side by side": below the heart, in the shank and in the foot.
 const along_the_loop = [vec2(-1.73, -1.5), vec2(-0.87, 3), vec2(0, 12), vec2(6.06, 21.5)]
 
-fn is_gray_at(tab: BrowserTab, at: Vec2) -> Bool { colors_in_vessel(tab, at).any(is_gray) }
-
 // `budget` has the body, the watts and the totals.
 fn expect_no_blood_in_changed_leg(tab: BrowserTab, budget: [Text]) {
   look(tab)
@@ -231,7 +219,7 @@ fn expect_no_blood_in_changed_leg(tab: BrowserTab, budget: [Text]) {
   expect tab.texts(css(".gauge .up")) == ["↑ none", "↑ none", "↑ none"]
   expect tab.texts(css(".toe")) == ["No blood", "No blood", "No blood"]
   expect is_gray_at(tab, along_the_loop[0]) and is_gray_at(tab, along_the_loop[3])
-  expect advice_in(tab) == changed and marks(tab).is_empty()
+  expect advice_in(tab) == changed and shown_marks(tab).is_empty()
   expect tab.texts(css(".label.body, .ledger")) == budget
 }
 
@@ -243,7 +231,7 @@ test "a path that's new, or mended another way, has no blood until the pause end
   expect_no_blood_in_changed_leg(tab, budget)
 
   tab.click("Undo")
-  expect figures(tab) == before and marks(tab) == ["Ice"]
+  expect figures(tab) == before and shown_marks(tab) == ["Ice"]
   expect headline(tab) == "This leg works here."
 
   tab.click("Erase")
@@ -262,8 +250,8 @@ test "a path that's new, or mended another way, has no blood until the pause end
 
 test "a leg that's mended during a pause has its mark hidden, and not lost" {
   set_time_limit(720s)
-  tab = fresh_duck(:side_by_side, :ice)
-  browsing.earn(tab, ["Ice"])
+  tab = fresh_duck(Design.side_by_side.vessels(), :ice)
+  earn(tab, ["Ice"])
   tab.click("Erase")
   draw_line(tab, [(-1, 8), (0, 8)])
   wait(500ms)
@@ -273,14 +261,14 @@ test "a leg that's mended during a pause has its mark hidden, and not lost" {
   expect_no_blood_in_changed_leg(tab, budget)
 
   tab.click("Hot sand")
-  expect marks(tab) == ["Ice"] and advice_in(tab) == changed
+  expect shown_marks(tab) == ["Ice"] and advice_in(tab) == changed
   for label in ["Ice", "Pause"] { tab.click(label) }
-  expect becomes_true(20s, () => marks(tab) == ["Ice"])
+  expect becomes_true(20s, () => shown_marks(tab) == ["Ice"])
 }
 
 test "taking a shut bypass away during a pause leaves the blood and the figures alone" {
   set_time_limit(720s)
-  tab = fresh_duck(:bypassed, :ice)
+  tab = fresh_duck(Design.bypassed.vessels(), :ice)
   tab.click("Faster")
   wait(15s)
   tab.click("Pause")
@@ -337,7 +325,7 @@ test "a pause holds the tour halfway through drawing a layout" {
   wait(3s)
   look(tab)
   if button == "Pause" {
-    expect colors_in_vessel(tab, artery).any(blood => is_red(blood) and blood.r > 230)
+    expect has_warm_blood_at(tab, artery)
   } else {
     expect is_gray(color_in_lens(tab, artery)) and is_gray(color_in_lens(tab, vein))
   }
@@ -371,7 +359,7 @@ fn tour_with_pauses(each_for: Duration) -> List<Text> {
 
 test "the tour's button gives a student's work back during a pause, and leaves the duck paused" {
   set_time_limit(720s)
-  tab = fresh_duck(:two_pairs, :sand)
+  tab = fresh_duck(Design.two_pairs.vessels(), :sand)
   tab.click("Tour")
   wait(2s)
   tab.click("Pause")
@@ -386,18 +374,12 @@ test "the tour's button gives a student's work back during a pause, and leaves t
 
 // ## The key, the notebook and other tabs
 
-fn hold_p(tab: BrowserTab) {
-  tab.key_down("p")
-  for _ in 0..3 { tab.key_repeat("p") }
-  tab.key_up("p")
-}
-
 test "P pauses once however long it's held, wherever the focus is but in a name" {
   set_time_limit(720s)
   tab = open_tab("/")
   tab.press("ctrl+p")
   expect not is_paused(tab)
-  hold_p(tab)
+  hold(tab, "p", 3)
   expect is_paused(tab) and is_touring(tab)
 
   record_leg(tab)
@@ -412,7 +394,7 @@ test "P pauses once however long it's held, wherever the focus is but in a name"
   expect is_paused(tab)
 
   tab.click("Delete Leg 1")
-  hold_p(tab)
+  hold(tab, "p", 3)
   tab.press("escape")
   expect not is_paused(tab) and names(tab) == ["Leg 1"]
   tab.press("p")
@@ -422,13 +404,13 @@ test "P pauses once however long it's held, wherever the focus is but in a name"
 test "P leaves the pen down" {
   set_time_limit(720s)
   tab = open_tab("/")
-  browsing.press_keys(tab, "down left left space down p down down space ctrl+z")
+  press_keys(tab, "down left left space down p down down space ctrl+z")
   expect is_paused(tab) and tab.is_disabled("Undo") and tab.is_enabled("Redo")
 }
 
 test "the notebook works during a pause, which neither another tab nor a reload has" {
   set_time_limit(720s)
-  tab = fresh_duck(:side_by_side, :ice)
+  tab = fresh_duck(Design.side_by_side.vessels(), :ice)
   other = open_page()
   tab.click("Pause")
   (before, made_by_other) = (figures(tab), heat_made(other))

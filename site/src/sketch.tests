@@ -2,7 +2,7 @@
 // stands still in it, and its first leg has the mark for the ice.
 import test_tabs { becomes_true, open_tab, wait }
 import ./browsing {
-  all_five, draw_line, earn, earn_all_five, headline, marks, open_page, press_keys,
+  all_five, draw_line, earn, earn_all_five, headline, open_page, press_keys, shown_marks,
 }
 
 with test_tabs
@@ -12,16 +12,16 @@ test "a stray piece clears all five marks, Undo brings them back, and Redo clear
   tab = open_page()
   earn_all_five(tab)
   draw_line(tab, [(3, 8), (3, 9)])
-  expect marks(tab).is_empty()
+  expect shown_marks(tab).is_empty()
 
   wait(800ms)
   tab.click("Undo")
   wait(500ms)
-  expect marks(tab) == all_five and headline(tab) == "One leg for all seasons!"
+  expect shown_marks(tab) == all_five and headline(tab) == "One leg for all seasons!"
 
   tab.click("Redo")
   wait(500ms)
-  expect marks(tab).all(place => place == "Ice")
+  expect shown_marks(tab).all(place => place == "Ice")
 }
 
 test "after Undo, the mark where the duck stands waits until it has stopped shivering" {
@@ -31,11 +31,11 @@ test "after Undo, the mark where the duck stands waits until it has stopped shiv
   tab.click("Far apart")
   wait(30s)
   tab.click("Undo")
-  expect marks(tab) == ["Chilly water"]
+  expect shown_marks(tab) == ["Chilly water"]
   wait(1s)
-  expect marks(tab) == ["Chilly water"] and headline(tab) == "The duck is shivering."
+  expect shown_marks(tab) == ["Chilly water"] and headline(tab) == "The duck is shivering."
 
-  expect becomes_true(60s, () => marks(tab) == ["Ice", "Chilly water"])
+  expect becomes_true(60s, () => shown_marks(tab) == ["Ice", "Chilly water"])
   wait(200ms)
   expect headline(tab) == "This leg works here."
 }
@@ -50,9 +50,9 @@ test "a leg has the marks that it had when it was last left, even with the pen d
   tab.click("Hot sand")
 
   tab.click("Undo")
-  expect marks(tab) == ["Ice", "Chilly water"]
+  expect shown_marks(tab) == ["Ice", "Chilly water"]
   tab.click("Redo")
-  expect marks(tab) == ["Ice"]
+  expect shown_marks(tab) == ["Ice"]
 }
 
 test "Undo brings back the marks of a leg that was left for the tour, even the tour's own first" {
@@ -62,9 +62,9 @@ test "Undo brings back the marks of a leg that was left for the tour, even the t
   earn(tab, ["Chilly water"])
   tab.click("Tour")
   wait(22s)
-  expect headline(tab) == "Now pull the two apart." and marks(tab).is_empty()
+  expect headline(tab) == "Now pull the two apart." and shown_marks(tab).is_empty()
   tab.click("Undo")
-  expect marks(tab).has("Chilly water")
+  expect shown_marks(tab).has("Chilly water")
 }
 
 test "a stroke that's drawn back clears the marks, and one Undo still brings them back" {
@@ -72,12 +72,12 @@ test "a stroke that's drawn back clears the marks, and one Undo still brings the
   ending = each("space", "down space", "down up", "down up left left")
   tab = open_tab("/")
   press_keys(tab, "down left down space down up")
-  expect marks(tab).is_empty()
+  expect shown_marks(tab).is_empty()
   press_keys(tab, ending)
-  expect marks(tab).is_empty()
+  expect shown_marks(tab).is_empty()
 
   tab.click("Undo")
-  expect marks(tab) == ["Ice"] and tab.is_disabled("Undo")
+  expect shown_marks(tab) == ["Ice"] and tab.is_disabled("Undo")
 }
 
 test "what changes no vessel clears no mark, and a layout that's chosen again has none" {
@@ -85,12 +85,12 @@ test "what changes no vessel clears no mark, and a layout that's chosen again ha
   tab = open_tab("/")
   tab.click("Side by side")
   press_keys(tab, "down left down space space e space down space ctrl+z ctrl+shift+z")
-  expect marks(tab) == ["Ice"] and tab.is_disabled("Undo")
+  expect shown_marks(tab) == ["Ice"] and tab.is_disabled("Undo")
 
   for label in ["Two pairs", "Side by side"] { tab.click(label) }
-  expect marks(tab).is_empty()
+  expect shown_marks(tab).is_empty()
   tab.click("Undo")
-  expect marks(tab).is_empty()
+  expect shown_marks(tab).is_empty()
   tab.click("Undo")
-  expect marks(tab) == ["Ice"]
+  expect shown_marks(tab) == ["Ice"]
 }

@@ -1,9 +1,8 @@
-// A page from `open_tab` has no GPU, so time stands still in it.
 import random
 import test_tabs { BrowserTab, becomes_true, css, open_blank_tab, open_tab, wait }
 import ./browsing {
-  all_five, draw_line, earn, earn_all_five, headline, is_touring, marks, open_page, place_in,
-  press_keys, reload,
+  all_five, draw_line, earn, earn_all_five, fresh_duck, headline, is_touring, kept_in, open_page,
+  open_with, place_in, plant, press_keys, reload, shown_marks, work_text,
 }
 import ./rules/designs { Design }
 import ./rules/grid
@@ -13,30 +12,14 @@ import ./rules/vessels { Vessels }
 
 with test_tabs
 
-fn kept_in(tab: BrowserTab) -> Work {
-  Work.read(tab.stored(:local, storage_key) else panic("nothing is kept"))
-    else panic("what's kept can't be read")
-}
-
-fn open_with(text: Str) -> BrowserTab {
-  tab = open_blank_tab()
-  tab.store(:local, storage_key, text)
-  tab.visit("/")
-  tab
-}
-
-fn text_of(drawn: Vessels, earned: [Place], place: Place) -> Text {
-  json.fill(`{"leg": {"vessels": ?, "marks": ?}, "place": ?}`, drawn, earned, place)
-}
-
 fn expect_five_marks_in_the_polar_night(tab: BrowserTab) {
   expect place_in(tab) == "Polar night" and not is_touring(tab) and tab.is_disabled("Undo")
-  expect marks(tab)[..4] == all_five[..4]
+  expect shown_marks(tab)[..4] == all_five[..4]
   expect tab.texts(css(".books")) == ["Heat made 0 J = stored 0 J + lost 0 J"]
 
   tab.click("Faster")
   wait(90s / 4)
-  expect marks(tab) == all_five and headline(tab) == "One leg for all seasons!"
+  expect shown_marks(tab) == all_five and headline(tab) == "One leg for all seasons!"
 
   // A change of place makes the page write down the leg that it opened with.
   for label in ["Ice", "Polar night"] { tab.click(label) }
@@ -71,7 +54,7 @@ test "the tour's button brings back the leg, its marks, its place and its step t
   expect place_in(tab) == "Chilly water"
 
   tab.click("Tour")
-  expect place_in(tab) == "Polar night" and marks(tab)[..4] == all_five[..4]
+  expect place_in(tab) == "Polar night" and shown_marks(tab)[..4] == all_five[..4]
   expect kept_in(tab).leg.vessels == winner() and tab.is_disabled("Redo")
   tab.click("Undo")
   expect kept_in(tab).leg.vessels == Design.two_pairs.vessels() and tab.is_disabled("Undo")
@@ -83,9 +66,9 @@ test "the tour's button brings back the leg, its marks, its place and its step t
 
 test "the tour's button brings back what could be redone, and a stroke that was in hand" {
   set_time_limit(720s)
-  tab = open_with(text_of(winner(), [:ice], :sand))
+  tab = open_with(work_text(winner(), [:ice], :sand))
   for label in ["Far apart", "Undo", "Tour", "Tour"] { tab.click(label) }
-  expect marks(tab) == ["Ice"] and place_in(tab) == "Hot sand" and tab.is_disabled("Undo")
+  expect shown_marks(tab) == ["Ice"] and place_in(tab) == "Hot sand" and tab.is_disabled("Undo")
   tab.click("Redo")
   expect kept_in(tab).leg.vessels == Design.far_apart.vessels()
 
@@ -99,48 +82,46 @@ test "the tour's button brings back what could be redone, and a stroke that was 
 
 test "a tour that's stopped in another way leaves its own leg, which the next one gives back" {
   set_time_limit(720s)
-  tab = open_with(text_of(winner(), Place.all, :polar))
+  tab = open_with(work_text(winner(), Place.all, :polar))
   for label in ["Tour", each("Erase", "Ice")] { tab.click(label) }
-  own = Work.read(text_of(winner(), Place.all, :polar))
-  expect own == kept_in(tab) and place_in(tab) == "Ice" and marks(tab).is_empty()
+  own = Work.read(work_text(winner(), Place.all, :polar))
+  expect own == kept_in(tab) and place_in(tab) == "Ice" and shown_marks(tab).is_empty()
 
   for label in ["Tour", "Tour"] { tab.click(label) }
-  expect own == kept_in(tab) and place_in(tab) == "Ice" and marks(tab).is_empty()
+  expect own == kept_in(tab) and place_in(tab) == "Ice" and shown_marks(tab).is_empty()
   tab.click("Undo")
-  expect Work.read(text_of(winner(), Place.all, :ice)) == kept_in(tab)
+  expect Work.read(work_text(winner(), Place.all, :ice)) == kept_in(tab)
 
   // That's the tour's leg, though it's now the student who has put it there.
   tab.click("Redo")
-  expect Work.read(text_of(Design.side_by_side.vessels(), [], :ice)) == kept_in(tab)
+  expect Work.read(work_text(Design.side_by_side.vessels(), [], :ice)) == kept_in(tab)
 }
 
 test "a drawing outlasts a tour that's stopped by a place, and the mark that the tour's leg earns" {
   set_time_limit(720s)
-  tab = open_page()
-  tab.store(:local, storage_key, text_of(winner(), Place.all, :ice))
-  reload(tab)
+  tab = fresh_duck(winner(), :ice, marks: Place.all)
   tab.click("Tour")
   wait(2s)
   tab.click("Chilly water")
   wait(30s)
-  expect place_in(tab) == "Chilly water" and marks(tab).has("Chilly water")
-  expect not marks(tab).has("Hot sand")
+  expect place_in(tab) == "Chilly water" and shown_marks(tab).has("Chilly water")
+  expect not shown_marks(tab).has("Hot sand")
 
   reload(tab)
-  expect place_in(tab) == "Ice" and marks(tab) == all_five
+  expect place_in(tab) == "Ice" and shown_marks(tab) == all_five
   expect kept_in(tab).leg.vessels == winner()
 }
 
 test "a drawing outlasts a tour that's stopped by a tool, until a layout changes the vessels" {
   set_time_limit(720s)
-  tab = open_with(text_of(winner(), Place.all, :ice))
+  tab = open_with(work_text(winner(), Place.all, :ice))
   for label in ["Tour", "Erase", "Side by side"] { tab.click(label) }
   tab.reload()
-  expect marks(tab) == all_five and kept_in(tab).leg.vessels == winner()
+  expect shown_marks(tab) == all_five and kept_in(tab).leg.vessels == winner()
 
   for label in ["Tour", "Erase", "Far apart"] { tab.click(label) }
   tab.reload()
-  expect marks(tab).is_empty() and kept_in(tab).leg.vessels == Design.far_apart.vessels()
+  expect shown_marks(tab).is_empty() and kept_in(tab).leg.vessels == Design.far_apart.vessels()
 }
 
 test "nothing is kept of a first visit's tour, which plays from its start after a reload" {
@@ -153,14 +134,14 @@ test "nothing is kept of a first visit's tour, which plays from its start after 
 
   tab.click("Tour")
   reload(tab)
-  expect not is_touring(tab) and marks(tab) == ["Ice"]
+  expect not is_touring(tab) and shown_marks(tab) == ["Ice"]
 }
 
 test "a mark is kept as soon as it's earned, though nothing is pressed" {
   set_time_limit(720s)
   tab = open_page()
   for label in ["Faster", "Chilly water"] { tab.click(label) }
-  expect becomes_true(30s, () => marks(tab).has("Chilly water"))
+  expect becomes_true(30s, () => shown_marks(tab).has("Chilly water"))
   expect kept_in(tab).leg.marks == [:ice, :water]
 }
 
@@ -169,33 +150,33 @@ test "a stroke is kept while the pen is still down" {
   tab = open_tab("/")
   press_keys(tab, "e down space")
   tab.reload()
-  expect headline(tab) == "No blood is flowing." and marks(tab).is_empty()
+  expect headline(tab) == "No blood is flowing." and shown_marks(tab).is_empty()
 }
 
 // This is spelled out, since it's what browsers already hold.
-const one_piece =
+const one_bypass =
   `{"leg":{"vessels":{"pieces":[[{"first":4,"second":5},"bypass"]]},"marks":[]},"place":"sand"}`
 
 test "the page opens with the tour if what was kept can't be read, or doesn't fit the leg" {
   set_time_limit(720s)
-  tab = open_with(one_piece)
+  tab = open_with(one_bypass)
   expect not is_touring(tab) and place_in(tab) == "Hot sand"
 
   spoiled: List<Text> = [
     "nonsense",
     "",
     "\{}",
-    one_piece[..40],
-    one_piece.replace("sand", "moon"),
-    one_piece.replace("bypass", "straw"),
-    one_piece.replace(`:5`, `:9`),
-    one_piece.replace(`:4`, `:26`).replace(`:5`, `:27`),
-    one_piece.replace(`:4`, `:12`).replace(`:5`, `:13`),
-    one_piece.replace(`:4`, `:9004`).replace(`:5`, `:9005`),
+    one_bypass[..40],
+    one_bypass.replace("sand", "moon"),
+    one_bypass.replace("bypass", "straw"),
+    one_bypass.replace(`:5`, `:9`),
+    one_bypass.replace(`:4`, `:26`).replace(`:5`, `:27`),
+    one_bypass.replace(`:4`, `:12`).replace(`:5`, `:13`),
+    one_bypass.replace(`:4`, `:9004`).replace(`:5`, `:9005`),
   ]
 
   for text in spoiled {
-    tab.store(:local, storage_key, text)
+    plant(tab, text)
     tab.reload()
     expect is_touring(tab) and headline(tab) == "Warmth takes a shortcut."
   }
@@ -210,16 +191,17 @@ test "the page works, and says nothing, when the browser refuses to keep anythin
   wait(200ms)
   expect headline(tab) == "No blood is flowing." and tab.stored_keys(:local).is_empty()
   tab.click("Undo")
-  expect marks(tab) == ["Ice"] and tab.texts(css("[role=alert]")) == ["This page needs WebGPU."]
+  expect shown_marks(tab) == ["Ice"]
+    and tab.texts(css("[role=alert]")) == ["This page needs WebGPU."]
 }
 
 test "two tabs leave each other alone, and the one that changed last is kept whole" {
   set_time_limit(720s)
-  first = open_with(text_of(winner(), Place.all, :ice))
+  first = open_with(work_text(winner(), Place.all, :ice))
   second = open_tab("/")
   second.click("No vessels")
   wait(1s)
-  expect marks(first) == all_five and headline(first) == "One leg for all seasons!"
+  expect shown_marks(first) == all_five and headline(first) == "One leg for all seasons!"
 
   first.click("Hot sand")
   wait(1s)
@@ -228,7 +210,7 @@ test "two tabs leave each other alone, and the one that changed last is kept who
   // None of this changes the second tab's vessels, place or marks.
   for label in ["Faster", "Erase", "Ice", "No vessels"] { second.click(label) }
   second.close()
-  expect Work.read(text_of(winner(), Place.all, :sand)) == kept_in(first)
+  expect Work.read(work_text(winner(), Place.all, :sand)) == kept_in(first)
 }
 
 test "a tab that's left running doesn't write over another's work" {
@@ -247,15 +229,15 @@ test "a mark that a paused tab earns later doesn't replace the leg that another 
   second = open_tab("/")
   for label in ["Two pairs", "Hot sand"] { second.click(label) }
   first.click("Pause")
-  expect becomes_true(30s, () => marks(first) == ["Ice"])
+  expect becomes_true(30s, () => shown_marks(first) == ["Ice"])
   second.reload()
   expect place_in(second) == "Hot sand"
   expect kept_in(second).leg.vessels == Design.two_pairs.vessels()
 
   first.click("Chilly water")
-  expect becomes_true(30s, () => marks(first) == ["Ice", "Chilly water"])
+  expect becomes_true(30s, () => shown_marks(first) == ["Ice", "Chilly water"])
   reload(first)
-  expect place_in(first) == "Chilly water" and marks(first) == ["Ice", "Chilly water"]
+  expect place_in(first) == "Chilly water" and shown_marks(first) == ["Ice", "Chilly water"]
   expect kept_in(first).leg.vessels == Design.side_by_side.vessels()
 }
 
@@ -274,7 +256,7 @@ test "a tab's tour doesn't replace the leg that another made while it played" {
 test "a leg with every piece that fits is kept, and opens again" {
   set_time_limit(720s)
   full = Vessels { pieces: Map.of(leg.borders, border => (border, :vessel)) }
-  tab = open_with(text_of(full, [], :ice))
+  tab = open_with(work_text(full, [], :ice))
   tab.click("Hot sand")
   tab.reload()
   expect kept_in(tab).leg.vessels == full and place_in(tab) == "Hot sand"
@@ -347,13 +329,13 @@ test "whatever is done, the page has and keeps just the vessels, place and marks
   var rng = random.new(each(1, 2, 3))
   earned: List<Place> = [:ice, :bath, :polar]
   var model = Model { legs: [Plain { drawn: winner(), earned }] }
-  tab = open_with(text_of(winner(), earned, :ice))
+  tab = open_with(work_text(winner(), earned, :ice))
   for _ in 0..60 {
     model.do(deeds[rng.below(deeds.size)], tab, rng.below(5))
     (shown, kept) = (model.legs[model.at], kept_in(tab))
     expect kept.leg.vessels == shown.drawn and kept.leg.marks == shown.earned
     expect kept.place == model.place and place_in(tab) == model.place.title
-    expect marks(tab) == shown.earned.map(place => Text(place.title))
+    expect shown_marks(tab) == shown.earned.map(place => Text(place.title))
     expect tab.is_enabled("Undo") == (model.at > 0)
     expect tab.is_enabled("Redo") == (model.at < model.legs.size - 1)
   }
@@ -401,7 +383,7 @@ test "however tours start and stop, what's kept is the last leg that was the stu
   var rng = random.new(each(1, 2, 3))
   first = Plain { drawn: winner(), earned: [:ice, :bath] }
   var model = Touring { shown: Model { legs: [first], place: :sand }, kept: (first, :sand) }
-  tab = open_with(text_of(first.drawn, first.earned, :sand))
+  tab = open_with(work_text(first.drawn, first.earned, :sand))
   for _ in 0..60 {
     if rng.below(5) < 2 {
       model.press_tour(tab)
@@ -410,7 +392,7 @@ test "however tours start and stop, what's kept is the last leg that was the stu
     }
 
     (own, place) = model.kept
-    expect Work.read(text_of(own.drawn, own.earned, place)) == kept_in(tab)
+    expect Work.read(work_text(own.drawn, own.earned, place)) == kept_in(tab)
     expect place_in(tab) == model.shown.place.title
     expect is_touring(tab) == (model.before_tour is not none)
   }
@@ -429,7 +411,7 @@ fn Seat.open(tab: BrowserTab) -> Seat {
 fn Seat.expect_kept(edit self) {
   @last = kept_in(@tab)
   expect @last.leg.vessels == @drawn and @last.place == @place
-  expect marks(@tab).all(title => @last.leg.marks.any(place => place.title == title))
+  expect shown_marks(@tab).all(title => @last.leg.marks.any(place => place.title == title))
 }
 
 // Marks come quickly to these legs in these places.
@@ -449,9 +431,7 @@ fn Seat.change(edit self, pick: Int) {
 test "time only changes what's kept if it's the work of the tab whose mark came or went" {
   set_time_limit(1500s)
   var rng = random.new(1)
-  running = open_page()
-  running.store(:local, storage_key, text_of(Design.two_pairs.vessels(), [], :ice))
-  reload(running)
+  running = fresh_duck(Design.two_pairs.vessels(), :ice)
   running.click("Faster")
   var first = Seat.open(running), second = Seat.open(open_tab("/"))
   var marks_kept = 0, marks_not_kept = 0
@@ -466,9 +446,9 @@ test "time only changes what's kept if it's the work of the tab whose mark came 
       }
     }
 
-    (held, had) = (kept_in(running), marks(running))
+    (held, had) = (kept_in(running), shown_marks(running))
     wait(3s)
-    news = if marks(running) == had { 0 } else { 1 }
+    news = if shown_marks(running) == had { 0 } else { 1 }
     if held == first.last {
       first.expect_kept()
       marks_kept += news
@@ -484,13 +464,11 @@ test "time only changes what's kept if it's the work of the tab whose mark came 
 // This leg could never have earned the sand's mark, so it soon loses it.
 test "a mark that goes by itself is only kept if the browser still has what the tab opened with" {
   set_time_limit(720s)
-  tab = open_page()
-  tab.store(:local, storage_key, text_of(Design.side_by_side.vessels(), [:sand], :sand))
-  reload(tab)
+  tab = fresh_duck(Design.side_by_side.vessels(), :sand, marks: [:sand])
   tab.click("Faster")
-  newer = each(none, some(text_of(winner(), [:ice], :polar)))
-  if newer is some(text) { tab.store(:local, storage_key, text) }
+  newer = each(none, some(work_text(winner(), [:ice], :polar)))
+  if newer is some(text) { plant(tab, text) }
   expect becomes_true(30s, () => headline(tab) == "The duck is panting.")
   wait(3s)
-  expect Work.read(newer else text_of(Design.side_by_side.vessels(), [], :sand)) == kept_in(tab)
+  expect Work.read(newer else work_text(Design.side_by_side.vessels(), [], :sand)) == kept_in(tab)
 }

@@ -99,3 +99,23 @@ pub fn wandering(seed: u16) -> List<Cell> {
     }
   }
 }
+
+// ## Near the limits
+
+// These families each have legs on both sides of a limit. A bypass leaves the artery at one row and
+// reaches the skin at another. A shunt is a bypass straight across to the vein.
+pub type Row = Int where 2 <= it <= 16
+pub type Pairs = one | two
+pub type Leg = bypassed(Pairs, Row, Row) | shunted(Pairs, Row) | crossing(Row)
+
+pub fn Leg.vessels(self) -> Vessels {
+  match self {
+    :bypassed(pairs, from, to) => bypassed(pairs.design().vessels(), from, to)
+    :shunted(pairs, row) => with_line(pairs.design().vessels(), :bypass, [(-1, row), (0, row)])
+    :crossing(row) => crossing_at(row)
+  }
+}
+
+fn Pairs.design(self) -> Design {
+  if self == :one { :side_by_side } else { :two_pairs }
+}

@@ -374,28 +374,6 @@ test "snow falls past the close-up" {
   expect color_in_lens(tab, vec2(12.5, 12.5)).r < 90
 }
 
-test "the tour plays until a person takes over, and Undo gets their drawing back from it" {
-  set_time_limit(720s)
-  tab = open_page()
-  expect headline(tab) == "Warmth takes a shortcut."
-  wait(24s)
-  expect headline(tab) == "Now pull the two apart."
-  look(tab)
-  expect has_warm_blood_at(tab, vec2(-2.6, 5))
-
-  tab.click("No vessels")
-  wait(20s)
-  expect headline(tab) == "No blood is flowing."
-  expect tab.attribute("Ice", "aria-pressed") == "true"
-
-  tab.click("Tour")
-  wait(1s)
-  expect headline(tab) == "Warmth takes a shortcut."
-  tab.click("Undo")
-  wait(1s)
-  expect headline(tab) == "No blood is flowing."
-}
-
 test "everything fits a small window, and a phone's width" {
   set_time_limit(720s)
   tab = open_page()

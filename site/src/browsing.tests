@@ -2,12 +2,13 @@
 // duck lives. One from `open_tab` or `open_with` has none, so time stands still in it.
 import json
 import page
-import shading { Vec2 }
+import shading { Vec2, vec2 }
 import test_tabs { BrowserTab, TestColor, becomes_true, css, open_blank_tab, wait }
 import ./picture/landscape
 import ./picture/lens
 import ./rules/grid
 import ./rules/place { Place }
+import ./rules/samples { winner }
 import ./rules/vessels { Vessels }
 import ./work { Work }
 
@@ -75,6 +76,10 @@ pub fn headline(tab: BrowserTab) -> Text {
   title
 }
 
+pub fn advice_in(tab: BrowserTab) -> Text { tab.texts(css(".advice"))[0] }
+
+pub fn figures(tab: BrowserTab) -> List<Text> { tab.texts(css(".label, .ledger")) }
+
 pub fn heat_made(tab: BrowserTab) -> Int {
   tab.texts(css(".books b"))[0].replace(" J", "").to_int() else panic("that isn't a number")
 }
@@ -124,7 +129,7 @@ pub fn color_in_lens(tab: BrowserTab, at: Vec2) -> TestColor {
 
 // A spark may cover any one place in a vessel, so this looks at three, going down from `at`.
 pub fn colors_in_vessel(tab: BrowserTab, at: Vec2) -> List<TestColor> {
-  List.filled_by(3, k => color_in_lens(tab, at + shading.vec2(0, F32(k) * 0.6)))
+  List.filled_by(3, k => color_in_lens(tab, at + vec2(0, F32(k) * 0.6)))
 }
 
 pub fn has_warm_blood_at(tab: BrowserTab, at: Vec2) -> Bool {
@@ -166,6 +171,31 @@ pub fn is_gray(color: TestColor) -> Bool {
 
 pub fn brightness(color: TestColor) -> Int { max(color.r, max(color.g, color.b)) }
 
+// ## A pause
+
+// The button and the close-up have to agree.
+pub fn is_paused(tab: BrowserTab) -> Bool {
+  is_pressed = tab.attribute("Pause", "aria-pressed") == "true"
+  expect tab.is_visible("Paused") == is_pressed
+  is_pressed
+}
+
+pub const vessels_have_changed = "The vessels have changed. End the pause to see what they do."
+
+// Each of these is in a vessel of "Side by side": below the heart, in the shank and in the foot.
+pub const along_the_loop = [vec2(-1.73, -1.5), vec2(-0.87, 3), vec2(0, 12), vec2(6.06, 21.5)]
+
+// `budget` has the body, the watts and the totals.
+pub fn expect_no_blood_in_changed_leg(tab: BrowserTab, budget: [Text]) {
+  look(tab)
+  expect tab.texts(css(".gauge .down")) == ["↓ none", "↓ none", "↓ none"]
+  expect tab.texts(css(".gauge .up")) == ["↑ none", "↑ none", "↑ none"]
+  expect tab.texts(css(".toe")) == ["No blood", "No blood", "No blood"]
+  expect is_gray_at(tab, along_the_loop[0]) and is_gray_at(tab, along_the_loop[3])
+  expect advice_in(tab) == vessels_have_changed and shown_marks(tab).is_empty()
+  expect tab.texts(css(".label.body, .ledger")) == budget
+}
+
 // ## What the browser keeps
 // The key and the text are spelled out, since they're what browsers already hold.
 
@@ -195,6 +225,21 @@ pub fn fresh_duck(drawn: Vessels, place: Place, marks: [Place] = []) -> BrowserT
   plant(tab, work_text(drawn, marks, place))
   reload(tab)
   tab
+}
+
+// The page has just opened with the leg that `earn_all_five` draws.
+pub fn expect_five_marks_in_the_polar_night(tab: BrowserTab) {
+  expect place_in(tab) == "Polar night" and not is_touring(tab) and tab.is_disabled("Undo")
+  expect shown_marks(tab)[..4] == all_five[..4]
+  expect tab.texts(css(".books")) == ["Heat made 0 J = stored 0 J + lost 0 J"]
+
+  tab.click("Faster")
+  wait(90s / 4)
+  expect shown_marks(tab) == all_five and headline(tab) == "One leg for all seasons!"
+
+  // A change of place makes the page write down the leg that it opened with.
+  for label in ["Ice", "Polar night"] { tab.click(label) }
+  expect kept_in(tab).leg.vessels == winner()
 }
 
 // ## The notebook

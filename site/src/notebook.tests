@@ -3,8 +3,8 @@ import json
 import random
 import test_tabs { BrowserTab, becomes_true, css, open_tab, wait }
 import ./browsing {
-  delete_entry, earn, headline, is_touring, kept_in, names, open_page, press_keys, record_layout,
-  record_leg, rename_entry, results_of, shown_marks,
+  delete_entry, earn, is_touring, kept_in, names, open_page, press_keys, record_layout, record_leg,
+  rename_entry, results_of, shown_marks,
 }
 import ./rules/designs { Design }
 import ./rules/samples { one_piece }
@@ -68,15 +68,6 @@ test "recording lifts the pen, and Undo and Redo leave the notebook alone" {
     tab.click(label)
     expect names(tab) == ["Leg 1"]
   }
-}
-
-test "recording during the tour finishes the layout that it was drawing" {
-  set_time_limit(720s)
-  tab = open_page()
-  expect becomes_true(20s, () => headline(tab) == "Now pull the two apart.")
-  record_leg(tab)
-  record_layout(tab, "Far apart")
-  expect names(tab) == ["Leg 1"] and not is_touring(tab)
 }
 
 test "the twentieth entry fills the notebook" {

@@ -2,22 +2,14 @@
 import shading { Vec2, vec2 }
 import test_tabs { BrowserTab, TestColor, becomes_true, css, open_tab, wait }
 import ./browsing {
-  close_up, color_in_landscape, color_in_lens, drag_through, draw_line, earn, fresh_duck,
-  has_warm_blood_at, headline, heat_made, hold, is_gold, is_gray, is_gray_at, is_touring, look,
-  names, open_page, place_in, press_keys, record_leg, reload, results_of, shown_marks,
+  advice_in, along_the_loop, close_up, color_in_landscape, color_in_lens, drag_through, draw_line,
+  earn, expect_no_blood_in_changed_leg, figures, fresh_duck, has_warm_blood_at, headline, heat_made,
+  hold, is_gold, is_gray, is_gray_at, is_paused, is_touring, look, names, open_page, press_keys,
+  record_leg, reload, results_of, shown_marks, vessels_have_changed,
 }
 import ./rules/designs { Design }
 
 with test_tabs
-
-// The button and the close-up have to agree.
-fn is_paused(tab: BrowserTab) -> Bool {
-  is_pressed = tab.attribute("Pause", "aria-pressed") == "true"
-  expect tab.is_visible("Paused") == is_pressed
-  is_pressed
-}
-
-fn figures(tab: BrowserTab) -> List<Text> { tab.texts(css(".label, .ledger")) }
 
 // Some pixels from all over both canvases.
 fn picture(tab: BrowserTab) -> List<TestColor> {
@@ -205,24 +197,6 @@ test "a path that's cut during a pause shows no blood, and Undo brings back the 
   expect picture(tab) == drawn and figures(tab) == before and is_paused(tab)
 }
 
-const changed = "The vessels have changed. End the pause to see what they do."
-
-fn advice_in(tab: BrowserTab) -> Text { tab.texts(css(".advice"))[0] }
-
-// Each of these is in a vessel of "Side by side": below the heart, in the shank and in the foot.
-const along_the_loop = [vec2(-1.73, -1.5), vec2(-0.87, 3), vec2(0, 12), vec2(6.06, 21.5)]
-
-// `budget` has the body, the watts and the totals.
-fn expect_no_blood_in_changed_leg(tab: BrowserTab, budget: [Text]) {
-  look(tab)
-  expect tab.texts(css(".gauge .down")) == ["↓ none", "↓ none", "↓ none"]
-  expect tab.texts(css(".gauge .up")) == ["↑ none", "↑ none", "↑ none"]
-  expect tab.texts(css(".toe")) == ["No blood", "No blood", "No blood"]
-  expect is_gray_at(tab, along_the_loop[0]) and is_gray_at(tab, along_the_loop[3])
-  expect advice_in(tab) == changed and shown_marks(tab).is_empty()
-  expect tab.texts(css(".label.body, .ledger")) == budget
-}
-
 test "a path that's new, or mended another way, has no blood until the pause ends" {
   set_time_limit(720s)
   tab = paused_after_a_minute_on_the_ice()
@@ -261,7 +235,7 @@ test "a leg that's mended during a pause has its mark hidden, and not lost" {
   expect_no_blood_in_changed_leg(tab, budget)
 
   tab.click("Hot sand")
-  expect shown_marks(tab) == ["Ice"] and advice_in(tab) == changed
+  expect shown_marks(tab) == ["Ice"] and advice_in(tab) == vessels_have_changed
   for label in ["Ice", "Pause"] { tab.click(label) }
   expect becomes_true(20s, () => shown_marks(tab) == ["Ice"])
 }
@@ -275,101 +249,9 @@ test "taking a shut bypass away during a pause leaves the blood and the figures 
   before = figures(tab)
   tab.click("Side by side")
   look(tab)
-  expect figures(tab) == before and advice_in(tab) == changed
+  expect figures(tab) == before and advice_in(tab) == vessels_have_changed
   expect not along_the_loop.any(at => is_gray_at(tab, at))
   expect is_gold(color_in_lens(tab, vec2(-0.43, 4.5)))
-}
-
-// ## The tour
-
-test "a pause holds the tour, and outlasts it, until the tour is started again" {
-  set_time_limit(720s)
-  tab = open_page()
-  wait(4.8s)
-  tab.press("p")
-  wait(1m)
-  expect is_touring(tab) and headline(tab) == "Warmth takes a shortcut."
-
-  tab.press("p")
-  wait(12.5s)
-  expect headline(tab) == "Warmth takes a shortcut."
-  wait(1s)
-  expect headline(tab) == "Now pull the two apart."
-
-  for label in ["Pause", "Tour"] { tab.click(label) }
-  made = heat_made(tab)
-  wait(2s)
-  expect is_paused(tab) and not is_touring(tab) and heat_made(tab) == made
-
-  tab.click("Tour")
-  wait(2s)
-  expect is_touring(tab) and not is_paused(tab) and heat_made(tab) > made
-}
-
-test "a pause holds the tour halfway through drawing a layout" {
-  set_time_limit(720s)
-  tab = open_page()
-  wait(18.4s)
-  tab.click("Pause")
-  wait(10s)
-  look(tab)
-
-  // The artery of "Far apart" is there, and its vein isn't yet.
-  (artery, vein) = (vec2(-2.6, 5), vec2(2.6, 5))
-  expect is_gray(color_in_lens(tab, artery)) and not is_gray(color_in_lens(tab, vein))
-  expect is_touring(tab) and headline(tab) == "Now pull the two apart."
-
-  // Stopping the tour finishes the layout, but only the end of the pause fills it with blood.
-  button = each("Pause", "Tour")
-  tab.click(button)
-  wait(3s)
-  look(tab)
-  if button == "Pause" {
-    expect has_warm_blood_at(tab, artery)
-  } else {
-    expect is_gray(color_in_lens(tab, artery)) and is_gray(color_in_lens(tab, vein))
-  }
-}
-
-// The pauses come at every moment round the end of a chapter, and while the next is being drawn.
-test "no chapter begins during a pause, and many pauses don't hurry the tour's pen" {
-  set_time_limit(720s)
-  (paused, never_paused) = (tour_with_pauses(1s), tour_with_pauses(0s))
-  expect paused == never_paused
-}
-
-fn tour_with_pauses(each_for: Duration) -> List<Text> {
-  tab = open_page()
-  wait(17.6s)
-  for _ in 0..40 {
-    wait(10ms)
-    if each_for == 0s { continue }
-    tab.press_in("Pause", "enter")
-    before = headline(tab)
-    wait(each_for)
-    expect headline(tab) == before
-    tab.press_in("Pause", "enter")
-  }
-
-  wait(3s)
-  shown = figures(tab) + [headline(tab)]
-  tab.close()
-  shown
-}
-
-test "the tour's button gives a student's work back during a pause, and leaves the duck paused" {
-  set_time_limit(720s)
-  tab = fresh_duck(Design.two_pairs.vessels(), :sand)
-  tab.click("Tour")
-  wait(2s)
-  tab.click("Pause")
-  budget = tab.texts(css(".label.body, .ledger"))
-  tab.click("Tour")
-  wait(1s)
-  expect_no_blood_in_changed_leg(tab, budget)
-  expect is_paused(tab) and place_in(tab) == "Hot sand"
-  expect color_in_landscape(tab, vec2(-25, 24)).r > 200
-  expect is_gray(color_in_lens(tab, vec2(1.73, 8)))
 }
 
 // ## The key, the notebook and other tabs

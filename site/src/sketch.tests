@@ -55,18 +55,6 @@ test "a leg has the marks that it had when it was last left, even with the pen d
   expect shown_marks(tab) == ["Ice"]
 }
 
-test "Undo brings back the marks of a leg that was left for the tour, even the tour's own first" {
-  set_time_limit(720s)
-  tab = open_page()
-  tab.click(each("Side by side", "Two pairs"))
-  earn(tab, ["Chilly water"])
-  tab.click("Tour")
-  wait(22s)
-  expect headline(tab) == "Now pull the two apart." and shown_marks(tab).is_empty()
-  tab.click("Undo")
-  expect shown_marks(tab).has("Chilly water")
-}
-
 test "a stroke that's drawn back clears the marks, and one Undo still brings them back" {
   set_time_limit(720s)
   ending = each("space", "down space", "down up", "down up left left")

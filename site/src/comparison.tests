@@ -1,9 +1,6 @@
 import test_tabs { BrowserTab, css, open_tab }
-import ./browsing {
-  delete_entry, place_in, record_layout, record_leg, record_vessels, rename_entry, results_of,
-}
+import ./browsing { delete_entry, place_in, record_layout, record_vessels, results_of }
 import ./rules/samples
-import ./rules/designs
 
 with test_tabs
 
@@ -83,24 +80,4 @@ test "a line is broken at a gap, and a reading by itself still has its arrowhead
   scale = Scale { low: 0, high: 40, step: 10 }
   expect course(line, scale) == "M55.5 115.0L78.6 115.0M124.7 115.0"
   expect arrowheads(line, scale).split('M').list().size == 1 + 3
-}
-
-test "the notebook fits a phone, even with long names" {
-  set_time_limit(720s)
-  tab = open_tab("/")
-  tab.resize(340, 700)
-  button = tab.bounding_box(css(".record"))
-  expect not tab.bounding_boxes(css(".designs, .key, .gauge")).any(box => box.overlaps(button))
-
-  record_leg(tab)
-  record_vessels(tab, samples.bypassed(designs.Design.two_pairs.vessels(), 16, 14))
-  expect results_of(tab, "Leg 2")[1].starts_with("Hot sand Too close to call")
-  rename_entry(tab, "Leg 1", "W".repeat(30))
-  for name in [Text("Leg 2"), "W".repeat(30)] { tab.tap("Compare {name}") }
-  for part in ["html", ".entry", ".figures", ".comparison"] {
-    expect not tab.overflows_horizontally(css(part))
-  }
-
-  tab.tap(css(`.entry[aria-label="Leg 2"] .to-graph`))
-  expect 0.0 <= tab.bounding_box(css(".graph")).y < 200.0
 }

@@ -1,6 +1,12 @@
 // Where things are, in windows of many sizes.
+import shading { vec2 }
 import test_tabs { BrowserTab, css, open_tab, wait }
-import ./browsing { record_leg }
+import ./browsing {
+  close_up, color_in_landscape, color_in_lens, is_paused, is_red, look, open_page, record_leg,
+  record_vessels, rename_entry, results_of,
+}
+import ./rules/designs { Design }
+import ./rules/samples
 
 with test_tabs
 
@@ -64,4 +70,56 @@ test "nothing is covered in any window from a small phone's to a large monitor's
   record_leg(tab)
   tab.click("Compare Leg 1")
   for (width, height) in many_windows() { expect_nothing_covered(tab, width, height) }
+}
+
+test "everything fits a small window, and a phone's width" {
+  set_time_limit(720s)
+  tab = open_page()
+  budget = tab.bounding_box(css(".ledger"))
+  expect budget.y + budget.height <= 520.0
+  expect not budget.overlaps(tab.bounding_box(close_up))
+
+  tab.resize(390, 800)
+  look(tab)
+  expect not tab.overflows_horizontally(css("html"))
+  expect tab.bounding_box(close_up).width > 360.0
+  expect not tab.bounding_boxes(css(".gauge"))
+    .any(box => box.overlaps(tab.bounding_box(css(".key"))))
+  expect is_red(color_in_lens(tab, vec2(-2.6, 0.5)))
+  expect is_red(color_in_landscape(tab, vec2(0, 9)))
+}
+
+test "a phone shows all three buttons, and the word Paused covers nothing" {
+  set_time_limit(720s)
+  tab = open_page(390, 800)
+  tab.click("Pause")
+  expect is_paused(tab) and not tab.overflows_horizontally(css("html"))
+  for label in ["Tour", "Faster", "Pause"] {
+    box = tab.bounding_box(label)
+    expect 0.0 <= box.x and box.x + box.width <= 390.0 and 0.0 <= box.y < 100.0
+  }
+
+  word = tab.bounding_box(css(".paused"))
+  expect word.width > 30.0 and word.overlaps(tab.bounding_box(close_up))
+  expect not tab.bounding_boxes(css(".label, button")).any(box => box.overlaps(word))
+}
+
+test "the notebook fits a phone, even with long names" {
+  set_time_limit(720s)
+  tab = open_tab("/")
+  tab.resize(340, 700)
+  button = tab.bounding_box(css(".record"))
+  expect not tab.bounding_boxes(css(".designs, .key, .gauge")).any(box => box.overlaps(button))
+
+  record_leg(tab)
+  record_vessels(tab, samples.bypassed(Design.two_pairs.vessels(), 16, 14))
+  expect results_of(tab, "Leg 2")[1].starts_with("Hot sand Too close to call")
+  rename_entry(tab, "Leg 1", "W".repeat(30))
+  for name in [Text("Leg 2"), "W".repeat(30)] { tab.tap("Compare {name}") }
+  for part in ["html", ".entry", ".figures", ".comparison"] {
+    expect not tab.overflows_horizontally(css(part))
+  }
+
+  tab.tap(css(`.entry[aria-label="Leg 2"] .to-graph`))
+  expect 0.0 <= tab.bounding_box(css(".graph")).y < 200.0
 }

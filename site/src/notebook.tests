@@ -1,4 +1,4 @@
-// A page from `open_tab` has no GPU, so its duck stands still, though its notebook works.
+// The notebook works in a page that has no GPU, so most of these do without one.
 import json
 import random
 import test_tabs { BrowserTab, becomes_true, css, open_tab, wait }

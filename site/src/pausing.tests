@@ -94,24 +94,8 @@ test "the advice doesn't forget a trouble during a pause, or just after one" {
   expect caught_well > 0
 }
 
-test "a phone shows all three buttons, and the word Paused covers nothing" {
-  set_time_limit(720s)
-  tab = open_page(390, 800)
-  tab.click("Pause")
-  expect is_paused(tab) and not tab.overflows_horizontally(css("html"))
-  for label in ["Tour", "Faster", "Pause"] {
-    box = tab.bounding_box(label)
-    expect 0.0 <= box.x and box.x + box.width <= 390.0 and 0.0 <= box.y < 100.0
-  }
-
-  word = tab.bounding_box(css(".paused"))
-  expect word.width > 30.0 and word.overlaps(tab.bounding_box(close_up))
-  expect not tab.bounding_boxes(css(".label, button")).any(box => box.overlaps(word))
-}
-
 // ## Changes during a pause
 
-// The owner's case has 1.4, 1.6 and 5.1, which the toes pass on their way to 1.38, 1.53 and 5.02.
 fn paused_after_a_minute_on_the_ice() -> BrowserTab {
   tab = fresh_duck(Design.side_by_side.vessels(), :ice)
   wait(1m)

@@ -1,84 +1,109 @@
-// Undo and Redo, and the marks that they bring back. A page from `open_tab` has no GPU, so time
-// stands still in it, and its first leg has the mark for the ice.
-import test_tabs { becomes_true, open_tab, wait }
+// What the pen and the eraser leave in the picture, and the ring that shows where they are.
+import shading { vec2 }
+import test_tabs { BrowserTab, wait }
 import ./browsing {
-  all_five, draw_line, earn, earn_all_five, headline, open_page, press_keys, shown_marks,
+  close_up, color_in_lens, drag_through, has_warm_blood_at, is_gray, is_gray_at, is_white, look,
+  open_page, point_at, press_keys,
 }
+import ./rules/grid
+import ./rules/samples
 
 with test_tabs
 
-test "a stray piece clears all five marks, Undo brings them back, and Redo clears them again" {
+test "a vessel that's drawn stays gray until it gets back to the heart" {
   set_time_limit(720s)
   tab = open_page()
-  earn_all_five(tab)
-  draw_line(tab, [(3, 8), (3, 9)])
-  expect shown_marks(tab).is_empty()
+  tab.click("No vessels")
+  drag_through(tab, [vec2(1.73, 0), vec2(1.73, 9), vec2(3.46, 9)])
+  look(tab)
+  expect is_gray(color_in_lens(tab, vec2(1.73, 4)))
 
-  wait(800ms)
-  tab.click("Undo")
-  wait(500ms)
-  expect shown_marks(tab) == all_five and headline(tab) == "One leg for all seasons!"
-
-  tab.click("Redo")
-  wait(500ms)
-  expect shown_marks(tab).all(place => place == "Ice")
+  drag_through(tab, [vec2(3.46, 9), vec2(3.46, -1)])
+  wait(2s)
+  look(tab)
+  expect has_warm_blood_at(tab, vec2(1.73, 2))
 }
 
-test "after Undo, the mark where the duck stands waits until it has stopped shivering" {
+test "erasing a piece stops the blood, and Undo starts it again" {
   set_time_limit(720s)
   tab = open_page()
-  earn(tab, ["Chilly water", "Ice"])
-  tab.click("Far apart")
-  wait(30s)
-  tab.click("Undo")
-  expect shown_marks(tab) == ["Chilly water"]
-  wait(1s)
-  expect shown_marks(tab) == ["Chilly water"] and headline(tab) == "The duck is shivering."
+  expect tab.is_disabled("Undo")
+  tab.press("e")
+  drag_through(tab, [vec2(0, 8), vec2(0, 9)])
+  look(tab)
+  expect is_gray_at(tab, vec2(-0.87, 3))
 
-  expect becomes_true(60s, () => shown_marks(tab) == ["Ice", "Chilly water"])
-  wait(200ms)
-  expect headline(tab) == "This leg works here."
+  tab.click("Undo")
+  look(tab)
+  expect not is_gray_at(tab, vec2(-0.87, 3))
+  expect tab.is_disabled("Undo") and tab.is_enabled("Redo")
 }
 
-test "a leg has the marks that it had when it was last left, even with the pen down" {
+test "the keyboard can draw, and a ring shows where its pen is" {
   set_time_limit(720s)
   tab = open_page()
-  press_keys(tab, "down left down space")
-  earn(tab, ["Chilly water"])
-  press_keys(tab, "down")
-  earn(tab, ["Ice"])
-  tab.click("Hot sand")
+  for key in "down left left space down down".split(' ') { tab.press_in(close_up, key) }
 
-  tab.click("Undo")
-  expect shown_marks(tab) == ["Ice", "Chilly water"]
-  tab.click("Redo")
-  expect shown_marks(tab) == ["Ice"]
+  // A mouse that's nudged meanwhile doesn't drag the pen with it.
+  point_at(tab, vec2(8, 20))
+  for key in ["down", "down", "space"] { tab.press_in(close_up, key) }
+  look(tab)
+  expect is_gray(color_in_lens(tab, vec2(-3.46, 2)))
+  expect color_in_lens(tab, vec2(-3.46, 4.72)).g > 150
 }
 
-test "a stroke that's drawn back clears the marks, and one Undo still brings them back" {
-  set_time_limit(720s)
-  ending = each("space", "down space", "down up", "down up left left")
-  tab = open_tab("/")
-  press_keys(tab, "down left down space down up")
-  expect shown_marks(tab).is_empty()
-  press_keys(tab, ending)
-  expect shown_marks(tab).is_empty()
-
-  tab.click("Undo")
-  expect shown_marks(tab) == ["Ice"] and tab.is_disabled("Undo")
+// Which places on the way out from a cell's center, to just past the ring, are white.
+fn ring_shape(tab: BrowserTab, across: Int, row: Int) -> List<Bool> {
+  center = grid.center(samples.cell(across, row))
+  look(tab)
+  [F32(0), 0.2, 0.72, 1.0].map(down => is_white(color_in_lens(tab, center + vec2(0, down))))
 }
 
-test "what changes no vessel clears no mark, and a layout that's chosen again has none" {
-  set_time_limit(720s)
-  tab = open_tab("/")
-  tab.click("Side by side")
-  press_keys(tab, "down left down space space e space down space ctrl+z ctrl+shift+z")
-  expect shown_marks(tab) == ["Ice"] and tab.is_disabled("Undo")
+const hollow_ring: List<Bool> = [false, false, true, false]
+const filled_ring: List<Bool> = [true, true, true, false]
 
-  for label in ["Two pairs", "Side by side"] { tab.click(label) }
-  expect shown_marks(tab).is_empty()
-  tab.click("Undo")
-  expect shown_marks(tab).is_empty()
-  tab.click("Undo")
-  expect shown_marks(tab) == ["Ice"]
+test "Space fills the ring, and Space again leaves it as it was" {
+  set_time_limit(720s)
+  key = each("v", "e")
+  tab = open_page()
+  press_keys(tab, "{key} down left down down down")
+  expect ring_shape(tab, -3, 3) == hollow_ring
+  tab.press_in(close_up, "space")
+  expect ring_shape(tab, -3, 3) == filled_ring
+  tab.press_in(close_up, "space")
+  expect ring_shape(tab, -3, 3) == hollow_ring
+}
+
+type Touch = key(Str) | button(Str) | press | release
+
+test "the ring is filled just while a tool is down, however it's put down or lifted" {
+  set_time_limit(2880s)
+  tab = open_page()
+  tab.click("Bypass")
+  point_at(tab, vec2(-2.6, 3.5))
+  touches: List<(Touch, Bool)> = [
+    (:press, true),
+    (:release, false),
+    (:key("space"), true),
+    (:key("e"), false),
+    (:press, true),
+    (:key("space"), false),
+    (:release, false),
+    (:key("space"), true),
+    (:key("ctrl+z"), false),
+    (:key("space"), true),
+    (:button("Hot sand"), true),
+    (:button("Side by side"), false),
+  ]
+
+  for (touch, is_down) in touches {
+    match touch {
+      :key(key) => tab.press_in(close_up, key)
+      :button(label) => tab.press_in(label, "enter")
+      :press => tab.pointer_down()
+      :release => tab.pointer_up()
+    }
+
+    expect ring_shape(tab, -3, 3) == if is_down { filled_ring } else { hollow_ring }
+  }
 }

@@ -63,7 +63,7 @@ test "two legs stay well everywhere, and a stray piece changes no figure on the 
   for drawn in [winner(), runner_up()] { expect findings(drawn).all(it => it == :stays_well) }
   expect outcome(runner_up(), :ice).leg_loss == 3.02
 
-  // The mean is 2.716 W. The owner's figure is 2.71, give or take 0.02.
+  // The mean is 2.716 W, which rounds up.
   expect outcome(winner(), :ice).leg_loss == 2.72
   expect outcome(with_line(winner(), :vessel, [(3, 8), (3, 9)]), :ice) == outcome(winner(), :ice)
 }

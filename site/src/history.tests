@@ -1,8 +1,10 @@
 // Undo and Redo, and the marks that they bring back. A page's first leg has the mark for the ice.
 import test_tabs { becomes_true, open_tab, wait }
 import ./browsing {
-  all_five, draw_line, earn, earn_all_five, headline, open_page, press_keys, shown_marks,
+  all_five, draw_line, earn, earn_all_five, headline, kept_in, open_page, open_with, press_keys,
+  shown_marks, work_text,
 }
+import ./rules/designs { Design }
 
 with test_tabs
 
@@ -80,4 +82,19 @@ test "what changes no vessel clears no mark, and a layout that's chosen again ha
   expect shown_marks(tab).is_empty()
   tab.click("Undo")
   expect shown_marks(tab) == ["Ice"]
+}
+
+test "Undo goes back just 200 steps" {
+  set_time_limit(720s)
+  tab = open_with(work_text(Design.empty.vessels(), [], :ice))
+  for k in 0..201 {
+    tab.click(if k % 2 == 0 { "Side by side" } else { "Far apart" })
+  }
+
+  for _ in 0..200 {
+    expect tab.is_enabled("Undo")
+    tab.click("Undo")
+  }
+
+  expect tab.is_disabled("Undo") and kept_in(tab).leg.vessels == Design.side_by_side.vessels()
 }

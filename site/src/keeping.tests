@@ -59,6 +59,19 @@ test "the page works, and says nothing, when the browser refuses to keep anythin
     and tab.texts(css("[role=alert]")) == ["This page needs WebGPU."]
 }
 
+test "a change that the browser refused is kept with the next one that it takes" {
+  set_time_limit(720s)
+  tab = open_with(work_text(Design.far_apart.vessels(), [], :polar))
+  tab.set_storage_full(true)
+  tab.click("Two pairs")
+  expect kept_in(tab).leg.vessels == Design.far_apart.vessels()
+
+  tab.set_storage_full(false)
+  tab.click("Ice")
+  tab.reload()
+  expect place_in(tab) == "Ice" and kept_in(tab).leg.vessels == Design.two_pairs.vessels()
+}
+
 // ## Two tabs
 
 test "two tabs leave each other alone, and the one that changed last is kept whole" {

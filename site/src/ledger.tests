@@ -1,6 +1,7 @@
 // The heat budget, as the page shows it.
 import test_tabs { css, wait }
-import ./browsing { heat_made, open_page }
+import ./browsing { fresh_duck, heat_made, open_page }
+import ./rules/designs { Design }
 
 with test_tabs
 
@@ -35,4 +36,16 @@ test "the budget shows shivering, flapping and panting, each under its own name"
   expect tab.texts(css(".budget li"))
     == ["resting 4.7", "shivering 0.0", "flapping 5.0", "leg 1.8", "feathers 3.6", "panting 4.3"]
   expect tab.texts(css(".books")) == ["Heat made 771 J = stored 30 J + lost 741 J"]
+}
+
+test "a loss below zero has a true minus sign, and a total over a thousand has a comma" {
+  set_time_limit(720s)
+  tab = fresh_duck(Design.two_pairs.vessels(), :sand)
+  tab.click("Faster")
+  wait(20s / 4)
+  expect tab.texts(css(".budget li.leg")) == ["leg −1.4"]
+  expect tab.texts(css(".books")) == ["Heat made 96 J = stored 140 J + lost −44 J"]
+
+  wait(220s / 4)
+  expect tab.texts(css(".books")) == ["Heat made 1,130 J = stored 182 J + lost 948 J"]
 }

@@ -238,6 +238,61 @@ test "taking a shut bypass away during a pause leaves the blood and the figures 
   expect is_gold(color_in_lens(tab, vec2(-0.43, 4.5)))
 }
 
+fn paused_with_its_bypass_open() -> BrowserTab {
+  tab = fresh_duck(Design.bypassed.vessels(), :sand)
+  tab.click("Faster")
+  wait(2m / 4)
+  for label in ["Pause", "Faster"] { tab.click(label) }
+  expect shown_marks(tab) == ["Hot sand"]
+  tab
+}
+
+test "cutting an open bypass or the vein during a pause leaves the other its blood" {
+  set_time_limit(720s)
+  tab = paused_with_its_bypass_open()
+  (before, totals) = (figures(tab), tab.texts(css(".books")))
+  toes: List<Text> = ["Toe 45.1°", "Toe 45.0°", "Toe 43.5°"]
+  expect tab.texts(css(".gauge .up")) == ["↑ 37°", "↑ 38°", "↑ 39°"]
+  expect tab.texts(css(".toe")) == toes
+
+  bypass = vec2(-3.46, 10)
+  tab.click("Erase")
+  draw_line(tab, [(-4, 6)])
+  look(tab)
+  expect is_gray_at(tab, bypass) and not along_the_loop.any(at => is_gray_at(tab, at))
+  expect tab.texts(css(".gauge .up")) == ["↑ 41°", "↑ 40°", "↑ 41°"]
+  expect tab.texts(css(".toe")) == toes and tab.texts(css(".books")) == totals
+
+  tab.click("Undo")
+  draw_line(tab, [(0, 6)])
+  look(tab)
+  expect along_the_loop.map(at => is_gray_at(tab, at)) == [false, false, true, true]
+  expect not is_gray_at(tab, bypass)
+  expect tab.texts(css(".gauge .up")) == ["↑ 36°", "↑ 37°", "↑ 39°"]
+  expect tab.texts(css(".toe")) == ["No blood", "No blood", "No blood"]
+  expect tab.texts(css(".books")) == totals
+
+  tab.click("Undo")
+  expect figures(tab) == before and shown_marks(tab) == ["Hot sand"]
+}
+
+fn making_and_flapping(tab: BrowserTab) -> List<Text> {
+  tab.texts(css(".budget:first-child h2, li.flapping"))
+}
+
+test "a duck that's taken to the bath during a pause only flaps when the pause ends" {
+  set_time_limit(720s)
+  tab = paused_with_its_bypass_open()
+  tab.click("Bath time")
+  expect tab.texts(css(".legend p")) == ["Air 3°, water 4°"]
+  wait(1s)
+  expect making_and_flapping(tab) == ["Making 4.7 W", "flapping 0.0"]
+
+  tab.click("Pause")
+  wait(1s)
+  expect making_and_flapping(tab) == ["Making 9.7 W", "flapping 5.0"]
+}
+
 // ## The key, the notebook and other tabs
 
 test "P pauses once however long it's held, wherever the focus is but in a name" {

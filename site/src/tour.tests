@@ -5,8 +5,8 @@ import ./browsing {
   all_five, color_in_landscape, color_in_lens, draw_line, earn,
   expect_five_marks_in_the_polar_night, expect_no_blood_in_changed_leg, figures, fresh_duck,
   has_warm_blood_at, headline, heat_made, is_gray, is_paused, is_touring, kept_in, look, names,
-  open_page, open_with, place_in, press_keys, record_layout, record_leg, reload, shown_marks,
-  work_text,
+  open_page, open_with, place_in, press_keys, record_layout, record_leg, reload, results_of,
+  shown_marks, work_text,
 }
 import ./rules/designs { Design }
 import ./rules/place { Place }
@@ -35,6 +35,35 @@ test "the tour plays until a person takes over, and Undo gets their drawing back
   tab.click("Undo")
   wait(1s)
   expect headline(tab) == "No blood is flowing."
+}
+
+test "left alone, the tour shows its nine chapters, begins again, and has nothing kept" {
+  set_time_limit(2880s)
+  tab = open_page()
+  var seen = List<(Text, Text)>()
+  for _ in 0..204 {
+    shown = (place_in(tab), headline(tab))
+    if seen.last() != shown { seen.push(shown) }
+    wait(1s)
+  }
+
+  expect seen == [
+    ("Ice", "Warmth takes a shortcut."),
+    ("Ice", "Now pull the two apart."),
+    ("Chilly water", "Side by side again, in chilly water."),
+    ("Polar night", "A shortcut can be too good."),
+    ("Polar night", "Two pairs carry more blood."),
+    ("Hot sand", "On hot sand, the trick backfires."),
+    ("Hot sand", "A bypass lets the heat out."),
+    ("Bath time", "A bath is hot work."),
+    ("Chilly water", "At rest, the bypass shuts."),
+  ]
+
+  // These waits end 205 and 217 seconds after the page opened.
+  wait(800ms)
+  expect headline(tab) == "At rest, the bypass shuts."
+  expect becomes_true(12s, () => headline(tab) == "Warmth takes a shortcut.")
+  expect place_in(tab) == "Ice" and tab.stored_keys(:local).is_empty()
 }
 
 test "recording during the tour finishes the layout that it was drawing" {
@@ -157,6 +186,38 @@ test "a drawing outlasts a tour that's stopped by a tool, until a layout changes
   for label in ["Tour", "Erase", "Far apart"] { tab.click(label) }
   tab.reload()
   expect shown_marks(tab).is_empty() and kept_in(tab).leg.vessels == Design.far_apart.vessels()
+}
+
+test "a drawing outlasts recording the tour's leg, and loading it while it's still on the duck" {
+  set_time_limit(720s)
+  tab = open_with(work_text(Design.far_apart.vessels(), [], :sand))
+  tab.click("Tour")
+  record_leg(tab)
+  expect not is_touring(tab) and results_of(tab, "Leg 1")[0].starts_with("Ice Stays well 1.68 ")
+
+  for label in ["Load Leg 1", "Chilly water"] { tab.click(label) }
+  tab.reload()
+  expect place_in(tab) == "Hot sand" and kept_in(tab).leg.vessels == Design.far_apart.vessels()
+  expect becomes_true(1s, () => names(tab) == ["Leg 1"])
+
+  tab.click("Load Leg 1")
+  tab.reload()
+  expect place_in(tab) == "Hot sand" and kept_in(tab).leg.vessels == Design.side_by_side.vessels()
+}
+
+test "a leg that the tour gives back isn't kept over another tab's, until the student changes it" {
+  set_time_limit(720s)
+  first = open_with(work_text(Design.far_apart.vessels(), [], :sand))
+  first.click("Tour")
+  second = open_tab("/")
+  second.click("Two pairs")
+  first.click("Tour")
+  expect place_in(first) == "Hot sand" and kept_in(first).leg.vessels == Design.two_pairs.vessels()
+
+  first.click("Polar night")
+  second.reload()
+  expect place_in(second) == "Polar night"
+  expect kept_in(second).leg.vessels == Design.far_apart.vessels()
 }
 
 test "a tab's tour doesn't replace the leg that another made while it played" {

@@ -220,7 +220,6 @@ test "a white frame and a line tie the duck's leg to the close-up" {
 }
 
 test "a browser with no GPU is told so" {
-  set_time_limit(720s)
   tab = open_tab("/")
   wait(1s)
   expect tab.is_visible("This page needs WebGPU.")

@@ -13,7 +13,6 @@ fn advice(tab: BrowserTab) -> Text {
 }
 
 test "Undo takes back a stroke while the keyboard's pen is still down" {
-  set_time_limit(720s)
   tab = open_tab("/")
   press_keys(tab, "e down space")
   expect advice(tab) == no_blood and tab.is_enabled("Undo")
@@ -42,7 +41,6 @@ fn thermometers(tab: BrowserTab) -> List<Text> {
 }
 
 test "whatever the keys have done, the buttons lead back to the first leg and forward again" {
-  set_time_limit(720s)
   moves = [Move.all[each(0..5)], Move.all[each(0..5)]]
   tab = open_tab("/")
   first = thermometers(tab)
@@ -62,7 +60,6 @@ test "whatever the keys have done, the buttons lead back to the first leg and fo
 }
 
 test "Space puts the pen down once, though it's held long enough to repeat" {
-  set_time_limit(720s)
   tab = open_tab("/")
   press_keys(tab, "e down left")
   hold(tab, "space", 1)
@@ -71,7 +68,6 @@ test "Space puts the pen down once, though it's held long enough to repeat" {
 }
 
 test "a key that picks a tool or works the pen does no more for being held" {
-  set_time_limit(720s)
   (keys, is_erasing) = each(("e space", true), ("e space space", false), ("e space v", false))
   repeats = each(0..4)
   tab = open_tab("/")
@@ -84,7 +80,6 @@ test "a key that picks a tool or works the pen does no more for being held" {
 // With Shift, the first step to the right goes up where it would have gone down, so the vein is
 // only three steps away.
 test "the keys can draw a piece on either slant" {
-  set_time_limit(720s)
   tab = open_tab("/")
   tab.click("No vessels")
   press_keys(tab, "down space down down down down shift+right right up up")
@@ -95,7 +90,6 @@ test "the keys can draw a piece on either slant" {
 }
 
 test "a drag from the heart and back makes a loop, which an eraser on the heart leaves alone" {
-  set_time_limit(720s)
   tab = open_tab("/")
   tab.click("No vessels")
   heart = vec2(0, -4.9)

@@ -1,5 +1,10 @@
 // Helpers for the tests that open the page. One from `open_page` or `fresh_duck` has a GPU, so its
 // duck lives. One from `open_tab` or `open_with` has none, so time stands still in it.
+//
+// Stet gives a test 30 seconds, and the page's work counts. A test whose duck lives, whose notebook
+// tests a leg, or that takes many steps can need two minutes on four cores. So it begins with
+// `set_time_limit(720s)`, or more, which leaves room for a much slower machine. Stet only takes
+// that line in the test itself, with a literal, so no helper or constant can stand in for it.
 import json
 import page
 import shading { Vec2, vec2 }

@@ -57,7 +57,6 @@ test "a leg has the marks that it had when it was last left, even with the pen d
 }
 
 test "a stroke that's drawn back clears the marks, and one Undo still brings them back" {
-  set_time_limit(720s)
   ending = each("space", "down space", "down up", "down up left left")
   tab = open_tab("/")
   press_keys(tab, "down left down space down up")
@@ -70,7 +69,6 @@ test "a stroke that's drawn back clears the marks, and one Undo still brings the
 }
 
 test "what changes no vessel clears no mark, and a layout that's chosen again has none" {
-  set_time_limit(720s)
   tab = open_tab("/")
   tab.click("Side by side")
   press_keys(tab, "down left down space space e space down space ctrl+z ctrl+shift+z")

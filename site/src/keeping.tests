@@ -39,7 +39,6 @@ test "a mark is kept as soon as it's earned, though nothing is pressed" {
 }
 
 test "a stroke is kept while the pen is still down" {
-  set_time_limit(720s)
   tab = open_tab("/")
   press_keys(tab, "e down space")
   tab.reload()
@@ -47,7 +46,6 @@ test "a stroke is kept while the pen is still down" {
 }
 
 test "the page works, and says nothing, when the browser refuses to keep anything" {
-  set_time_limit(720s)
   tab = open_blank_tab()
   tab.set_storage_full(true)
   tab.visit("/")
@@ -60,7 +58,6 @@ test "the page works, and says nothing, when the browser refuses to keep anythin
 }
 
 test "a change that the browser refused is kept with the next one that it takes" {
-  set_time_limit(720s)
   tab = open_with(work_text(Design.far_apart.vessels(), [], :polar))
   tab.set_storage_full(true)
   tab.click("Two pairs")
@@ -75,7 +72,6 @@ test "a change that the browser refused is kept with the next one that it takes"
 // ## Two tabs
 
 test "two tabs leave each other alone, and the one that changed last is kept whole" {
-  set_time_limit(720s)
   first = open_with(work_text(winner(), Place.all, :ice))
   second = open_tab("/")
   second.click("No vessels")

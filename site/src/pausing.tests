@@ -323,7 +323,6 @@ test "P pauses once however long it's held, wherever the focus is but in a name"
 }
 
 test "P leaves the pen down" {
-  set_time_limit(720s)
   tab = open_tab("/")
   press_keys(tab, "down left left space down p down down space ctrl+z")
   expect is_paused(tab) and tab.is_disabled("Undo") and tab.is_enabled("Redo")

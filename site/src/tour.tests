@@ -101,7 +101,6 @@ test "the tour's button brings back the leg, its marks, its place and its step t
 }
 
 test "the tour's button brings back what could be redone, and a stroke that was in hand" {
-  set_time_limit(720s)
   tab = open_with(work_text(winner(), [:ice], :sand))
   for label in ["Far apart", "Undo", "Tour", "Tour"] { tab.click(label) }
   expect shown_marks(tab) == ["Ice"] and place_in(tab) == "Hot sand" and tab.is_disabled("Undo")
@@ -117,7 +116,6 @@ test "the tour's button brings back what could be redone, and a stroke that was 
 }
 
 test "a tour that's stopped in another way leaves its own leg, which the next one gives back" {
-  set_time_limit(720s)
   tab = open_with(work_text(winner(), Place.all, :polar))
   for label in ["Tour", each("Erase", "Ice")] { tab.click(label) }
   own = Work.read(work_text(winner(), Place.all, :polar))
@@ -177,7 +175,6 @@ test "a drawing outlasts a tour that's stopped by a place, and the mark that the
 }
 
 test "a drawing outlasts a tour that's stopped by a tool, until a layout changes the vessels" {
-  set_time_limit(720s)
   tab = open_with(work_text(winner(), Place.all, :ice))
   for label in ["Tour", "Erase", "Side by side"] { tab.click(label) }
   tab.reload()
@@ -206,7 +203,6 @@ test "a drawing outlasts recording the tour's leg, and loading it while it's sti
 }
 
 test "a leg that the tour gives back isn't kept over another tab's, until the student changes it" {
-  set_time_limit(720s)
   first = open_with(work_text(Design.far_apart.vessels(), [], :sand))
   first.click("Tour")
   second = open_tab("/")

@@ -36,7 +36,6 @@ test "the page opens with the tour if what was kept can't be read, or doesn't fi
 }
 
 test "a leg with every piece that fits is kept, and opens again" {
-  set_time_limit(720s)
   full = Vessels { pieces: Map.of(leg.borders, border => (border, :vessel)) }
   tab = open_with(work_text(full, [], :ice))
   tab.click("Hot sand")

@@ -3,6 +3,7 @@ import browser
 import icons { Icon }
 import shading { Vec2, vec2 }
 import widgets/shortcuts { Command }
+import ./history
 import ./picture/lens
 import ./rules/designs { Design }
 import ./rules/pen { Tool }
@@ -27,8 +28,8 @@ table Action.tool(self) -> Tool? {
 
 pub fn run(chosen: Action) {
   if chosen.tool() is some(tool) { sketch.choose(tool) }
-  if chosen == :undo { sketch.go_back() }
-  if chosen == :redo { sketch.go_forward() }
+  if chosen == :undo { history.go_back() }
+  if chosen == :redo { history.go_forward() }
 }
 
 fn place_of(event: PointerEvent) -> Vec2 {
@@ -96,7 +97,7 @@ pub view Tools() {
       <button
         aria-pressed={choice.tool().map(tool => tool == sketch.tool)}
         disabled={
-          (choice == :undo and not sketch.can_undo) or (choice == :redo and not sketch.can_redo)
+          (choice == :undo and not history.can_undo) or (choice == :redo and not history.can_redo)
         }
         data-tip={choice.tip}
         data-tip-keys={choice.keys.replace("mod", "ctrl").upper_ascii()}
@@ -113,7 +114,7 @@ pub view Designs() {
   <div class="designs" role="group" aria-label="Layouts to start from">
     <span>"Start from"</span>
     for design in Design.all {
-      <button on.click={sketch.load(design.vessels())}>{design.title}</button>
+      <button on.click={history.replace_leg(design.vessels())}>{design.title}</button>
     }
   </div>
 }

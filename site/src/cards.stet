@@ -5,6 +5,7 @@ import icons { Icon }
 import extra/data_table { column }
 import widgets/dialog
 import ./comparison
+import ./history
 import ./notebook
 import ./pausing
 import ./picture/thumbnail { Thumbnail }
@@ -12,7 +13,6 @@ import ./rules/entries { Listed }
 import ./rules/place { Place }
 import ./rules/report
 import ./rules/results { Results, written }
-import ./sketch
 
 pub view RecordButton() {
   <div class="record">
@@ -57,7 +57,7 @@ fn go_to(id: Str) {
 }
 
 fn load(listed: Listed) {
-  sketch.load(listed.entry.vessels)
+  history.replace_leg(listed.entry.vessels)
   go_to("close-up")
 }
 

@@ -1,28 +1,52 @@
 // A tour that plays until a person takes over. It starts by itself, unless they have work to
 // resume.
 import ./chapters
+import ./history
+import ./keeping
 import ./lab
 import ./rules/designs { Design }
+import ./rules/place { Place }
 import ./rules/vessels { Vessels }
-import ./sketch { Desk }
+import ./sketch
+import ./world { MarkedLeg }
 
 pub var is_playing = lab.resumed is none
 pub var chapter = chapters.all[0]
+
+// All of a person's work, with the steps that they can undo and redo. Its leg may be one that an
+// earlier tour left.
+data Desk { leg: MarkedLeg, place: Place, steps: history.Steps, is_tours_leg: Bool }
 
 // What the person had when they last started the tour. This is none if it began by itself.
 var before_tour: Desk? = none
 
 pub fn start() {
   if lab.is_paused { lab.toggle_pause() }
-  @before_tour = sketch.put_away()
-  sketch.load_for_tour(chapters.all[0].design)
+  sketch.lift()
+  leg = lab.marked_leg()
+  @before_tour = Desk {
+    leg,
+    place: lab.place,
+    steps: history.steps,
+    is_tours_leg: keeping.is_tours_leg,
+  }
+
+  keeping.set_tours_leg(true)
+
+  // Later chapters would clear the leg's marks, so this can be a step though no vessel changes.
+  lab.set_vessels(chapters.all[0].design.vessels())
+  history.add_step(leg)
   @is_playing = true
 }
 
 // The tour's own button gives back what it took.
 pub fn leave() {
   stop()
-  if @before_tour.take() is some(desk) { sketch.bring_back(desk) }
+  desk = @before_tour.take() else return
+  lab.move_to(desk.place)
+  lab.return_to(desk.leg)
+  history.restore(desk.steps)
+  keeping.set_tours_leg(desk.is_tours_leg)
 }
 
 // A layout that was half drawn is finished at once.

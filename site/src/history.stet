@@ -48,7 +48,7 @@ pub fn end_stroke() { add_step(@leg_before_stroke.take() else return) }
 pub fn replace_leg(drawn: Vessels) {
   sketch.take_over()
   if drawn != lab.vessels() { @steps.record(lab.marked_leg()) }
-  keeping.by_hand(() => lab.set_vessels(drawn))
+  keeping.set_vessels_by_hand(drawn)
 }
 
 pub fn go_back() { travel((edit past, edit shown) => past.undo(edit shown)) }
@@ -58,5 +58,5 @@ pub fn go_forward() { travel((edit past, edit shown) => past.redo(edit shown)) }
 fn travel(step: fn(edit Steps, edit MarkedLeg) -> Bool) {
   sketch.take_over()
   var shown = lab.marked_leg()
-  if step(edit @steps, edit shown) { keeping.by_hand(() => lab.return_to(shown)) }
+  if step(edit @steps, edit shown) { keeping.return_by_hand(shown) }
 }

@@ -7,7 +7,7 @@ import ./world { MarkedLeg, World, steps_per_second }
 
 // What the browser had kept when the page opened. Nothing that's kept later is ever shown, so no
 // other tab can change this one's leg.
-pub var resumed = work.load()
+pub var resumed = work.from_storage()
 
 pub var world = if @resumed is some(kept) { World.resume(kept.leg, kept.place) } else { World() }
 pub live place = @world.bird.place
@@ -71,13 +71,15 @@ fn current_note() -> Note {
   )
 }
 
-pub fn move_to(destination: Place) { @world.move_to(destination) }
-
 pub fn vessels() -> Vessels { @world.bird.blood.vessels }
 
-pub fn set_vessels(drawn: Vessels) { @world.set_vessels(drawn) }
-
 pub fn marked_leg() -> MarkedLeg { @world.marked_leg() }
+
+// These three are only for the tour and keeping.stet. A control calls the ones there, so that what
+// the student did is kept.
+pub fn move_to(destination: Place) { @world.move_to(destination) }
+
+pub fn set_vessels(drawn: Vessels) { @world.set_vessels(drawn) }
 
 pub fn return_to(earlier: MarkedLeg) { @world.return_to(earlier) }
 

@@ -19,7 +19,7 @@ pub view Heading() {
     <button
       aria-pressed={tour.is_playing}
       data-tip="Watch the duck try each layout and place"
-      on.click={if tour.is_playing { tour.leave() } else { tour.start() }}
+      on.click={tour.toggle()}
     >
       <Icon name={icons.play}/>
       "Tour"
@@ -50,18 +50,13 @@ pub view Advice() {
   <p class="advice" role="status"><strong>{@note.title}</strong>" {@note.body}"</p>
 }
 
-fn visit(place: Place) {
-  tour.stop()
-  keeping.by_hand(() => lab.move_to(place))
-}
-
 pub view Places() {
   <div class="places" role="group" aria-label="Places">
     for place in Place.all {
       <button
         aria-pressed={place == lab.place}
         aria-description={if lab.passed.has(place) { "passed" } else { "not passed yet" }}
-        on.click={visit(place)}
+        on.click={keeping.move_by_hand(place)}
       >
         <Icon name={icon_of(place)}/>
         {place.title}

@@ -6,7 +6,6 @@ import ./lab
 import ./rules/grid { Cell }
 import ./rules/leg
 import ./rules/pen { Arrow, Stroke, Tool }
-import ./tour
 
 pub var tool = Tool.draw(:vessel)
 pub var cursor: Cell? = none
@@ -16,7 +15,7 @@ pub live is_down = @stroke is not none
 
 // Whatever a person does next starts from a still pen.
 pub fn take_over() {
-  tour.stop()
+  keeping.interrupt_tour()
   lift()
 }
 
@@ -33,7 +32,7 @@ pub fn press(at: Vec2) {
 
 fn begin_stroke() {
   start = @cursor else return
-  tour.stop()
+  keeping.interrupt_tour()
   @stroke = Stroke(@tool, lab.vessels(), start)
   show_stroke()
 }
@@ -53,7 +52,7 @@ fn show_stroke() {
   @cursor = held.tip()
   drawn = held.vessels()
   if lab.vessels() == held.before and drawn != held.before { history.note_leg_before_stroke() }
-  keeping.by_hand(() => lab.set_vessels(drawn))
+  keeping.set_vessels_by_hand(drawn)
 }
 
 // Each stroke that changed anything is one step to undo.
@@ -65,7 +64,7 @@ pub fn lift() {
 // ## The keyboard
 
 pub fn nudge(arrow: Arrow) {
-  tour.stop()
+  keeping.interrupt_tour()
   from = @cursor else {
     @cursor = leg.arteries[0]
     return

@@ -2,7 +2,6 @@
 // resume.
 import ./chapters
 import ./history
-import ./keeping
 import ./lab
 import ./rules/designs { Design }
 import ./rules/place { Place }
@@ -13,46 +12,45 @@ import ./world { MarkedLeg }
 pub var is_playing = lab.resumed is none
 pub var chapter = chapters.all[0]
 
-// All of a person's work, with the steps that they can undo and redo. Its leg may be one that an
-// earlier tour left.
-data Desk { leg: MarkedLeg, place: Place, steps: history.Steps, is_tours_leg: Bool }
+// All of a student's work, with the steps that they can undo and redo.
+data Desk { leg: MarkedLeg, place: Place, steps: history.Steps }
 
-// What the person had when they last started the tour. This is none if it began by itself.
-var before_tour: Desk? = none
+// What they had when they started the tour that's playing. This is none if it began by itself.
+var borrowed: Desk? = none
+pub live has_borrowed_work = @borrowed is not none
 
-pub fn start() {
+// This is the tour's own button.
+pub fn toggle() {
+  if @is_playing { stop_and_give_back() } else { start() }
+}
+
+fn start() {
   if lab.is_paused { lab.toggle_pause() }
   sketch.lift()
   leg = lab.marked_leg()
-  @before_tour = Desk {
-    leg,
-    place: lab.place,
-    steps: history.steps,
-    is_tours_leg: keeping.is_tours_leg,
-  }
-
-  keeping.set_tours_leg(true)
+  @borrowed = Desk { leg, place: lab.place, steps: history.steps }
+  @is_playing = true
 
   // Later chapters would clear the leg's marks, so this can be a step though no vessel changes.
   lab.set_vessels(chapters.all[0].design.vessels())
   history.add_step(leg)
-  @is_playing = true
 }
 
-// The tour's own button gives back what it took.
-pub fn leave() {
-  stop()
-  desk = @before_tour.take() else return
+fn stop_and_give_back() {
+  taken = @borrowed.take()
+  stop_where_it_is()
+  desk = taken else return
   lab.move_to(desk.place)
   lab.return_to(desk.leg)
   history.restore(desk.steps)
-  keeping.set_tours_leg(desk.is_tours_leg)
 }
 
-// A layout that was half drawn is finished at once.
-pub fn stop() {
+// The tour leaves its own leg and place, and a layout that was half drawn is finished at once.
+// Other files call `keeping.interrupt_tour`, which notes whose leg that is.
+pub fn stop_where_it_is() {
   if not @is_playing { return }
   @is_playing = false
+  @borrowed = none
   sketch.hover(none)
   lab.set_vessels(@chapter.design.vessels())
 }

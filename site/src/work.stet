@@ -27,7 +27,7 @@ pub proof fn reads_back(kept: Work) {
 
 const storage_key = "warm-bird-cold-feet"
 
-pub fn load() -> Work? { Work.read(try Storage.get(:local, storage_key)) }
+pub fn from_storage() -> Work? { Work.read(try Storage.get(:local, storage_key)) }
 
 // Returns false if the browser refuses.
-pub fn keep(done: Work) -> Bool { Storage.set(:local, storage_key, done.text()) }
+pub fn to_storage(done: Work) -> Bool { Storage.set(:local, storage_key, done.text()) }

@@ -18,14 +18,14 @@ pub spec fn never_repeats(path: [Cell]) -> Bool {
 }
 
 // The path starts at an artery, and goes from neighbor to neighbor by vessels that are open.
-spec fn leads_from_heart(path: [Cell], drawn: Vessels, opening: Opening) -> Bool {
+pub spec fn leads_from_heart(path: [Cell], drawn: Vessels, opening: Opening) -> Bool {
   path.size > 0
     and leg.is_artery(path[0])
     and never_repeats(path)
     and every k in 1..path.size { drawn.is_open(path[k - 1], path[k], opening) }
 }
 
-spec fn is_complete(path: [Cell], drawn: Vessels, opening: Opening) -> Bool {
+pub spec fn is_complete(path: [Cell], drawn: Vessels, opening: Opening) -> Bool {
   leads_from_heart(path, drawn, opening) and leg.is_vein(path[path.size - 1])
 }
 
@@ -60,7 +60,12 @@ pub fn Circulation.new(drawn: Vessels, opening: Opening) -> Circulation {
 }
 
 // Carries a path on downstream, until it comes to a vein or can go no farther.
-fn follow_most_flow(drawn: Vessels, opening: Opening, left: Flows, start: [Cell]) -> List<Cell> {
+pub fn follow_most_flow(
+  drawn: Vessels,
+  opening: Opening,
+  left: Flows,
+  start: [Cell],
+) -> List<Cell> {
   proved require leads_from_heart(start, drawn, opening) and keeps_to(start, left)
   claim leads_from_heart(result, drawn, opening) and keeps_to(result, left)
 
@@ -77,7 +82,7 @@ fn follow_most_flow(drawn: Vessels, opening: Opening, left: Flows, start: [Cell]
 }
 
 // As much as can flow along the whole path.
-fn least_flow(flows: Flows, path: [Cell]) -> Flow? {
+pub fn least_flow(flows: Flows, path: [Cell]) -> Flow? {
   Flow.of(min(try List.filled_by(path.size - 1, k => flows[(path[k], path[k + 1])]).min(), whole))
 }
 
@@ -93,87 +98,13 @@ fn take_flow(edit left: Flows, path: [Cell]) -> Flow? {
   flow
 }
 
-// What's left of this blood in the vessels that there are `now`. That's each whole path along which
-// it was flowing, and which is still unbroken.
-pub fn Circulation.left_in(self, now: Circulation) -> Circulation {
-  claim identical(result.vessels, now.vessels) and result.opening == now.opening
-  claim every circuit in result.circuits { keeps_to(circuit.path, @flows()) }
-  claim every circuit in @circuits {
-    if is_complete(circuit.path, now.vessels, now.opening) { result.circuits.has(circuit) }
-  }
+// The same vessels, with other blood in them.
+pub fn Circulation.with_circuits(self, take circuits: List<Circuit>) -> Circulation {
+  proved require every circuit in circuits { is_complete(circuit.path, @vessels, @opening) }
+  claim identical(result.vessels, @vessels) and result.opening == @opening
+  claim result.circuits == circuits
 
-  claim if now.cuts_none_of(self) { result.circuits == @circuits }
-
-  had = @flows()
-  uncut = @circuits.filter(circuit => now.is_open_along(circuit.path))
-  var left = Circulation { ..now, circuits: uncut }
-  if uncut.size == @circuits.size { return left }
-
-  // Where streams meet and part again, a whole path can begin as one circuit and end as another.
-  unbroken = now.unbroken_part_of(had)
-  var covered = Set.of(left.flows().keys())
-  for (from, to), _ in unbroken {
-    if covered.has((from, to)) { continue }
-    circuit = now.circuit_through(unbroken, from, to) else panic("blood never flows in a ring")
-    for k in 1..circuit.path.size { _ = covered.add((circuit.path[k - 1], circuit.path[k])) }
-    left.circuits.push(circuit)
-  }
-
-  left
-}
-
-// The steps that are open, and that open steps lead to from an artery, and on from to a vein.
-fn Circulation.unbroken_part_of(self, take flows: Flows) -> Flows {
-  claim every step, _ in result { (old flows).has(step) }
-
-  flows.retain(((from, to), _) => @vessels.is_open(from, to, @opening))
-  supplied = spread_from(leg.arteries, (at, next) => flows.has((at, next)))
-  drained = spread_from(leg.veins, (at, next) => flows.has((next, at)))
-  flows.retain(((from, to), _) => supplied.has(from) and drained.has(to))
-  flows
-}
-
-fn spread_from(ends: [Cell], can_step: fn(Cell, Cell) -> Bool) -> Set<Cell> {
-  var reached = Set<Cell>(), waiting: List<Cell> = ends
-  loop {
-    at = waiting.pop() else return reached
-    if reached.add(at) {
-      waiting.extend(grid.neighbors(at).filter(next => can_step(at, next)))
-    }
-  }
-}
-
-// Follows the most flow up from one step to an artery, and down from it to a vein.
-fn Circulation.circuit_through(self, flows: Flows, from: Cell, to: Cell) -> Circuit? {
-  claim if result is some(found) {
-    is_complete(found.path, @vessels, @opening) and keeps_to(found.path, flows)
-  }
-
-  if not (flows.has((from, to)) and @vessels.is_open(from, to, @opening)) { return none }
-  var start: List<Cell> = [from, to]
-  while not leg.is_artery(start[0]) {
-    invariant start.size > 0 and never_repeats(start) and keeps_to(start, flows)
-    invariant @is_open_along(start)
-
-    at = start[0]
-    ways = grid.neighbors(at).filter(before => {
-      flows.has((before, at)) and @vessels.is_open(before, at, @opening) and not start.has(before)
-    })
-
-    start.insert(0, try ways.max_by(before => flows[(before, at)]))
-  }
-
-  path = follow_most_flow(@vessels, @opening, flows, start)
-  if not leg.is_vein(path[path.size - 1]) { return none }
-  Circuit { flow: try least_flow(flows, path), path }
-}
-
-fn Circulation.is_open_along(self, path: [Cell]) -> Bool {
-  every k in 1..path.size { @vessels.is_open(path[k - 1], path[k], @opening) }
-}
-
-pub spec fn Circulation.cuts_none_of(self, earlier: Circulation) -> Bool {
-  every circuit in earlier.circuits { is_complete(circuit.path, @vessels, @opening) }
+  Circulation { vessels: @vessels, opening: @opening, circuits }
 }
 
 // The flow from each cell to the next, over all the circuits.

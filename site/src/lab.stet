@@ -19,13 +19,16 @@ pub var is_hurrying = false
 const hurried_speed = 4
 
 pub live is_paused = @world.is_paused()
-var paused_at: MonotonicTime? = none
-var time_paused = 0s
 
-// The time on a clock that stops for each pause.
-fn clock() -> MonotonicTime { (@paused_at else Clock.monotonic()) - @time_paused }
+// The figures are read at once, so that none changes after the pause has begun.
+pub fn toggle_pause() {
+  @world.set_paused(not @is_paused, Clock.monotonic())
+  read_now()
+}
 
-// Sleeps by that clock, and never wakes during a pause.
+fn clock() -> MonotonicTime { @world.clock(Clock.monotonic()) }
+
+// Sleeps by the world's clock, and never wakes during a pause.
 pub fn sleep_unpaused(time: Duration) {
   end = clock() + time
   while clock() < end {
@@ -84,14 +87,6 @@ pub fn set_vessels(drawn: Vessels) { @world.set_vessels(drawn) }
 pub fn return_to(earlier: MarkedLeg) { @world.return_to(earlier) }
 
 pub fn toggle_hurry() { @is_hurrying = not @is_hurrying }
-
-// The figures are read at once, so that none changes after the pause has begun.
-pub fn toggle_pause() {
-  now = Clock.monotonic()
-  if @paused_at.take() is some(since) { @time_paused += now - since } else { @paused_at = now }
-  @world.set_paused(@paused_at is not none)
-  read_now()
-}
 
 // A hidden tab gets no frames, and the world doesn't try to catch up on what it missed.
 const most_steps_at_once = 6.25

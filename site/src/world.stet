@@ -7,8 +7,8 @@ import ./rules/bird { Bird }
 import ./rules/designs { Design }
 import ./rules/health { Health }
 import ./rules/place { Place }
-import ./rules/pressure { Flows }
 import ./rules/readings { Books, Readings }
+import ./rules/shown { Shown }
 import ./rules/still
 import ./rules/trials { Trials }
 import ./rules/troubles { Troubles, gravity }
@@ -39,8 +39,11 @@ pub fn MarkedLeg.add_marks_of(edit self, other: MarkedLeg) {
   @marks = Place.all.filter(place => @marks.has(place) or other.marks.has(place))
 }
 
-// `time` is the seconds that have been watched. During a pause, `held` is the bird as it was when
-// that began, and `bird` has any new vessels or place, ready to go on.
+// `held` is the bird as it was when the pause began.
+data Pause { held: Bird, began: MonotonicTime }
+
+// `time` is the seconds that have been watched, and `time_paused` the length of the pauses that are
+// over. During a pause, `bird` has any new vessels or place, ready to go on.
 pub type World {
   pub readonly bird: Bird,
   pub readonly trials: Trials,
@@ -49,7 +52,8 @@ pub type World {
   pub readonly look: Look,
   pub readonly time: F64 = 0.0,
   pub readonly mood: Mood,
-  pub readonly held: Bird? = none,
+  pause: Pause? = none,
+  time_paused: Duration = 0s,
 }
   claim @trials.follows(@bird)
   // An unwell duck never has a check mark where it stands.
@@ -76,9 +80,11 @@ pub type World {
   claim every method {
     if old @is_paused() { identical(@bird.heat, old @bird.heat) }
   }
-  claim every method except [set_paused] { identical(@held, old @held) }
+  claim every method except [set_paused] {
+    identical((@pause, @time_paused), old (@pause, @time_paused))
+  }
   // The bird that's shown has the heat of the one that will go on.
-  claim if @held is some(then) {
+  claim if @pause is some(Pause { held: then, .. }) {
     identical(then.heat, @bird.heat) and then.making == @bird.making and then.losing == @bird.losing
   }
   // Nor does anything move in the picture, or the wait for a check mark get any shorter.
@@ -157,17 +163,7 @@ pub fn World.return_to(edit self, earlier: MarkedLeg) {
   @troubles = Troubles()
 }
 
-pub fn World.is_paused(self) -> Bool { @held is not none }
-
-pub fn World.set_paused(edit self, is_wanted: Bool) {
-  claim @is_paused() == is_wanted and identical(self, World { ..old self, held: @held })
-  claim if is_wanted and not old @is_paused() { identical(@held, some(@bird)) }
-
-  if is_wanted == @is_paused() { return }
-  @held = if is_wanted { @bird } else { none }
-}
-
-// `speed` hurries the bird's heat along, and nothing else. `now` is the time on the clock.
+// `speed` hurries the bird's heat along, and nothing else. `now` is the time by `clock`.
 pub fn World.step(edit self, speed: Int = 1, now: MonotonicTime = MonotonicTime.distant_past()) {
   claim @bird.place == old @bird.place and identical(@bird.blood.vessels, old @bird.blood.vessels)
   claim if @is_paused() {
@@ -204,46 +200,64 @@ pub fn World.trouble(self, now: MonotonicTime) -> Health {
   @troubles.worst(health.of(@bird), now)
 }
 
-// ## What's shown
+// ## The pause
+
+pub fn World.is_paused(self) -> Bool { @pause is not none }
+
+pub fn World.set_paused(edit self, is_wanted: Bool, real_time: MonotonicTime) {
+  claim @is_paused() == is_wanted
+  claim identical(self, World { ..old self, pause: @pause, time_paused: @time_paused })
+  claim if is_wanted and not old @is_paused() { identical(@pause?.held, some(@bird)) }
+
+  if is_wanted == @is_paused() { return }
+  if @pause is some(pause) { @time_paused += real_time - pause.began }
+  @pause = if is_wanted { Pause { held: @bird, began: real_time } } else { none }
+}
+
+// The time on a clock that stops for each pause.
+pub fn World.clock(self, real_time: MonotonicTime) -> MonotonicTime {
+  (@pause?.began else real_time) - @time_paused
+}
 
 // Whether the vessels differ from those that the pause began with.
 pub fn World.has_untried_vessels(self) -> Bool {
-  @held is some(then) and then.blood.vessels != @bird.blood.vessels
+  @pause is some(pause) and pause.held.blood.vessels != @bird.blood.vessels
+}
+
+// ## What's shown
+
+// The picture's blood and all the figures come from here.
+pub fn World.shown(self) -> Shown {
+  claim every (from, to), _ in result.flows {
+    @bird.blood.vessels.is_open(from, to, @bird.blood.opening)
+  }
+
+  // A pause adds no blood, and turns none round.
+  claim every step, flow in result.flows {
+    (@pause?.held else @bird).blood.flows().get(step) == flow
+  }
+
+  pause = @pause else return Shown.of(@bird)
+  still.show(pause.held, @bird.blood)
 }
 
 // The places that show a check mark. The one where the duck stands is hidden while its figures are
 // those of other vessels.
 pub fn World.passed(self) -> List<Place> {
-  spec shown = (@held else @bird).blood.vessels
+  spec tried = (@pause?.held else @bird).blood.vessels
   claim every place: Place {
     result.has(place)
-      == (@trials.passed().has(place) and (place != @bird.place or shown == @bird.blood.vessels))
+      == (@trials.passed().has(place) and (place != @bird.place or tried == @bird.blood.vessels))
   }
 
   @trials.passed().filter(place => place != @bird.place or not @has_untried_vessels())
-}
-
-pub fn World.flows(self) -> Flows {
-  claim every (from, to), _ in result { @bird.blood.vessels.is_open(from, to, @bird.blood.opening) }
-
-  // A pause adds no blood, and turns none round.
-  claim every step, flow in result { (@held else @bird).blood.flows().get(step) == flow }
-
-  then = @held else return @bird.blood.flows()
-  still.flows(then.blood, @bird.blood)
-}
-
-pub fn World.flow_by_cell(self) -> List<Int> {
-  then = @held else return @bird.blood.flow_by_cell()
-  still.flow_by_cell(then.blood, @bird.blood)
 }
 
 pub fn World.figures(self) -> Readings {
   claim result.books == Books.of(@bird.heat)
   claim result.making == @bird.making and result.losing == @bird.losing
 
-  then = @held else return Readings.of(@bird)
-  still.figures(then, @bird.blood)
+  @shown().figures()
 }
 
 pub fn World.pose(self) -> Pose { Pose(@mood, F32(@time)) }

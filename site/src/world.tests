@@ -1,6 +1,7 @@
 import random
 import ./rules/grid
 import ./rules/leg
+import ./rules/pressure { Flows }
 import ./rules/samples { Leg, tangle, winner }
 import ./rules/units { celsius }
 import ./stays { stay }
@@ -75,11 +76,11 @@ test "a duck lives the same whether things are done to it in a pause or not" (de
   var paused = World.resume(earlier, :ice)
   var never_paused = copy paused
   for (deed, steps, is_hurrying) in deeds {
-    paused.set_paused(true)
+    paused.set_paused(true, Clock.monotonic())
     run_for(edit paused, 1)
     deed.apply(edit paused)
     run_for(edit paused, 1, speed: 4)
-    paused.set_paused(false)
+    paused.set_paused(false, Clock.monotonic())
     deed.apply(edit never_paused)
 
     for _ in 0..Int(steps) {
@@ -128,8 +129,8 @@ test "whatever is drawn or erased in a pause, blood shows on just the whole path
   for line in design.lines() { drawn.draw(line.cells, :vessel) }
   var world = World.resume(MarkedLeg { vessels: drawn, marks: [] }, :ice)
   for _ in 0..10 { world.step() }
-  had = world.flows()
-  world.set_paused(true)
+  had = world.shown().flows
+  world.set_paused(true, Clock.monotonic())
 
   for _ in 0..6 {
     if not had.is_empty() { drawn.erase(had.keys()[rng.below(had.size)].0) }
@@ -139,10 +140,10 @@ test "whatever is drawn or erased in a pause, blood shows on just the whole path
 
     world.set_vessels(drawn)
     expected = on_whole_paths(had, drawn)
-    expect world.flows() == expected
+    expect world.shown().flows == expected
 
     wet = Set.of(expected.keys().flat_map(((from, to)) => [from, to]))
-    (by_cell, figures) = (world.flow_by_cell(), world.figures())
+    (by_cell, figures) = (world.shown().flow_by_cell, world.figures())
     expect grid.cells.all(cell => (by_cell[cell] > 0) == wet.has(cell))
     expect figures.toes.map(toe => toe.has_blood)
       == leg.toes.map(tip => leg.cells.any(at => wet.has(at) and grid.steps_between(at, tip) <= 3))

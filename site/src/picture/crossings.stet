@@ -3,8 +3,8 @@
 import gpu
 import graphics { RenderPass }
 import shading { Quad, Rgba, Vec2, sin, smoothstep, srgb, vec2 }
-import ../rules/bird { Bird }
 import ../rules/grid { Cell }
+import ../rules/shown { Shown }
 import ../shapes
 import ./paint { coat, cover, degrees }
 
@@ -12,8 +12,9 @@ import ./paint { coat, cover, degrees }
 pub data Crossing { at: Vec2, heading: F32, strength: F32 }
 
 // A cell gets an arrow if another stream runs down the whole of its right side, which is two walls.
-// Every other row is enough. `flows` is the blood that's shown in each cell.
-pub fn find(bird: Bird, flows: [Int]) -> List<Crossing> {
+// Every other row is enough.
+pub fn find(shown: Shown) -> List<Crossing> {
+  (bird, flows) = (shown.bird, shown.flow_by_cell)
   var drops = Map<Cell, List<Int>>()
   for wall in bird.contacts.walls {
     (a, b) = (wall.border.first, wall.border.second)

@@ -34,17 +34,16 @@ pub fn draw(canvas: HTMLCanvasElement, world: World, cursor: Cell?, is_down: Boo
 }
 
 fn draw_cutaway(edit pass: RenderPass, world: World, pixel_size: F32) {
-  (bird, time) = (world.bird, world.time)
-  (flows, by_cell) = (world.flows(), world.flow_by_cell())
+  (bird, shown, time) = (world.bird, world.shown(), world.time)
   heart.draw_body(edit pass, paint.degrees(bird.heat.body_temperature()), pixel_size)
   flesh.draw_cells(edit pass, bird.heat, pixel_size)
   flesh.draw_cut_edge(edit pass, pixel_size)
   tubes.draw(
     edit pass,
-    heart.trunks(bird, by_cell, time) + tubes.in_leg(bird, flows, time),
+    heart.trunks(bird, shown.flow_by_cell, time) + tubes.in_leg(bird, shown.flows, time),
     pixel_size,
   )
-  crossings.draw(edit pass, crossings.find(world.held else bird, by_cell), F32(time), pixel_size)
+  crossings.draw(edit pass, crossings.find(shown), F32(time), pixel_size)
   world.sparks.draw(edit pass)
   heart.draw(edit pass, F32(time), pixel_size)
   heart.draw_ends(edit pass, pixel_size)

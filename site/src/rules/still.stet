@@ -6,54 +6,73 @@ import ./grid { Cell }
 import ./leg
 import ./pressure { Flows }
 import ./readings { Books, Readings, is_fed }
+import ./shown { Shown }
 
-pub fn flows(then: Circulation, now: Circulation) -> Flows {
-  claim every step, flow in result { then.flows().get(step) == flow }
-  claim if has_no_cut(then, now) { result == then.flows() }
+pub fn show(then: Bird, now: Circulation) -> Shown {
+  spec blood = remaining(then.blood, now)
+  claim identical(result.bird, then)
+  claim every step, flow in result.flows { then.blood.flows().get(step) == flow }
+  claim if has_no_cut(then.blood, now) { result.flows == then.blood.flows() }
 
   // Every circuit of a Circulation is a complete path through its vessels.
-  claim every (from, to), _ in result {
-    any circuit in remaining(then, now).circuits { goes(circuit.path, from, to) }
+  claim every (from, to), _ in result.flows {
+    any circuit in blood.circuits { goes(circuit.path, from, to) }
   }
 
   // A path that shows any blood shows it all the way from the heart and back.
-  claim every circuit in remaining(then, now).circuits { keeps_to(circuit.path, result) }
+  claim every circuit in blood.circuits { keeps_to(circuit.path, result.flows) }
 
-  left = remaining(then, now).flows()
-  var kept = then.flows()
-  kept.retain((step, _) => left.has(step))
-  prove every step, _ in left { then.flows().has(step) }
-  prove every step, _ in left { kept.has(step) }
-  kept
-}
-
-pub fn flow_by_cell(then: Circulation, now: Circulation) -> List<Int> {
-  claim result.size == grid.cell_count
+  claim result.flow_by_cell.size == grid.cell_count
   claim every cell: Cell {
-    result[cell]
-      == if remaining(then, now).circuits.any(circuit => circuit.path.has(cell)) {
-        then.flow_by_cell()[cell]
+    result.flow_by_cell[cell]
+      == if blood.circuits.any(circuit => circuit.path.has(cell)) {
+        then.blood.flow_by_cell()[cell]
       } else {
         0
       }
   }
 
-  (had, left) = (then.flow_by_cell(), remaining(then, now).flow_by_cell())
-  List.filled_by(had.size, cell => if left[cell] > 0 { had[cell] } else { 0 })
-}
-
-pub fn figures(then: Bird, now: Circulation) -> Readings {
-  spec left = remaining(then.blood, now)
-  claim result.books == Books.of(then.heat)
-  claim result.making == then.making and result.losing == then.losing
-  claim if Readings.of(then) returns had {
-    identical(result.body, had.body) and if has_no_cut(then.blood, now) { identical(result, had) }
+  // The heat's figures stay as they were, and a toe or a thermometer has blood where some remains.
+  claim if result.figures() returns figures {
+    figures.books == Books.of(then.heat)
+      and figures.making == then.making
+      and figures.losing == then.losing
+      and figures.toes.map(toe => toe.has_blood) == leg.toes.map(tip => is_fed(tip, blood))
+      and every gauge in figures.gauges { gauge.reads_just(blood.circuits) }
   }
 
-  claim result.toes.map(toe => toe.has_blood) == leg.toes.map(tip => is_fed(tip, left))
-  claim every gauge in result.gauges { gauge.reads_just(left.circuits) }
+  claim if result.figures() returns figures {
+    if Readings.of(then) returns had {
+      identical(figures.body, had.body)
+        and if has_no_cut(then.blood, now) { identical(figures, had) }
+    }
+  }
 
-  Readings.with_blood(then, remaining(then.blood, now))
+  left = remaining(then.blood, now)
+  Shown {
+    bird: then,
+    flows: flows_within(then.blood, left),
+    flow_by_cell: flow_by_cell_within(then.blood, left),
+    remaining: left,
+  }
+}
+
+// Wherever any blood remains, it shows as fast as it was going.
+fn flows_within(then: Circulation, left: Circulation) -> Flows {
+  proved require every circuit in left.circuits { keeps_to(circuit.path, then.flows()) }
+  claim every circuit in left.circuits { keeps_to(circuit.path, result) }
+
+  still_flowing = left.flows()
+  var kept = then.flows()
+  kept.retain((step, _) => still_flowing.has(step))
+  prove every step, _ in still_flowing { then.flows().has(step) }
+  prove every step, _ in still_flowing { kept.has(step) }
+  kept
+}
+
+fn flow_by_cell_within(then: Circulation, left: Circulation) -> List<Int> {
+  (had, still_flowing) = (then.flow_by_cell(), left.flow_by_cell())
+  List.filled_by(had.size, cell => if still_flowing[cell] > 0 { had[cell] } else { 0 })
 }
 
 // ## The blood that remains

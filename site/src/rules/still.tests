@@ -11,19 +11,21 @@ fn settled(design: Design) -> Bird {
 
 test "a path that's completed during a pause gets no blood, and changes no figure" {
   (then, now) = (settled(:empty), Circulation(Design.two_pairs.vessels(), 0))
-  expect flows(then.blood, now).is_empty() and flow_by_cell(then.blood, now).all(flow => flow == 0)
-  expect figures(then, now) == Readings.of(then)
+  seen = show(then, now)
+  expect seen.flows.is_empty() and seen.flow_by_cell.all(flow => flow == 0)
+  expect seen.figures() == Readings.of(then)
 }
 
 test "another layout has no blood, even in the pieces that both have" {
   then = settled(:side_by_side)
   now = Circulation(each(Design.far_apart.vessels(), short_loop()), 0)
-  expect flows(then.blood, now).is_empty() and flow_by_cell(then.blood, now).all(flow => flow == 0)
+  seen = show(then, now)
+  expect seen.flows.is_empty() and seen.flow_by_cell.all(flow => flow == 0)
 
   var expected = Readings.of(then)
   for edit toe in expected.toes { toe.has_blood = false }
   for edit gauge in expected.gauges { (gauge.down, gauge.up) = (none, none) }
-  expect figures(then, now) == expected
+  expect seen.figures() == expected
 }
 
 test "cutting one of two loops takes the blood from that loop and its toe alone" {
@@ -31,9 +33,9 @@ test "cutting one of two loops takes the blood from that loop and its toe alone"
   var drawn = copy then.blood.vessels
   drawn.erase(cell(1, 8))
   now = Circulation(drawn, 0)
-  left = Design.two_pairs.lines()[0].cells
-  expect flows(then.blood, now).keys() == then.blood.flows().keys().filter(step => left.has(step.0))
-  expect grid.cells.all(at => (flow_by_cell(then.blood, now)[at] > 0) == left.has(at))
+  (seen, left) = (show(then, now), Design.two_pairs.lines()[0].cells)
+  expect seen.flows.keys() == then.blood.flows().keys().filter(step => left.has(step.0))
+  expect grid.cells.all(at => (seen.flow_by_cell[at] > 0) == left.has(at))
 
   var expected = Readings.of(then)
   expected.toes[0].has_blood = false
@@ -42,15 +44,15 @@ test "cutting one of two loops takes the blood from that loop and its toe alone"
     gauge.up = celsius(then.heat.cells[cell(0, gauge.y)])
   }
 
-  expect figures(then, now) == expected and expected.gauges != Readings.of(then).gauges
+  expect seen.figures() == expected and expected.gauges != Readings.of(then).gauges
 }
 
 test "a thermometer keeps its reading just where an unbroken path still passes it" {
   var then = Bird(with_line(Design.side_by_side.vessels(), :vessel, [(-1, 8), (0, 8)]), :ice)
   then.run_for(5)
-  shown = figures(then, Circulation(short_loop(), 0))
-  expect shown.gauges[..2] == Readings.of(then).gauges[..2]
-  expect shown.gauges[2].down is none and shown.gauges[2].up is none
+  seen = show(then, Circulation(short_loop(), 0)).figures()
+  expect seen.gauges[..2] == Readings.of(then).gauges[..2]
+  expect seen.gauges[2].down is none and seen.gauges[2].up is none
 }
 
 // The artery parts and meets again, and so does the vein. However the blood is split into circuits,
@@ -59,13 +61,13 @@ test "a path that's unbroken keeps its blood, whichever way it goes at each fork
   var drawn = with_line(Vessels {}, :vessel, [(-2, 0), (-2, 12), (2, 12), (2, 6), (0, 1), (0, 0)])
   drawn = with_line(drawn, :vessel, [(-2, 3), (-3, 3), (-3, 6), (-2, 7)])
   drawn = with_line(drawn, :vessel, [(2, 11), (3, 10), (3, 7), (2, 7)])
-  then = Circulation(drawn, 0)
+  then = Bird(drawn, :ice)
   (artery, vein) = (each(-2, -3), each(2, 3))
   for cut in [cell(artery, 5), cell(vein, 9)] { drawn.erase(cut) }
 
-  shown = flow_by_cell(then, Circulation(drawn, 0))
-  expect shown[cell(-5 - artery, 5)] > 0 and shown[cell(5 - vein, 9)] > 0
-  expect shown[cell(artery, 4)] == 0 and shown[cell(vein, 8)] == 0
+  seen = show(then, Circulation(drawn, 0)).flow_by_cell
+  expect seen[cell(-5 - artery, 5)] > 0 and seen[cell(5 - vein, 9)] > 0
+  expect seen[cell(artery, 4)] == 0 and seen[cell(vein, 8)] == 0
 }
 
 test "new vessels that draw all the blood away from the toes haven't cut their path" {
@@ -74,7 +76,8 @@ test "new vessels that draw all the blood away from the toes haven't cut their p
   for row in 1..=15 { drawn = with_line(drawn, :vessel, [(-1, row), (0, row)]) }
   now = Circulation(drawn, 0)
   expect not is_fed(leg.toes[0], now)
-  expect flows(then.blood, now) == then.blood.flows() and figures(then, now) == Readings.of(then)
+  seen = show(then, now)
+  expect seen.flows == then.blood.flows() and seen.figures() == Readings.of(then)
 }
 
 // This doesn't use the circuits.
@@ -96,14 +99,14 @@ test "whatever is erased from a tangle, blood only shows between an artery and a
   set_time_limit(120s)
   var drawn = tangle(seed, density)
   for line in Design.two_pairs.lines() { drawn.draw(line.cells, :vessel) }
-  then = Circulation(drawn, 0)
+  then = Bird(drawn, :ice)
   for k in 0..Int(erased) / 8 {
     drawn.erase(leg.cells[(Int(seed) + 37 * k) % leg.cells.size])
   }
 
-  (had, shown) = (then.flows(), flows(then, Circulation(drawn, 0)))
+  (had, seen) = (then.blood.flows(), show(then, Circulation(drawn, 0)).flows)
   (supplied, drained) = (joined_to(drawn, leg.arteries), joined_to(drawn, leg.veins))
-  for (from, to), flow in shown {
+  for (from, to), flow in seen {
     expect drawn.is_open(from, to, 0) and supplied.has(from) and drained.has(to)
     expect had.get((from, to)) == flow
   }

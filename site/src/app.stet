@@ -12,7 +12,7 @@ import ./lab
 import ./ledger
 import ./notebook
 import ./panels
-import ./pausing
+import ./pause_key
 import ./picture/landscape
 import ./picture/lens
 import ./sketch
@@ -55,7 +55,7 @@ view Page() {
 
   fn hear_key(event: KeyEvent) {
     if @listener.press(event, bench.commands) is some(chosen) { bench.run(chosen) }
-    pausing.hear_key(event)
+    pause_key.hear_key(event)
   }
 
   <main on.keydown={hear_key(event)}>

@@ -7,7 +7,7 @@ import widgets/dialog
 import ./comparison
 import ./history
 import ./notebook
-import ./pausing
+import ./pause_key
 import ./picture/thumbnail { Thumbnail }
 import ./rules/entries { Listed }
 import ./rules/place { Place }
@@ -126,7 +126,7 @@ view Renaming(listed: Listed, on.close) {
   <dialog.Dialog
     aria-label="Rename {listed.entry.name}"
     on.close={on.close()}
-    on.keydown={if not event.in_text_field { pausing.hear_key(event) }}
+    on.keydown={if not event.in_text_field { pause_key.hear_key(event) }}
   >
     <form on.submit={save()}>
       <label>"Name" <input autofocus aria-invalid={@is_refused} value={edit @typed}/></label>

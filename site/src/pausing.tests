@@ -1,11 +1,11 @@
 // What the page does while the duck is paused, and afterward.
 import shading { Vec2, vec2 }
-import test_tabs { BrowserTab, TestColor, becomes_true, css, open_tab, wait }
+import test_tabs { BrowserTab, TestColor, becomes_true, css, wait }
 import ./browsing {
   advice_in, along_the_loop, close_up, color_in_landscape, color_in_lens, drag_through, draw_line,
   earn, expect_no_blood_in_changed_leg, figures, fresh_duck, has_warm_blood_at, headline, heat_made,
-  hold, is_gold, is_gray, is_gray_at, is_paused, is_touring, look, names, open_page, press_keys,
-  record_leg, reload, results_of, shown_marks, vessels_have_changed,
+  is_gold, is_gray, is_gray_at, is_paused, look, names, open_page, record_leg, reload, results_of,
+  shown_marks, vessels_have_changed,
 }
 import ./rules/designs { Design }
 
@@ -293,40 +293,7 @@ test "a duck that's taken to the bath during a pause only flaps when the pause e
   expect making_and_flapping(tab) == ["Making 9.7 W", "flapping 5.0"]
 }
 
-// ## The key, the notebook and other tabs
-
-test "P pauses once however long it's held, wherever the focus is but in a name" {
-  set_time_limit(720s)
-  tab = open_tab("/")
-  tab.press("ctrl+p")
-  expect not is_paused(tab)
-  hold(tab, "p", 3)
-  expect is_paused(tab) and is_touring(tab)
-
-  record_leg(tab)
-  tab.press_in("Place to compare in", "p")
-  expect not is_paused(tab) and tab.value("Place to compare in") == "ice"
-
-  tab.click("Rename Leg 1")
-  tab.press_in("Name", "p")
-  expect tab.count(css(".paused span")) == 0
-  tab.press_in("Cancel", "p")
-  tab.click("Cancel")
-  expect is_paused(tab)
-
-  tab.click("Delete Leg 1")
-  hold(tab, "p", 3)
-  tab.press("escape")
-  expect not is_paused(tab) and names(tab) == ["Leg 1"]
-  tab.press("p")
-  expect is_paused(tab)
-}
-
-test "P leaves the pen down" {
-  tab = open_tab("/")
-  press_keys(tab, "down left left space down p down down space ctrl+z")
-  expect is_paused(tab) and tab.is_disabled("Undo") and tab.is_enabled("Redo")
-}
+// ## The notebook and other tabs
 
 test "the notebook works during a pause, which neither another tab nor a reload has" {
   set_time_limit(720s)

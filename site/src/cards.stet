@@ -7,12 +7,13 @@ import widgets/dialog
 import ./comparison
 import ./history
 import ./notebook
+import ./numerals
 import ./pause_key
 import ./picture/thumbnail { Thumbnail }
 import ./rules/entries { Listed }
 import ./rules/place { Place }
 import ./rules/report
-import ./rules/results { Results, written }
+import ./rules/results { Results }
 
 pub view RecordButton() {
   <div class="record">
@@ -151,9 +152,9 @@ fn row_for(found: Results, place: Place) -> Row {
     place: place.title,
     verdict: outcome.finding.label,
     is_well: outcome.finding == :stays_well,
-    leg: written(outcome.leg_loss),
-    body: written(outcome.body),
-    toe: written(outcome.coldest_toe),
+    leg: numerals.exact(outcome.leg_loss),
+    body: numerals.exact(outcome.body),
+    toe: numerals.exact(outcome.coldest_toe),
   }
 }
 

@@ -2,9 +2,10 @@
 import fields
 import extra/data_table { column }
 import ./notebook
+import ./numerals
 import ./rules/graph { Line, Scale }
 import ./rules/place { Place }
-import ./rules/results { Celsius, last_row, written }
+import ./rules/results { Celsius, last_row }
 
 // These are ids, with the oldest tick first.
 var ticks = List<Text>()
@@ -102,7 +103,7 @@ view Graph(lines: List<Line>, place: Place) {
     for degrees in @scale.marks() {
       y = y_of(Celsius.units(10 * degrees), @scale)
       <line x1={left} x2={right} y1={y} y2={y}/>
-      <text class="degrees" x={left - 6.0} y={y + 4.0}>{"{degrees}".replace("-", "−")}</text>
+      <text class="degrees" x={left - 6.0} y={y + 4.0}>{numerals.rounded(F64(degrees), 0)}</text>
     }
     for row in 1..=last_row {
       <text class="row-number" x={x_of(row)} y={bottom + 17.0}>"{row}"</text>
@@ -136,7 +137,7 @@ Row is fields.Fields
 
 fn figure_at(lines: [Line], field: Str, row: Int) -> Text {
   line = lines.get(field.to_int() else return "{row}") else return ""
-  written(line.readings[row - 1] else return "none")
+  numerals.exact(line.readings[row - 1] else return "none")
 }
 
 view Figures(lines: List<Line>) {

@@ -1,14 +1,15 @@
 // The thermometers that lie over the close-up.
 import shading { Vec2, vec2 }
 import ./lab
+import ./numerals { rounded }
 import ./picture/lens
 import ./rules/place { Place }
-import ./rules/readings { Toe, figure }
+import ./rules/readings { Toe }
 
 const toe_labels = [vec2(18.4, 13.4), vec2(18.6, 26.2), vec2(11.4, 27)]
 
 pub view Thermometers() {
-  <Label at={vec2(0, -7.6)} class="body">"Body {figure(lab.readings.body, 1)}°"</Label>
+  <Label at={vec2(0, -7.6)} class="body">"Body {rounded(lab.readings.body, 1)}°"</Label>
   for gauge in lab.readings.gauges {
     <Label at={vec2(5, F32(gauge.y) - 0.25)} class="gauge">
       <span class="down">"↓ {degrees(gauge.down)}"</span>
@@ -22,10 +23,10 @@ pub view Thermometers() {
   }
 }
 
-fn degrees(celsius: F64?) -> Text { "{figure(celsius else return "none", 0)}°" }
+fn degrees(celsius: F64?) -> Text { "{rounded(celsius else return "none", 0)}°" }
 
 fn describe(toe: Toe) -> Text {
-  if toe.has_blood { "Toe {figure(toe.celsius, 1)}°" } else { "No blood" }
+  if toe.has_blood { "Toe {rounded(toe.celsius, 1)}°" } else { "No blood" }
 }
 
 view Label(at: Vec2, children: view(), ...div) {
@@ -34,7 +35,7 @@ view Label(at: Vec2, children: view(), ...div) {
 }
 
 fn surroundings(place: Place) -> Text {
-  (air, ground) = (figure(F64(place.air), 0), figure(F64(place.ground), 0))
+  (air, ground) = (rounded(F64(place.air), 0), rounded(F64(place.ground), 0))
   "Air {air}°, {ground_name(place)} {ground}°"
 }
 

@@ -1,6 +1,6 @@
 // The bird's heat budget: the totals so far, and how fast it's making and losing heat now.
 import ./lab
-import ./rules/readings { figure }
+import ./numerals
 import ./rules/units
 
 // A bar is full at this many watts.
@@ -32,9 +32,9 @@ pub view Ledger() {
   </section>
 }
 
-fn joules(amount: Int) -> Text { "{amount.with_commas().replace("-", "−")} J" }
+fn joules(amount: Int) -> Text { "{numerals.with_commas(amount)} J" }
 
-fn watts(heat: Int) -> Text { figure(units.watts(heat), 1) }
+fn watts(heat: Int) -> Text { numerals.rounded(units.watts(heat), 1) }
 
 view Budget(title: Str, parts: List<(Literal, Int)>) {
   <div class="budget">

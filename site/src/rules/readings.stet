@@ -109,9 +109,3 @@ pub fn Readings.with_blood(bird: Bird, blood: Circulation) -> Readings {
     losing: bird.losing,
   }
 }
-
-// A number as people write it, with a true minus sign, and none on zero.
-pub fn figure(number: F64, decimals: Size) -> Text {
-  digits = number.abs().to_fixed(decimals)
-  if number < 0.0 and digits.to_float() != 0.0 { "−{digits}" } else { digits }
-}

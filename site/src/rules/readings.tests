@@ -82,8 +82,6 @@ test "the books are in joules" {
   expect Books.of(all) == Books { made: 10, stored: -3, lost: 13 }
 }
 
-expect figure(-1.26, 1) == "−1.3" and figure(-0.04, 1) == "0.0" and figure(40.6, 0) == "41"
-
 // ## Against a plain model
 
 // Blood that's going down has never been as low before, and blood that's coming up never will be

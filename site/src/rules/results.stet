@@ -40,6 +40,3 @@ pub data Results { outcomes: List<Outcome>, edition: Int = 1 } where outcomes.si
 Results is Json
 
 pub fn Results.at(self, place: Place) -> read Outcome { @outcomes[Int(place)] }
-
-// A figure as people write it, with a true minus sign.
-pub fn written<D: Decimal>(figure: D) -> Text { figure.text().replace("-", "−") }

@@ -5,13 +5,13 @@ import ./picture/looks { Look }
 import ./picture/sparks { Sparks }
 import ./rules/bird { Bird }
 import ./rules/designs { Design }
-import ./rules/health { Health }
+import ./rules/health { Health, gravity }
 import ./rules/place { Place }
 import ./rules/readings { Books, Readings }
 import ./rules/shown { Shown }
 import ./rules/still
 import ./rules/trials { Trials }
-import ./rules/troubles { Troubles, gravity }
+import ./rules/troubles { Troubles }
 import ./rules/units { ticks_per_second }
 import ./rules/vessels { Vessels }
 

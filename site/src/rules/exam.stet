@@ -2,13 +2,12 @@
 // fresh bird, with a tally of its last stretch.
 import ./bird { Bird }
 import ./forecast { Forecast }
-import ./health { Health }
+import ./health { Health, gravity }
 import ./heat { degree }
 import ./leg
 import ./place { Place }
 import ./readings { Gauge }
 import ./results { Celsius, Finding, Outcome, Watts, last_row }
-import ./troubles { gravity }
 import ./units { ticks_per_second, watt }
 import ./vessels { Vessels }
 
@@ -144,8 +143,7 @@ fn Tally.add(edit self, bird: Bird, is_fed: Bool) {
   @leg_loss += bird.losing.leg
   @body += bird.heat.body_temperature()
   @coldest_toe = min(@coldest_toe, coldest_toe(bird))
-  state = health.given_feeding(bird, is_fed)
-  if Int(state) < Int(@worst) { @worst = state }
+  @worst = health.worse(@worst, health.given_feeding(bird, is_fed))
 }
 
 fn coldest_toe(bird: Bird) -> Int {

@@ -2,6 +2,7 @@
 import ./bird { Bird, Making }
 import ./circulation { Circuit, Circulation }
 import ./grid { Cell }
+import ./health { is_fed }
 import ./heat { Heat, Losses }
 import ./leg
 import ./units { celsius, joule }
@@ -64,18 +65,6 @@ fn mean_of(streams: [Stream], all: Heat) -> F64? {
 }
 
 pub data Toe { celsius: F64, has_blood: Bool }
-
-// Blood that flows within this many cells of a toe's tip is near enough to feed it.
-const feeding_reach = 3
-
-pub fn is_fed(tip: Cell, blood: Circulation) -> Bool {
-  claim result == any cell in leg.cells {
-    grid.steps_between(cell, tip) <= 3 and blood.circuits.any(circuit => circuit.path.has(cell))
-  }
-
-  flows = blood.flow_by_cell()
-  leg.cells.any(cell => flows[cell] > 0 and grid.steps_between(cell, tip) <= feeding_reach)
-}
 
 pub fn toes(all: Heat, blood: Circulation) -> List<Toe> {
   leg.toes.map(tip => Toe { celsius: celsius(all.cells[tip]), has_blood: is_fed(tip, blood) })

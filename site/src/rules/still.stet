@@ -3,9 +3,10 @@
 import ./bird { Bird }
 import ./circulation { Circuit, Circulation, goes, is_complete, keeps_to, never_repeats }
 import ./grid { Cell }
+import ./health { is_fed }
 import ./leg
 import ./pressure { Flows }
-import ./readings { Books, Readings, is_fed }
+import ./readings { Books, Readings }
 import ./shown { Shown }
 
 pub fn show(then: Bird, now: Circulation) -> Shown {

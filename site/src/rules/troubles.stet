@@ -1,6 +1,6 @@
 // What has been wrong with the bird lately. One that's on the edge of a trouble is in and out of it
 // several times a second, which is too fast for anyone to read about.
-import ./health { Health }
+import ./health { Health, gravity }
 
 const memory = 2s
 
@@ -24,25 +24,23 @@ pub fn Troubles.worst(self, present: Health, now: MonotonicTime) -> Health {
     if state == present or @has_seen_lately(state, now) { gravity(result) >= gravity(state) }
   }
 
-  worse = Health.all[..Int(present)]
-  worse.first_where(state => @last_seen.get(state) is some(then) and now - then <= memory)
-    else present
+  var worst = present
+  for state, then in @last_seen {
+    invariant every seen: Health {
+      if seen == present or (@has_seen_lately(seen, now) and not _rest.has(seen)) {
+        gravity(worst) >= gravity(seen)
+      }
+    }
+
+    if now - then <= memory { worst = health.worse(worst, state) }
+  }
+
+  worst
 }
 
 // ## The words of the claims
-// These spell out the time and the order, so that they don't move with the code.
+// This spells out the time, so that it doesn't move with the code.
 
 pub spec fn Troubles.has_seen_lately(self, state: Health, now: MonotonicTime) -> Bool {
   @last_seen.get(state) is some(then) and now - then <= 2s
-}
-
-pub spec fn gravity(state: Health) -> Int {
-  match state {
-    :no_circuit => 5
-    :starved_toe => 4
-    :shivering => 3
-    :panting => 2
-    :frozen_toe => 1
-    :well => 0
-  }
 }

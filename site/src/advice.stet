@@ -16,7 +16,7 @@ pub fn note(
   health: Health,
   place: Place,
   has_bypass: Bool,
-  passed: [Place],
+  shown_marks: [Place],
   verdict: Verdict?,
 ) -> Note {
   match health {
@@ -37,7 +37,7 @@ pub fn note(
       title: "Its toes are freezing!",
       body: "Too little warmth reaches them. Send more blood, by a second loop or a shorter one.",
     }
-    :well => if passed.has(place) { praise(passed) } else { why_no_mark(verdict) }
+    :well => if shown_marks.has(place) { praise(shown_marks) } else { why_no_mark(verdict) }
   }
 }
 
@@ -63,8 +63,8 @@ fn why_no_mark(verdict: Verdict?) -> Note {
   }
 }
 
-fn praise(passed: [Place]) -> Note {
-  next = trials.next_to_try(passed) else return Note {
+fn praise(shown_marks: [Place]) -> Note {
+  next = trials.next_to_try(shown_marks) else return Note {
     title: "One leg for all seasons!",
     body: "It keeps the duck well in all five places. How little heat can you lose on the ice?",
   }

@@ -3,7 +3,7 @@ import ./rules/samples { Leg }
 import ./stays { after_a_minute }
 import ./world { World, steps_per_second }
 
-test "a bird that's well is sent to the first place that it hasn't passed" {
+test "a bird that's well is sent to the first place that shows no mark" {
   expect note(:well, :ice, false, [], none).title == "The duck is comfortable so far."
   expect note(:well, :ice, false, [:sand, :ice], :stays_well).body
     .ends_with("Try Chilly water next.")
@@ -22,7 +22,7 @@ test "a mark is only held out while it may still come" {
 }
 
 test "each trouble is called by its name, whatever marks there are" (
-  passed: List<Place>,
+  shown_marks: List<Place>,
   verdict: Verdict?,
 ) {
   (health, title): (Health, Str) = each(
@@ -33,18 +33,18 @@ test "each trouble is called by its name, whatever marks there are" (
     (:frozen_toe, "Its toes are freezing!"),
   )
 
-  expect note(health, :ice, false, passed, verdict).title == title
+  expect note(health, :ice, false, shown_marks, verdict).title == title
 }
 
 test "a leg is only praised where it has its mark" (
   place: Place,
-  marks: [Bool; 5],
+  is_marked: [Bool; 5],
   verdict: Verdict?,
 ) {
-  passed = Place.all.filter(it => marks[Int(it)])
-  title = note(:well, place, false, passed, verdict).title
-  expect (title == "One leg for all seasons!") == (passed.size == 5)
-  expect (title == "This leg works here.") == (passed.has(place) and passed.size < 5)
+  shown_marks = Place.all.filter(it => is_marked[Int(it)])
+  title = note(:well, place, false, shown_marks, verdict).title
+  expect (title == "One leg for all seasons!") == (shown_marks.size == 5)
+  expect (title == "This leg works here.") == (shown_marks.has(place) and shown_marks.size < 5)
 }
 
 // ## The trouble that the advice names
@@ -71,7 +71,7 @@ fn Watch.look_for(edit self, steps: Int, speed: Int) {
       @diary.push((@now, health.of(twin)))
     }
 
-    if @world.trials.passed().has(twin.place) { @diary.clear() }
+    if @world.trials.shown_marks().has(twin.place) { @diary.clear() }
     @expect_worst_trouble()
   }
 

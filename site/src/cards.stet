@@ -65,7 +65,7 @@ fn load(listed: Listed) {
 view Card(listed: Listed) {
   var is_renaming = false
   live name = listed.entry.name
-  live is_ticked = comparison.ticked.has(listed.id)
+  live is_picked = comparison.picked.has(listed.id)
 
   <article
     id="entry-{listed.id}"
@@ -87,12 +87,12 @@ view Card(listed: Listed) {
         <input
           type="checkbox"
           aria-label="Compare {@name}"
-          checked={@is_ticked}
+          checked={@is_picked}
           on.change={comparison.toggle(listed.id)}
         />
         "Compare"
       </label>
-      if @is_ticked {
+      if @is_picked {
         <button class="to-graph" on.click={go_to("comparison")}>"See graph"</button>
       }
     </div>

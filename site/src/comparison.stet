@@ -1,4 +1,4 @@
-// A graph of the blood in the entries that are ticked, with its figures as a table.
+// A graph of the blood in the entries that are picked, with its figures as a table.
 import fields
 import extra/data_table { column }
 import ./notebook
@@ -7,17 +7,17 @@ import ./rules/graph { Line, Scale }
 import ./rules/place { Place }
 import ./rules/results { Celsius, last_row }
 
-// These are ids, with the oldest tick first.
-var ticks = List<Text>()
+// These are ids, with the oldest pick first.
+var picks = List<Text>()
 
-// Any tab may delete an entry, and its tick goes with it.
-pub live ticked = @ticks.filter(id => notebook.all.any(listed => listed.id == id))
+// Any tab may delete an entry, and its pick goes with it.
+pub live picked = @picks.filter(id => notebook.all.any(listed => listed.id == id))
 
-pub fn toggle(id: Str) { @ticks = graph.toggle(@ticked, id) }
+pub fn toggle(id: Str) { @picks = graph.toggle(@picked, id) }
 
 pub view Comparison() {
   var place = Place.ice
-  live compared = notebook.all.filter(listed => @ticked.has(listed.id))
+  live compared = notebook.all.filter(listed => @picked.has(listed.id))
   live lines = graph.lines(@compared, @place)
 
   <section id="comparison" class="comparison" aria-label="Comparison" tabindex="0">
@@ -100,7 +100,7 @@ view Graph(lines: List<Line>, place: Place) {
     role="img"
     aria-label="{place.title}: the blood's temperature at each row. The table below has the figures."
   >
-    for degrees in @scale.marks() {
+    for degrees in @scale.graduations() {
       y = y_of(Celsius.units(10 * degrees), @scale)
       <line x1={left} x2={right} y1={y} y2={y}/>
       <text class="degrees" x={left - 6.0} y={y + 4.0}>{numerals.rounded(F64(degrees), 0)}</text>

@@ -46,7 +46,7 @@ test "two legs are compared in the place that's picked, and the duck stays where
   expect tab.count(css(".graph .second")) == 2
 }
 
-test "there's no line where no blood passes, and a third tick replaces the oldest" {
+test "there's no line where no blood passes, and a third pick replaces the oldest" {
   set_time_limit(720s)
   tab = open_tab("/")
   record_layout(tab, "No vessels")
@@ -67,7 +67,7 @@ test "there's no line where no blood passes, and a third tick replaces the oldes
   tab.click("Compare Leg 3")
   expect ["1", "2", "3"].map(n => tab.is_checked("Compare Leg {n}")) == [true, false, true]
 
-  // A deleted entry's tick doesn't count as one of the two.
+  // A deleted entry's pick doesn't count as one of the two.
   delete_entry(tab, "Leg 3")
   tab.click("Compare Leg 2")
   expect tab.is_checked("Compare Leg 1") and tab.is_checked("Compare Leg 2")

@@ -118,7 +118,7 @@ test "a mark that a paused tab earns later doesn't replace the leg that another 
 
 // ## Against a plain model
 
-data Plain { drawn: Vessels, earned: List<Place> = [] }
+data Plain { drawn: Vessels, marks: List<Place> = [] }
 
 // `legs[at]` is the one that shows.
 data Model { legs: List<Plain>, at: Int = 0, place: Place = :ice }
@@ -181,15 +181,15 @@ fn Model.do(edit self, deed: Deed, tab: BrowserTab, pick: Int) {
 test "whatever is done, the page has and keeps just the vessels, place and marks that it should" {
   set_time_limit(720s)
   var rng = random.new(each(1, 2, 3))
-  earned: List<Place> = [:ice, :bath, :polar]
-  var model = Model { legs: [Plain { drawn: winner(), earned }] }
-  tab = open_with(work_text(winner(), earned, :ice))
+  marks: List<Place> = [:ice, :bath, :polar]
+  var model = Model { legs: [Plain { drawn: winner(), marks }] }
+  tab = open_with(work_text(winner(), marks, :ice))
   for _ in 0..60 {
     model.do(deeds[rng.below(deeds.size)], tab, rng.below(5))
     (shown, kept) = (model.legs[model.at], kept_in(tab))
-    expect kept.leg.vessels == shown.drawn and kept.leg.marks == shown.earned
+    expect kept.leg.vessels == shown.drawn and kept.leg.marks == shown.marks
     expect kept.place == model.place and place_in(tab) == model.place.title
-    expect shown_marks(tab) == shown.earned.map(place => Text(place.title))
+    expect shown_marks(tab) == shown.marks.map(place => Text(place.title))
     expect tab.is_enabled("Undo") == (model.at > 0)
     expect tab.is_enabled("Redo") == (model.at < model.legs.size - 1)
   }
@@ -235,9 +235,9 @@ const deeds_on_tour: List<Deed> = [
 test "however tours start and stop, what's kept is the last leg that was the student's own" {
   set_time_limit(720s)
   var rng = random.new(each(1, 2, 3))
-  first = Plain { drawn: winner(), earned: [:ice, :bath] }
+  first = Plain { drawn: winner(), marks: [:ice, :bath] }
   var model = Touring { shown: Model { legs: [first], place: :sand }, kept: (first, :sand) }
-  tab = open_with(work_text(first.drawn, first.earned, :sand))
+  tab = open_with(work_text(first.drawn, first.marks, :sand))
   for _ in 0..60 {
     if rng.below(5) < 2 {
       model.press_tour(tab)
@@ -246,7 +246,7 @@ test "however tours start and stop, what's kept is the last leg that was the stu
     }
 
     (own, place) = model.kept
-    expect Work.read(work_text(own.drawn, own.earned, place)) == kept_in(tab)
+    expect Work.read(work_text(own.drawn, own.marks, place)) == kept_in(tab)
     expect place_in(tab) == model.shown.place.title
     expect is_touring(tab) == (model.before_tour is not none)
   }

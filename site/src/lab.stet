@@ -11,7 +11,7 @@ pub var resumed = work.from_storage()
 
 pub var world = if @resumed is some(kept) { World.resume(kept.leg, kept.place) } else { World() }
 pub live place = @world.bird.place
-pub live passed = @world.passed()
+pub live shown_marks = @world.shown_marks()
 pub live work_so_far = Work { leg: @world.marked_leg(), place: @place }
 
 pub var is_hurrying = false
@@ -69,7 +69,7 @@ fn current_note() -> Note {
     @world.trouble(clock()),
     bird.place,
     bird.blood.vessels.has_bypass(),
-    @passed,
+    @shown_marks,
     @world.trials.verdict(),
   )
 }

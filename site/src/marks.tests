@@ -23,7 +23,7 @@ test "a leg that's good in four places gets no fifth mark before it pants on the
   }
 
   expect stay(edit world, :sand, 300, speed).first_marked is none
-  expect world.trials.passed() == [:water, :bath, :polar, :ice]
+  expect world.trials.shown_marks() == [:water, :bath, :polar, :ice]
   expect world.bird.reflexes.panting > 0
   expect celsius(world.bird.heat.body_temperature()).to_fixed(1) == "41.7"
 }
@@ -115,7 +115,7 @@ test "a mark is kept through a return visit, and only hidden while the duck gets
   _ = stay(edit world, :sand, 60)
   expect stay(edit world, :ice, 1).first_marked is none
   _ = stay(edit world, :sand, 10)
-  expect world.trials.passed() == [:ice]
+  expect world.trials.shown_marks() == [:ice]
 
   seen = stay(edit world, :ice, 30)
   expect seen.earned_mark() and 0.0 < seen.last_unmarked == seen.last_unwell
@@ -126,22 +126,22 @@ test "a mark is hidden from the moment that a panting duck comes back" {
   set_time_limit(120s)
   var world = after_a_minute(Design.side_by_side.vessels(), :ice)
   _ = stay(edit world, :sand, 60)
-  expect world.trials.passed() == [:ice] and world.bird.reflexes.panting > 0
+  expect world.trials.shown_marks() == [:ice] and world.bird.reflexes.panting > 0
 
   world.move_to(:ice)
-  expect world.trials.passed().is_empty()
+  expect world.trials.shown_marks().is_empty()
 }
 
 test "a leg that's returned to has its marks, but none where the duck still shivers" {
   set_time_limit(120s)
   var world = after_a_minute(Design.side_by_side.vessels(), :water)
   _ = stay(edit world, :ice, 60)
-  left = world.marked_leg()
+  earlier = world.marked_leg()
   world.set_vessels(Design.far_apart.vessels())
   _ = stay(edit world, :ice, 30)
 
-  world.return_to(left)
-  expect world.bird.reflexes.shivering > 0 and world.trials.passed() == [:water]
+  world.return_to(earlier)
+  expect world.bird.reflexes.shivering > 0 and world.trials.shown_marks() == [:water]
   seen = stay(edit world, :ice, 60)
   expect seen.earned_mark() and 0.0 < seen.last_unmarked == seen.last_unwell
 }
@@ -150,13 +150,13 @@ test "a mark that was hidden when its leg was left comes back with it" {
   set_time_limit(120s)
   var world = after_a_minute(Design.side_by_side.vessels(), :sand)
   world.move_to(:ice)
-  expect world.trials.passed().is_empty()
-  left = world.marked_leg()
+  expect world.trials.shown_marks().is_empty()
+  earlier = world.marked_leg()
   world.set_vessels(Design.far_apart.vessels())
   world.move_to(:water)
 
-  world.return_to(left)
-  expect world.trials.passed() == [:ice]
+  world.return_to(earlier)
+  expect world.trials.shown_marks() == [:ice]
 }
 
 // Wide open, this bypass takes so much blood from the foot that the duck never cools enough to
@@ -169,21 +169,21 @@ test "a mark is lost if the duck comes back in a state that it can't get out of"
   seen = stay(edit world, :bath, 60)
   expect seen.first_marked is none and seen.last_unwell > 59.0
   _ = stay(edit world, :ice, 30)
-  expect world.trials.passed() == [:ice]
+  expect world.trials.shown_marks() == [:ice]
 }
 
 test "a leg that's returned to loses the mark where the duck stands, if this visit fails" {
   set_time_limit(120s)
   var world = after_a_minute(bypassed(Design.side_by_side.vessels(), 14, 12), :ice)
   expect stay(edit world, :bath, 90).earned_mark()
-  left = world.marked_leg()
+  earlier = world.marked_leg()
   world.set_vessels(Design.side_by_side.vessels())
   _ = stay(edit world, :sand, 120)
   world.move_to(:bath)
 
-  world.return_to(left)
+  world.return_to(earlier)
   expect stay(edit world, :bath, 60).first_marked is none
-  expect left.marks == [:ice, :bath] and world.marked_leg().marks == [:ice]
+  expect earlier.marks == [:ice, :bath] and world.marked_leg().marks == [:ice]
 }
 
 // ## After the copy has stopped
@@ -227,7 +227,7 @@ test "a mark is lost if the duck pants after all, once its copy has stopped" {
   expect seen.first_marked is none and world.trials.verdict() == :ends_unwell
 
   _ = stay(edit world, :ice, 30)
-  expect world.trials.passed() == [:ice]
+  expect world.trials.shown_marks() == [:ice]
 }
 
 // ## Against ten minutes of the duck's life

@@ -55,12 +55,12 @@ pub view Places() {
     for place in Place.all {
       <button
         aria-pressed={place == lab.place}
-        aria-description={if lab.passed.has(place) { "passed" } else { "not passed yet" }}
+        aria-description={if lab.shown_marks.has(place) { "passed" } else { "not passed yet" }}
         on.click={keeping.move_by_hand(place)}
       >
         <Icon name={icon_of(place)}/>
         {place.title}
-        if lab.passed.has(place) { <span class="passed"><Icon name={icons.check}/></span> }
+        if lab.shown_marks.has(place) { <span class="passed"><Icon name={icons.check}/></span> }
       </button>
     }
   </div>

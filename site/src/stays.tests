@@ -22,7 +22,7 @@ pub fn stay(edit world: World, place: Place, seconds: Int, speed: Int = 1) -> St
     world.step(speed)
     now = F64(step * speed) / F64(steps_per_second)
     if not is_well(world.bird) { seen.last_unwell = now }
-    if not world.trials.passed().has(place) {
+    if not world.trials.shown_marks().has(place) {
       seen.last_unmarked = now
     } else if seen.first_marked is none {
       seen.first_marked = now

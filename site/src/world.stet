@@ -22,7 +22,7 @@ const step_seconds = 1.0 / F64(steps_per_second)
 // The duck and the scenery go this share of the way to how they should look in each step.
 const easing = F32(4.0 * step_seconds)
 
-// Some vessels, with the check marks that they've earned. Other modules can only get one from a
+// Some vessels, with all the marks that they've earned. Other modules can only get one from a
 // World, or read one back, so they can't give a leg another's marks.
 pub type MarkedLeg { pub readonly vessels: Vessels, pub readonly marks: List<Place> }
 
@@ -57,19 +57,19 @@ pub type World {
 }
   claim @trials.follows(@bird)
   // An unwell duck never has a check mark where it stands.
-  claim if @trials.passed().has(@bird.place) { health.of(@bird) == :well }
+  claim if @trials.shown_marks().has(@bird.place) { health.of(@bird) == :well }
   // Marks last until the vessels change, and then none is left, unless an old leg brings its own.
   claim every method except [return_to] {
     every place: Place {
       if @bird.blood.vessels != old @bird.blood.vessels {
-        not @trials.has_earned(place)
+        not @trials.has_mark(place)
       } else {
-        place == @bird.place or @trials.has_earned(place) == old @trials.has_earned(place)
+        place == @bird.place or @trials.has_mark(place) == old @trials.has_mark(place)
       }
     }
   }
   // A check mark where the duck stands forgets its troubles, and so do new vessels or a new place.
-  claim if @trials.passed().has(@bird.place) { @troubles.last_seen.is_empty() }
+  claim if @trials.shown_marks().has(@bird.place) { @troubles.last_seen.is_empty() }
   claim every method {
     if @bird.place != old @bird.place or @bird.blood.vessels != old @bird.blood.vessels {
       @troubles.last_seen.is_empty()
@@ -110,18 +110,18 @@ pub fn World.new() -> World {
 // A fresh bird with an earlier leg. Its place is judged as on a return visit.
 pub fn World.resume(earlier: MarkedLeg, place: Place) -> World {
   claim identical(result.bird.blood.vessels, earlier.vessels) and result.bird.place == place
-  claim every other: Place { result.trials.has_earned(other) == earlier.marks.has(other) }
+  claim every other: Place { result.trials.has_mark(other) == earlier.marks.has(other) }
   claim result.trials.forecast.now == 0 and result.trials.forecast.verdict is none
   claim not result.is_paused()
 
   bird = Bird(earlier.vessels, place)
-  trials = Trials(bird, earned: earlier.marks)
+  trials = Trials(bird, marks: earlier.marks)
   World { look: Look.of(place), mood: Mood.of(bird), trials, bird }
 }
 
 pub fn World.move_to(edit self, place: Place) {
   claim @bird.place == place and identical(@bird.blood.vessels, old @bird.blood.vessels)
-  claim @trials.has_earned(place) == old @trials.has_earned(place)
+  claim @trials.has_mark(place) == old @trials.has_mark(place)
   claim if place == old @bird.place { identical(self, old self) }
 
   if place == @bird.place { return }
@@ -147,19 +147,19 @@ pub fn World.set_vessels(edit self, drawn: Vessels) {
 // This has a mark that's hidden for now, too.
 pub fn World.marked_leg(self) -> MarkedLeg {
   claim identical(result.vessels, @bird.blood.vessels)
-  claim every place: Place { result.marks.has(place) == @trials.has_earned(place) }
+  claim every place: Place { result.marks.has(place) == @trials.has_mark(place) }
 
-  MarkedLeg { vessels: @bird.blood.vessels, marks: @trials.earned }
+  MarkedLeg { vessels: @bird.blood.vessels, marks: @trials.marks }
 }
 
 // The place where the bird stands is judged afresh, as on a return visit.
 pub fn World.return_to(edit self, earlier: MarkedLeg) {
   claim identical(@bird.blood.vessels, earlier.vessels) and @bird.place == old @bird.place
-  claim every place: Place { @trials.has_earned(place) == earlier.marks.has(place) }
+  claim every place: Place { @trials.has_mark(place) == earlier.marks.has(place) }
   claim @trials.forecast.now == 0 and @trials.forecast.verdict is none
 
   @bird.set_vessels(earlier.vessels)
-  @trials = Trials(@bird, earned: earlier.marks)
+  @trials = Trials(@bird, marks: earlier.marks)
   @troubles = Troubles()
 }
 
@@ -179,7 +179,7 @@ pub fn World.step(edit self, speed: Int = 1, now: MonotonicTime = MonotonicTime.
     @troubles.note(health.of(@bird), now)
   }
 
-  if @trials.passed().has(@bird.place) { @troubles = Troubles() }
+  if @trials.shown_marks().has(@bird.place) { @troubles = Troubles() }
   @time += step_seconds
   @sparks.step(@bird, step_seconds)
   @mood += (Mood.of(@bird) - @mood) * easing
@@ -195,7 +195,7 @@ pub fn World.trouble(self, now: MonotonicTime) -> Health {
 
   // It never makes light of how the duck is now, or warns of anything beside a check mark.
   claim gravity(result) >= gravity(health.of(@bird))
-  claim if @trials.passed().has(@bird.place) { result == :well }
+  claim if @trials.shown_marks().has(@bird.place) { result == :well }
 
   @troubles.worst(health.of(@bird), now)
 }
@@ -241,16 +241,17 @@ pub fn World.shown(self) -> Shown {
   still.show(pause.held, @bird.blood)
 }
 
-// The places that show a check mark. The one where the duck stands is hidden while its figures are
-// those of other vessels.
-pub fn World.passed(self) -> List<Place> {
+// The places that show a check mark. Besides the one that the trials hide for a trouble, the one
+// where the duck stands is hidden while its figures are those of other vessels.
+pub fn World.shown_marks(self) -> List<Place> {
   spec tried = (@pause?.held else @bird).blood.vessels
   claim every place: Place {
     result.has(place)
-      == (@trials.passed().has(place) and (place != @bird.place or tried == @bird.blood.vessels))
+      == (@trials.shown_marks().has(place)
+        and (place != @bird.place or tried == @bird.blood.vessels))
   }
 
-  @trials.passed().filter(place => place != @bird.place or not @has_untried_vessels())
+  @trials.shown_marks().filter(place => place != @bird.place or not @has_untried_vessels())
 }
 
 pub fn World.figures(self) -> Readings {

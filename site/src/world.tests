@@ -16,10 +16,10 @@ test "check marks last from place to place, until the vessels change" {
   world.move_to(:sand)
   world.set_vessels(Design.side_by_side.vessels())
   run_for(edit world, 1)
-  expect world.trials.passed() == [:ice]
+  expect world.trials.shown_marks() == [:ice]
 
   world.set_vessels(Design.bypassed.vessels())
-  expect world.trials.passed().is_empty()
+  expect world.trials.shown_marks().is_empty()
 }
 
 test "hurrying changes when things happen to the bird, and not what" {
@@ -39,11 +39,11 @@ test "hurrying changes no verdict or mark, nor the tick at which it comes" {
       for _ in 0..4 { slow.step() }
       fast.step(speed: 4)
       expect slow.trials.verdict() == fast.trials.verdict()
-      expect slow.trials.passed() == fast.trials.passed()
+      expect slow.trials.shown_marks() == fast.trials.shown_marks()
     }
   }
 
-  expect slow.bird == fast.bird and fast.trials.passed() == [:ice, :water]
+  expect slow.bird == fast.bird and fast.trials.shown_marks() == [:ice, :water]
 }
 
 test "a fresh duck with a leg that had all five marks keeps them, wherever it stands" {
@@ -53,7 +53,8 @@ test "a fresh duck with a leg that had all five marks keeps them, wherever it st
   var world = World.resume(MarkedLeg { vessels: drawn, marks: Place.all }, place)
   expect world.bird == Bird(drawn, place)
   seen = stay(edit world, place, 180)
-  expect max(seen.last_unmarked, seen.last_unwell) < 90.0 and world.trials.passed() == Place.all
+  expect max(seen.last_unmarked, seen.last_unwell) < 90.0
+    and world.trials.shown_marks() == Place.all
 }
 
 // ## Pausing
@@ -89,7 +90,7 @@ test "a duck lives the same whether things are done to it in a pause or not" (de
     }
 
     expect paused.bird == never_paused.bird and paused.time == never_paused.time
-    expect paused.trials.passed() == never_paused.trials.passed()
+    expect paused.trials.shown_marks() == never_paused.trials.shown_marks()
     expect paused.trials.verdict() == never_paused.trials.verdict()
   }
 }

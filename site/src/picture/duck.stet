@@ -143,10 +143,10 @@ fn Pose.add_bill(self, below: Rgba, at: Vec2, pixel_size: F32) -> Rgba {
     limb(at, vec2(12, 3.8), vec2(23.5, 4), 1.5, 1.6),
     1,
   )
-  marks = min(limb(at, vec2(13.4, 1), vec2(14.8, 1.6), 0.45, 0.35), circle(at, vec2(25, 4.4), 1.2))
+  spots = min(limb(at, vec2(13.4, 1), vec2(14.8, 1.6), 0.45, 0.35), circle(at, vec2(25, 4.4), 1.2))
   yellow = srgb(0xffd23f).mix(srgb(0xe8a824), smoothstep(3, 5.5, at.y))
   jawed = coat(below, srgb(0xd98c1f), cover(lower, pixel_size))
-  coat(jawed, yellow.mix(srgb(0x4a3416), cover(marks, pixel_size)), cover(upper, pixel_size))
+  coat(jawed, yellow.mix(srgb(0x4a3416), cover(spots, pixel_size)), cover(upper, pixel_size))
 }
 
 fn Pose.add_eye(self, below: Rgba, at: Vec2, pixel_size: F32) -> Rgba {

@@ -18,13 +18,13 @@ fn heat_leaving(bird: Bird, cell: Cell, warmth: Int) -> Map<Hop, Int> {
     other = Cell(wall.border.first + wall.border.second - cell)
     hop: Hop = if wall.parts_streams { :shortcut(other) } else { :through_flesh(other) }
     if bird.heat.cells[other] < here {
-      leaving[hop] = heat.passed(here, bird.heat.cells[other], wall.rate)
+      leaving[hop] = heat.transferred(here, bird.heat.cells[other], wall.rate)
     }
   }
 
   for skin in bird.contacts.exposures {
     if skin.cell == cell and skin.outside < here {
-      leaving[:outside] = heat.passed(here, skin.outside, skin.rate)
+      leaving[:outside] = heat.transferred(here, skin.outside, skin.rate)
     }
   }
 

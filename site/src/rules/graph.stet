@@ -3,14 +3,14 @@ import ./entries { Listed }
 import ./place { Place }
 import ./results { Celsius, Profile }
 
-// The ids that are ticked after a press on one, oldest first.
-pub fn toggle(ticked: [Text], id: Str) -> List<Text> {
-  claim result.has(id) != ticked.has(id)
-  claim if ticked.size <= 2 { result.size <= 2 }
-  claim if ticked.size == 2 and not ticked.has(id) { result == [ticked[1], id] }
+// The ids that are picked for comparing, oldest first, after a press on one's box.
+pub fn toggle(picked: [Text], id: Str) -> List<Text> {
+  claim result.has(id) != picked.has(id)
+  claim if picked.size <= 2 { result.size <= 2 }
+  claim if picked.size == 2 and not picked.has(id) { result == [picked[1], id] }
 
-  if ticked.has(id) { return ticked.filter(other => other != id) }
-  if ticked.last() is some(newest) { [newest, id] } else { [id] }
+  if picked.has(id) { return picked.filter(other => other != id) }
+  if picked.last() is some(newest) { [newest, id] } else { [id] }
 }
 
 pub table Direction | label: Str {
@@ -40,7 +40,7 @@ pub fn lines(compared: [Listed], place: Place) -> List<Line> {
   found
 }
 
-// The axis for temperature, in whole degrees. It has a mark at every `step`.
+// The axis for temperature, in whole degrees. It has a graduation at every `step`.
 pub data Scale { low: Int, high: Int, step: Int }
 
 // With no readings to fit, it has the range that blood usually does.
@@ -53,7 +53,7 @@ pub fn Scale.to_fit(all: [Line]) -> Scale {
   Scale { low, high: max(step * most.ceil_div(10 * step), low + step), step }
 }
 
-pub fn Scale.marks(self) -> List<Int> {
+pub fn Scale.graduations(self) -> List<Int> {
   List.filled_by((@high - @low) / @step + 1, k => @low + k * @step)
 }
 

@@ -104,7 +104,7 @@ spec fn differ_only_at(now: [Int], before: [Int], changed: Cell) -> Bool {
 }
 
 // The heat that passes from something at one temperature to something at another.
-pub fn passed(from: Int, to: Int, rate: Rate) -> Int {
+pub fn transferred(from: Int, to: Int, rate: Rate) -> Int {
   claim is_between(2 * result, 0, from - to)
   claim if rate > 0 and (from - to).abs() >= degree { result != 0 }
   claim (result * whole - (from - to) * rate).abs() < whole
@@ -131,14 +131,14 @@ pub fn Heat.conduct(edit self, border: Border, rate: Rate) {
   claim if a <= b { a <= @cells[border.first] <= @cells[border.second] <= b }
   claim @cells[border.first] + @cells[border.second] == a + b
   claim if rate > 0 and (a - b).abs() >= degree { @cells[border.first] != a }
-  claim a - @cells[border.first] == passed(a, b, rate)
+  claim a - @cells[border.first] == transferred(a, b, rate)
   claim every cell in 0..grid.cell_count {
     cell == border.first or cell == border.second or @cells[cell] == (old @cells)[cell]
   }
 
   claim identical(self, Heat { ..old self, cells: @cells })
 
-  amount = passed(@cells[border.first], @cells[border.second], rate)
+  amount = transferred(@cells[border.first], @cells[border.second], rate)
   @cells[border.first] -= amount
   @cells[border.second] += amount
 }
@@ -148,10 +148,10 @@ pub fn Heat.conduct_from_body(edit self, cell: Cell, rate: Rate) {
   claim is_between(@cells[cell], old @cells[cell], old @body_temperature())
   claim is_between(@body_temperature(), old @body_temperature(), @cells[cell])
   claim @body + @cells[cell] == old (@body + @cells[cell])
-  claim old @body - @body == passed(old @body_temperature(), old @cells[cell], rate)
+  claim old @body - @body == transferred(old @body_temperature(), old @cells[cell], rate)
   claim differ_only_at(@cells, old @cells, cell)
 
-  amount = passed(@body_temperature(), @cells[cell], rate)
+  amount = transferred(@body_temperature(), @cells[cell], rate)
   @body -= amount
   @cells[cell] += amount
 }
@@ -262,21 +262,21 @@ spec fn mixed(here: Int, arriving: Int, flow: Flow) -> Int {
 pub fn Heat.lose_from_cell(edit self, cell: Cell, outside: Int, rate: Rate) {
   claim is_between(@cells[cell], old @cells[cell], outside)
   claim @lost.leg + @cells[cell] == old (@lost.leg + @cells[cell])
-  claim @lost.leg - old @lost.leg == passed(old @cells[cell], outside, rate)
+  claim @lost.leg - old @lost.leg == transferred(old @cells[cell], outside, rate)
   claim differ_only_at(@cells, old @cells, cell)
   claim @body == old @body and @lost == Losses { ..old @lost, leg: @lost.leg }
 
-  amount = passed(@cells[cell], outside, rate)
+  amount = transferred(@cells[cell], outside, rate)
   @cells[cell] -= amount
   @lost.leg += amount
 }
 
 pub fn Heat.lose_through_feathers(edit self, air: Int, rate: Rate) {
   claim is_between(@body_temperature(), old @body_temperature(), air)
-  claim old @body - @body == passed(old @body_temperature(), air, rate)
+  claim old @body - @body == transferred(old @body_temperature(), air, rate)
   claim @cells == old @cells and @lost == Losses { ..old @lost, feathers: @lost.feathers }
 
-  amount = passed(@body_temperature(), air, rate)
+  amount = transferred(@body_temperature(), air, rate)
   @body -= amount
   @lost.feathers += amount
 }

@@ -5,10 +5,12 @@ import ./health
 import ./place { Place }
 import ./units
 
-// `forecast` is for the bird's stay in `place`, where it is now. The copy stops in the end, so from
-// there on the bird itself is watched, and `fell_ill` says whether it's been unwell since.
+// `marks` has every check mark that the vessels have earned, and `shown_marks` leaves out one
+// that's hidden for now. `forecast` is for the bird's stay in `place`, where it is now. The copy
+// stops in the end, so from there on the bird itself is watched, and `fell_ill` says whether it's
+// been unwell since.
 pub type Trials {
-  pub readonly earned: List<Place>,
+  pub readonly marks: List<Place>,
   place: Place,
   pub readonly forecast: Forecast,
   pub readonly fell_ill: Bool = false,
@@ -17,17 +19,17 @@ pub type Trials {
   claim if @fell_ill { @forecast.now > @forecast.reached }
   // A verdict against the stay takes the mark away, and one for it gives it once the trouble's
   // over.
-  claim if @has_failed() { not @has_earned(@place) }
-  claim if @deserves_mark() { @has_earned(@place) }
+  claim if @has_failed() { not @has_mark(@place) }
+  claim if @deserves_mark() { @has_mark(@place) }
   // Nothing else changes this place's mark, and nothing at all changes another's.
   claim every method {
     every place: Place {
-      @has_earned(place) == old @has_earned(place)
-        or (place == @place and if @has_earned(place) { @deserves_mark() } else { @has_failed() })
+      @has_mark(place) == old @has_mark(place)
+        or (place == @place and if @has_mark(place) { @deserves_mark() } else { @has_failed() })
     }
   }
 
-pub spec fn Trials.has_earned(self, place: Place) -> Bool { @earned.has(place) }
+pub spec fn Trials.has_mark(self, place: Place) -> Bool { @marks.has(place) }
 
 pub spec fn Trials.deserves_mark(self) -> Bool {
   @forecast.verdict == :stays_well and @forecast.is_well_from(@forecast.now) and not @fell_ill
@@ -47,12 +49,12 @@ pub spec fn Trials.follows(self, bird: Bird) -> Bool {
     }
 }
 
-// `earned` has the marks that the bird's vessels have from earlier stays.
-pub fn Trials.new(bird: Bird, earned: [Place] = []) -> Trials {
-  claim result.follows(bird) and result.earned == earned
+// `marks` are those that the bird's vessels have from earlier stays.
+pub fn Trials.new(bird: Bird, marks: [Place] = []) -> Trials {
+  claim result.follows(bird) and result.marks == marks
   claim result.forecast.now == 0 and result.forecast.verdict is none
 
-  Trials { earned, place: bird.place, forecast: Forecast(bird) }
+  Trials { marks, place: bird.place, forecast: Forecast(bird) }
 }
 
 // Call this as soon as the bird has moved.
@@ -74,13 +76,13 @@ pub fn Trials.verdict(self) -> Verdict? {
 
 // The places that show a check mark. A bird may come back to one in a worse state than when it
 // earned the mark, which is then hidden until the trouble is over.
-pub fn Trials.passed(self) -> List<Place> {
+pub fn Trials.shown_marks(self) -> List<Place> {
   claim every place: Place {
     result.has(place)
-      == (@has_earned(place) and (place != @place or @forecast.is_well_from(@forecast.now)))
+      == (@has_mark(place) and (place != @place or @forecast.is_well_from(@forecast.now)))
   }
 
-  @earned.filter(place => place != @place or not @forecast.sees_trouble())
+  @marks.filter(place => place != @place or not @forecast.sees_trouble())
 }
 
 // Call this after each of the bird's ticks.
@@ -99,15 +101,15 @@ pub fn Trials.advance(edit self, bird: Bird) {
   verdict = if @fell_ill { :ends_unwell } else { @forecast.verdict else return }
   here = @place
   if verdict != :stays_well {
-    @earned.retain(place => place != here)
-  } else if not @forecast.sees_trouble() and not @earned.has(here) {
-    @earned.push(here)
+    @marks.retain(place => place != here)
+  } else if not @forecast.sees_trouble() and not @marks.has(here) {
+    @marks.push(here)
   }
 }
 
-pub fn next_to_try(passed: [Place]) -> Place? {
-  claim (result is none) == every place: Place { passed.has(place) }
-  claim if result is some(next) { not passed.has(next) }
+pub fn next_to_try(shown_marks: [Place]) -> Place? {
+  claim (result is none) == every place: Place { shown_marks.has(place) }
+  claim if result is some(next) { not shown_marks.has(next) }
 
-  Place.all.first_where(place => not passed.has(place))
+  Place.all.first_where(place => not shown_marks.has(place))
 }

@@ -4,8 +4,8 @@ import ./samples { winner, with_line }
 import ./units { ticks_per_second }
 import ./vessels { Vessels }
 
-// Takes the bird to each place in turn for a minute, and returns those that ever got a pass.
-fn passes(drawn: Vessels, route: [Place]) -> List<Place> {
+// Takes the bird to each place in turn for a minute, and returns those that ever showed a mark.
+fn marks_won(drawn: Vessels, route: [Place]) -> List<Place> {
   var bird = Bird(drawn, :ice), trials = Trials(bird), ever = Set<Place>()
   for place in route {
     bird.move_to(place)
@@ -13,11 +13,11 @@ fn passes(drawn: Vessels, route: [Place]) -> List<Place> {
     for _ in 0..60 * ticks_per_second {
       bird.tick()
       trials.advance(bird)
-      for passed in trials.passed() { _ = ever.add(passed) }
+      for marked in trials.shown_marks() { _ = ever.add(marked) }
     }
   }
 
-  expect ever.size == trials.passed().size
+  expect ever.size == trials.shown_marks().size
   Place.all.filter(place => ever.has(place))
 }
 
@@ -33,14 +33,14 @@ test "each design passes in just the places that suit it, whichever way round th
   set_time_limit(120s)
   design =
     each(Design.empty, Design.far_apart, Design.side_by_side, Design.bypassed, Design.two_pairs)
-  expect passes(design.vessels(), Place.all) == suited_to(design)
-  expect passes(design.vessels(), Place.all.reversed()) == suited_to(design)
+  expect marks_won(design.vessels(), Place.all) == suited_to(design)
+  expect marks_won(design.vessels(), Place.all.reversed()) == suited_to(design)
 }
 
-test "the challenge can be won" { expect passes(winner(), Place.all).size == 5 }
+test "the challenge can be won" { expect marks_won(winner(), Place.all).size == 5 }
 
 test "a loop that leaves out the foot doesn't pass" {
   drawn = with_line(Vessels {}, :vessel, [(2, 0), (1, 0), (1, 15), (0, 15), (0, 0)])
   expect health.of(Bird(drawn, :water)) == :starved_toe
-  expect passes(drawn, [:water]).is_empty()
+  expect marks_won(drawn, [:water]).is_empty()
 }

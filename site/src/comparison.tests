@@ -12,6 +12,18 @@ fn course_of(tab: BrowserTab, line: Str) -> Text {
   tab.attribute(css(".graph {line} .course"), "d") else ""
 }
 
+test "the example in README.md has the figures that it gives" {
+  set_time_limit(720s)
+  tab = open_tab("/")
+  for layout in ["Side by side", "Far apart"] { record_layout(tab, layout) }
+  expect results_of(tab, "Leg 1")[0] == "Ice Stays well 1.68 41.0 1.4"
+  expect results_of(tab, "Leg 2")[0] == "Ice Shivers 5.65 38.4 7.9"
+
+  for label in ["Compare Leg 1", "Compare Leg 2"] { tab.click(label) }
+  expect [4, 8, 12].map(row => figures(tab)[row - 1])
+    == ["4 32.2 28.0 37.1 14.1", "8 24.0 19.8 35.5 12.6", "12 16.0 12.0 33.9 11.2"]
+}
+
 test "two legs are compared in the place that's picked, and the duck stays where it is" {
   set_time_limit(720s)
   tab = open_tab("/")
